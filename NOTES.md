@@ -1,0 +1,22 @@
+# Notes
+
+## Open questions
+1. **What is the monitors' exact byte layout?** SPEC.md gives only its outline, and there's no
+   sample. So this project chose one, with the device's name, its sampling interval and a checksum
+   in each log. Check it against the firmware before use. Only src/sensor_log.stet depends on it.
+2. **How long a silence is a gap?** SPEC.md doesn't say. Here it's more than one and a half of the
+   earlier log's sampling intervals, so a missed sample is a gap and a slightly late one isn't.
+3. **What about a varint of over 64 bits?** SPEC.md allows only two errors, truncated and
+   non-minimal. It isn't the minimal encoding of any 64-bit value, so it counts as non-minimal, and
+   the message names both causes.
+
+## Rules that must always hold
+1. A varint decodes to a value and a size of at most ten bytes, or is reported as truncated or
+   non-minimal. Encoding that value gives back the same bytes.
+2. Time never runs backward within one attachment.
+3. A reading that's kept in a series matches every copy of it. If copies disagree, I'm told, and
+   none of them is picked for me.
+4. No reading appears twice in a series.
+5. No reading is lost or made up: each decoded one is in the CSV or in a reported conflict.
+6. Every gap and overlap between consecutive emails is listed with its span.
+7. An attachment that can't be decoded is named with its message, and none of it gets into a series.
