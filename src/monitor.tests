@@ -1,0 +1,35 @@
+// A fake monitor, which writes what the tests decode.
+import crc
+import leb128
+
+// What a monitor recorded. Each sample is its time in milliseconds, and a value for each channel.
+pub data Recording {
+  device: Text = "pump",
+  interval: Int = 1000,
+  channels: List<Text> = ["temp"],
+  samples: List<(Int, List<Int>)>,
+}
+
+pub fn Recording.encode(self) -> List<u8> {
+  var out = concat(["SLOG", [1]]), previous = @samples.first()?.0 else 0
+  put_name(edit out, @device)
+  leb128.put(edit out, u64(@interval))
+  leb128.put(edit out, u64(previous))
+  leb128.put(edit out, u64(@channels.size))
+  for name in @channels { put_name(edit out, name) }
+
+  leb128.put(edit out, u64(@samples.size))
+  for (time, values) in @samples {
+    leb128.put(edit out, u64(time - previous))
+    for value in values { leb128.put_zigzag(edit out, value) }
+    previous = time
+  }
+
+  out.put_le32(crc.crc32(0, out))
+  out
+}
+
+fn put_name(edit out: List<u8>, name: Str) {
+  leb128.put(edit out, u64(name.size))
+  out.extend(name)
+}
