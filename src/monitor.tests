@@ -1,4 +1,5 @@
 // A fake monitor, which writes what the tests decode.
+import codec
 import crc
 import leb128
 
@@ -32,4 +33,18 @@ pub fn Recording.encode(self) -> List<u8> {
 fn put_name(edit out: List<u8>, name: Str) {
   leb128.put(edit out, u64(name.size))
   out.extend(name)
+}
+
+// Returns a MIME part that holds a file.
+pub fn attachment(name: Str, bytes: [u8]) -> Text {
+  "Content-Type: application/octet-stream; name=\"{name}\"\n"
+    + "Content-Transfer-Encoding: base64\n\n{codec.base64(bytes)}\n"
+}
+
+// Returns a message with the Message-ID `<id@site>`, a line of text and these parts.
+pub fn email(id: Str, parts: [Text]) -> Text {
+  var text = "Message-ID: <{id}@site>\nContent-Type: multipart/mixed; boundary=\"={id}=\"\n\n"
+  text.add("--={id}=\n\nHere are my readings.\n")
+  for part in parts { text.add("--={id}=\n{part}") }
+  text + "--={id}=--\n"
 }

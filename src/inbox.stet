@@ -1,0 +1,95 @@
+// Finds and decodes the logs in a mailbox's messages, and keeps track of what couldn't be used.
+import printf
+import system
+import extra/mbox
+import extra/mime
+import ./sensor_log { SensorLog }
+
+// A decoded log. `source` names its attachment and its message.
+pub data Upload { source: Text, log: SensorLog }
+
+// Something that gave no readings. All of its text is safe to print.
+pub type Skipped =
+  | undecodable(source: Text, reason: Text)
+  | malformed(message: Text, reason: Text)
+  | no_attachment(message: Text)
+
+// Both lists are in the mailbox's order.
+pub type Inbox {
+  message_count: Int = 0,
+  pub readonly uploads: List<Upload> = [],
+  pub readonly skipped: List<Skipped> = [],
+}
+
+const limits = mime.Limits { max_parts: system.no_limit }
+
+pub fn Inbox.new() -> Inbox { Inbox {} }
+
+// Adds the mailbox's next message.
+pub fn Inbox.add(edit self, message: mbox.Message) {
+  if @message_count == 0 and message.is_folder_data() { return }
+  @message_count += 1
+
+  label = message_label(@message_count, mime.Headers.parse(message.bytes))
+  entries_before = @uploads.size + @skipped.size
+  @add_message(message.bytes, label) catch TooDeep {} {
+    @skipped.push(:malformed(label, "attached messages nest too deeply"))
+  }
+
+  if @uploads.size + @skipped.size == entries_before { @skipped.push(:no_attachment(label)) }
+}
+
+// The logs in a malformed message are still tried, since each has its own checksum.
+fn Inbox.add_message(edit self, bytes: [u8], label: Str) {
+  (root, problems) = mime.parse(bytes, limits)
+  for problem in problems { @skipped.push(:malformed(label, "{problem}")) }
+  @add_attachments(root, label)
+}
+
+fn Inbox.add_attachments(edit self, message: mime.Part, label: Str) {
+  max_depth 100  // This is the MIME parser's limit too.
+
+  for index, part in message.attachments() {
+    if part.parts is [forwarded] {
+      @add_attachments(forwarded, label)
+      continue
+    }
+
+    name = part.headers.file_name() else "attachment {index + 1}"
+    source = "{printf.replace_control_chars(name)} in {label}"
+    bytes = part.decoded_body_strict() catch error {
+      @skipped.push(:undecodable(source, error.message))
+      continue
+    }
+
+    // The parser doesn't open a forwarded message that has a transfer encoding.
+    if part.headers.content_type() is "message/rfc822" | "message/global" {
+      @add_message(bytes, label)
+    } else {
+      @add_log(bytes, source)
+    }
+  }
+}
+
+fn Inbox.add_log(edit self, bytes: [u8], source: Str) {
+  log = sensor_log.decode(bytes) catch error {
+    @skipped.push(:undecodable(source, "{error.damage.message} (at byte {error.offset})"))
+    return
+  }
+
+  @uploads.push(Upload { source, log })
+}
+
+// Names a message by its position, and by something that a mail program can search for.
+fn message_label(number: Int, headers: mime.Headers) -> Text {
+  ids = mime.parse_message_ids(headers.get("message-id") else [])
+  printf.replace_control_chars(
+    if ids.first() is some(id) {
+      "message {number} <{id}>"
+    } else if headers.get_text("subject") is some(subject) {
+      "message {number} \"{subject}\""
+    } else {
+      "message {number}"
+    }
+  )
+}

@@ -1,0 +1,78 @@
+import codec
+import extra/mbox
+import ./monitor { Recording, attachment, email }
+
+fn inbox_of(messages: [Text]) -> Inbox {
+  var inbox = Inbox.new()
+  for text in messages { inbox.add(mbox.Message { bytes: text.bytes }) }
+  inbox
+}
+
+fn Inbox.sources(self) -> List<Text> { @uploads.map(upload => upload.source) }
+
+fn good_log() -> List<u8> { Recording { samples: [(0, [7])] }.encode() }
+
+fn good_part(name: Str) -> Text { attachment(name, good_log()) }
+
+test "each log is found, whatever it's called and however lines end" {
+  text = email("a", [good_part("one.slog"), good_part("two.txt")]).replace("\n", each("\n", "\r\n"))
+  inbox = inbox_of([text])
+  expect inbox.sources() == ["one.slog in message 1 <a@site>", "two.txt in message 1 <a@site>"]
+  expect inbox.uploads[0].log.channels[0].values == [7]
+  expect inbox.skipped == []
+}
+
+test "a log can be the whole message, with no name" {
+  headers = "Content-Type: application/octet-stream\nContent-Transfer-Encoding: base64\n\n"
+  expect inbox_of([headers + codec.base64(good_log())]).sources() == ["attachment 1 in message 1"]
+}
+
+test "a bad attachment is named with its message, and the others are still decoded" {
+  bad_base64 = attachment("c.slog", "abc").replace("YWJj", "YW*j")
+  inbox = inbox_of([
+    email("a", [attachment("logo.png", "PNG"), good_part("a.slog")]),
+    email("b", [attachment("b.slog", good_log()[..12]), bad_base64]),
+  ])
+
+  expect inbox.sources() == ["a.slog in message 1 <a@site>"]
+  expect inbox.skipped == [
+    :undecodable("logo.png in message 1 <a@site>", "it isn't a sensor log (at byte 0)"),
+    :undecodable("b.slog in message 2 <b@site>", "it's truncated (at byte 12)"),
+    :undecodable(
+      "c.slog in message 2 <b@site>",
+      "a part's Base64, quoted-printable or uuencode is damaged",
+    ),
+  ]
+}
+
+test "a forwarded upload is opened" {
+  inner = email("inner", [good_part("a.slog")])
+  part = "Content-Type: message/rfc822\n"
+    + each("\n{inner}", "Content-Transfer-Encoding: base64\n\n{codec.base64(inner)}\n")
+  inbox = inbox_of([email("outer", [part])])
+  expect inbox.sources() == ["a.slog in message 1 <outer@site>"]
+  expect inbox.skipped == []
+}
+
+test "messages that nest without end are reported" {
+  encoding = each("7bit", "quoted-printable")
+  layer = "Content-Type: message/rfc822\nContent-Transfer-Encoding: {encoding}\n\n"
+  expect inbox_of([layer.repeat(300)]).skipped.last()
+    == :malformed("message 1", "attached messages nest too deeply")
+}
+
+test "a message that's cut short is reported, and its whole logs are used" {
+  inbox = inbox_of([email("a", [good_part("a.slog")]).trim_suffix("--=a=--\n")])
+  expect inbox.sources() == ["a.slog in message 1 <a@site>"]
+  expect inbox.skipped is [:malformed("message 1 <a@site>", _)]
+}
+
+test "a message with no attachment is noted, and its subject can't forge a line" {
+  expect inbox_of(["Subject: =?utf-8?Q?hi=0Agap=1B?=\n\nHello\n"]).skipped
+    == [:no_attachment("message 1 \"hi\u{fffd}gap\u{fffd}\"")]
+}
+
+test "a mail server's own first message isn't counted" {
+  folder_data = "Subject: DON'T DELETE THIS MESSAGE -- FOLDER INTERNAL DATA\nX-IMAP: 1 2\n\nText\n"
+  expect inbox_of([folder_data, email("a", [])]).skipped == [:no_attachment("message 1 <a@site>")]
+}
