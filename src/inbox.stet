@@ -14,6 +14,14 @@ pub type Skipped =
   | malformed(message: Text, reason: Text)
   | no_attachment(message: Text)
 
+// Whether readings may have been lost, as opposed to there being none.
+pub fn Skipped.is_damage(self) -> Bool {
+  match self {
+    :undecodable(_, _) | :malformed(_, _) => true
+    :no_attachment(_) => false
+  }
+}
+
 // Both lists are in the mailbox's order.
 pub type Inbox {
   message_count: Int = 0,

@@ -48,3 +48,11 @@ pub fn email(id: Str, parts: [Text]) -> Text {
   for part in parts { text.add("--={id}=\n{part}") }
   text + "--={id}=--\n"
 }
+
+// Returns a message whose one attachment is `id.slog`.
+pub fn Recording.mailed(self, id: Str) -> Text { email(id, [attachment("{id}.slog", @encode())]) }
+
+// Returns an mbox file of these messages.
+pub fn mailbox(messages: [Text]) -> Text {
+  messages.map(text => "From monitor@site Thu Jan  7 08:00:00 2027\n{text}\n").join("")
+}

@@ -1,0 +1,46 @@
+// Words the results: the series as CSV, and the report as lines of text.
+import csv
+import time
+import ./inbox { Skipped, Upload }
+import ./sensor_log { Millis }
+import ./series { Series }
+import ./stitch { Conflict }
+
+// Passes the CSV to `add`, a row at a time.
+pub fn write_csv<E>(all_series: [Series], add: fn([u8]) fails E) {
+  add("device,channel,time,value\n")
+  for series in all_series {
+    names = name_cells(series)
+    for reading in series.readings { add("{names},{timestamp(reading.time)},{reading.value}\n") }
+  }
+}
+
+// Anyone can send mail, so a name mustn't be able to run as a spreadsheet's formula.
+fn name_cells(series: Series) -> Text {
+  var writer = csv.Writer.for_people(',', line_ending: :lf)
+  writer.write_row([series.device, series.channel])
+  writer.take_text().trim_suffix("\n")
+}
+
+// Passes the report to `add`, a line at a time.
+pub fn write_report(skipped: [Skipped], uploads: [Upload], all_series: [Series], add: fn(Str)) {
+  for entry in skipped { add(skipped_line(entry)) }
+  for series in all_series {
+    for conflict in series.conflicts { add(conflict_line(series, conflict, uploads)) }
+  }
+}
+
+fn skipped_line(skipped: Skipped) -> Text {
+  match skipped {
+    :undecodable(source, reason) => "undecodable: {source}: {reason}"
+    :malformed(message, reason) => "malformed: {message}: {reason}"
+    :no_attachment(message) => "no attachment: {message}"
+  }
+}
+
+fn conflict_line(series: Series, conflict: Conflict, uploads: [Upload]) -> Text {
+  values = conflict.copies.map(one => "{one.value} from {uploads[one.upload].source}").join("; ")
+  "conflict: {series.device} [{series.channel}] at {timestamp(conflict.time)}: {values}"
+}
+
+fn timestamp(millis: Millis) -> Text { time.format_ms(Moment.from_ms(millis)) }
