@@ -10,7 +10,8 @@ import ./output
 import ./series
 
 // Decodes the sensor logs that are attached to a mailbox's messages, and prints one series for each
-// device and channel as CSV. What couldn't be used is reported on standard error.
+// device and channel as CSV. Gaps, overlaps, conflicts and attachments that can't be decoded are
+// reported on standard error.
 data Options {
   mailbox: cli.FileOrDash,  // an mbox file, or - for standard input
 }

@@ -34,6 +34,46 @@ test "uploads become one series for each device and channel" with scenarios {
   })
 }
 
+test "gaps and overlaps are listed in order of time, with their channels" with scenarios {
+  messages = [
+    Recording { channels: ["a", "b"], samples: [(3_601_500, [1, 1])] }.mailed("late"),
+    Recording { channels: ["a", "b"], samples: [(0, [1, 1]), (1000, [2, 2])] }.mailed("early"),
+    Recording { channels: ["b"], samples: [(1000, [2])] }.mailed("again"),
+    Recording { channels: ["b"], samples: [(0, [1])] }.mailed("first"),
+    Recording { device: "fan", channels: ["a"], samples: [(500, [9])] }.mailed("other"),
+  ]
+
+  stderr = lines([
+    "overlap: pump [b] from 1970-01-01T00:00:00.000Z to 1970-01-01T00:00:00.000Z (0s), "
+      + "between early.slog in message 2 <early@site> and first.slog in message 4 <first@site>",
+    "gap: pump [a] from 1970-01-01T00:00:01.000Z to 1970-01-01T01:00:01.500Z (1h0m0.5s), "
+      + "between early.slog in message 2 <early@site> and late.slog in message 1 <late@site>",
+    "overlap: pump [b] from 1970-01-01T00:00:01.000Z to 1970-01-01T00:00:01.000Z (0s), "
+      + "between early.slog in message 2 <early@site> and again.slog in message 3 <again@site>",
+    "gap: pump [b] from 1970-01-01T00:00:01.000Z to 1970-01-01T01:00:01.500Z (1h0m0.5s), "
+      + "between again.slog in message 3 <again@site> and late.slog in message 1 <late@site>",
+  ])
+
+  with_mailbox(messages, () => {
+    result = run_command("in")
+    expect result.exit_code == 0 and result.stderr == stderr
+  })
+}
+
+test "channels share a line for a gap, which can be as long as time allows" with scenarios {
+  messages = [
+    Recording { channels: ["a", "b"], samples: [(0, [1, 1])] }.mailed("x"),
+    Recording { channels: ["a", "b"], samples: [(253_402_300_799_999, [1, 1])] }.mailed("y"),
+  ]
+
+  with_mailbox(messages, () => {
+    expect run_command("in").stderr
+      == "gap: pump [a, b] from 1970-01-01T00:00:00.000Z to 9999-12-31T23:59:59.999Z "
+        + "(70389527h59m59.999s), "
+        + "between x.slog in message 1 <x@site> and y.slog in message 2 <y@site>\n"
+  })
+}
+
 test "a conflict is reported, and left out of the series" with scenarios {
   messages = [
     Recording { samples: [(0, [1]), (1000, [2])] }.mailed("a"),
@@ -44,7 +84,9 @@ test "a conflict is reported, and left out of the series" with scenarios {
     expect run_command("in") == CommandResult {
       exit_code: 1,
       stdout: header + "pump,temp,1970-01-01T00:00:00.000Z,1\n",
-      stderr: "conflict: pump [temp] at 1970-01-01T00:00:01.000Z: "
+      stderr: "overlap: pump [temp] from 1970-01-01T00:00:00.000Z to 1970-01-01T00:00:01.000Z (1s), "
+        + "between a.slog in message 1 <a@site> and b.slog in message 2 <b@site>\n"
+        + "conflict: pump [temp] at 1970-01-01T00:00:01.000Z: "
         + "2 from a.slog in message 1 <a@site>; 3 from b.slog in message 2 <b@site>\n",
     }
   })

@@ -1,6 +1,7 @@
 // Words the results: the series as CSV, and the report as lines of text.
 import csv
 import time
+import ./coverage { Seam }
 import ./inbox { Skipped, Upload }
 import ./sensor_log { Millis }
 import ./series { Series }
@@ -25,9 +26,26 @@ fn name_cells(series: Series) -> Text {
 // Passes the report to `add`, a line at a time.
 pub fn write_report(skipped: [Skipped], uploads: [Upload], all_series: [Series], add: fn(Str)) {
   for entry in skipped { add(skipped_line(entry)) }
-  for series in all_series {
-    for conflict in series.conflicts { add(conflict_line(series, conflict, uploads)) }
+  for of_device in all_series.chunks_by(series => series.device) {
+    for (seam, channels) in shared_seams(of_device) {
+      add(seam_line(of_device[0].device, channels, seam, uploads))
+    }
+
+    for series in of_device {
+      for conflict in series.conflicts { add(conflict_line(series, conflict, uploads)) }
+    }
   }
+}
+
+// A device's channels usually have the same seams. This returns each seam once, in order of time,
+// with the channels that have it.
+fn shared_seams(of_device: [Series]) -> List<(Seam, List<Text>)> {
+  var channels = Map<Seam, List<Text>>()
+  for series in of_device {
+    for seam in series.seams { channels.get_or_insert(seam, []).push(series.channel) }
+  }
+
+  channels.map((seam, names) => (seam, names)).sorted_by(((seam, _)) => seam.start)
 }
 
 fn skipped_line(skipped: Skipped) -> Text {
@@ -36,6 +54,13 @@ fn skipped_line(skipped: Skipped) -> Text {
     :malformed(message, reason) => "malformed: {message}: {reason}"
     :no_attachment(message) => "no attachment: {message}"
   }
+}
+
+fn seam_line(device: Str, channels: [Text], seam: Seam, uploads: [Upload]) -> Text {
+  length = time.format_duration(Duration.from_ms(seam.end - seam.start))
+  "{seam.kind.name}: {device} [{channels.join(", ")}] "
+    + "from {timestamp(seam.start)} to {timestamp(seam.end)} ({length}), "
+    + "between {uploads[seam.earlier].source} and {uploads[seam.later].source}"
 }
 
 fn conflict_line(series: Series, conflict: Conflict, uploads: [Upload]) -> Text {

@@ -1,8 +1,15 @@
 // Sorts the uploads' readings into one series for each device and channel.
+import ./coverage { Seam, Span }
 import ./inbox { Upload }
-import ./stitch { Conflict, Reading, Received }
+import ./stitch { Conflict, Reading, Received, Stitched }
 
-pub data Series { device: Text, channel: Text, readings: List<Reading>, conflicts: List<Conflict> }
+pub data Series {
+  device: Text,
+  channel: Text,
+  readings: List<Reading>,
+  conflicts: List<Conflict>,
+  seams: List<Seam>,
+}
 
 // One channel of one upload, by their indexes.
 data Column { upload: Size, channel: Size }
@@ -18,8 +25,9 @@ pub fn assemble(uploads: [Upload]) -> List<Series> {
   }
 
   columns.keys().sorted().map(((device, channel)) => {
-    stitched = stitch.stitch(received(uploads, columns[(device, channel)]))
-    Series { device, channel, readings: stitched.readings, conflicts: stitched.conflicts }
+    own_columns = columns[(device, channel)]
+    Stitched { readings, conflicts } = stitch.stitch(received(uploads, own_columns))
+    Series { device, channel, readings, conflicts, seams: seams(uploads, own_columns) }
   })
 }
 
@@ -33,4 +41,16 @@ fn received(uploads: [Upload], columns: [Column]) -> List<Received> {
   }
 
   found
+}
+
+// Mail can arrive late, so uploads are compared in the order of their readings.
+fn seams(uploads: [Upload], columns: [Column]) -> List<Seam> {
+  var spans = columns.map(column => {
+    log = uploads[column.upload].log
+    last = log.times[log.times.size - 1]
+    Span { upload: column.upload, first: log.times[0], last, interval: log.interval }
+  })
+
+  spans.sort_by_int(span => span.first)
+  coverage.find_seams(spans)
 }
