@@ -1,0 +1,96 @@
+#!/usr/bin/env python3
+"""Runs the built program, $PROGRAM, on a large mailbox, and checks all that it prints.
+
+The logs, messages and mailbox are written here by Python, so they share no code with the program.
+An argument sets the number of uploads from each device.
+"""
+import itertools
+import mailbox
+import os
+import subprocess
+import sys
+import time
+import zlib
+from email.message import EmailMessage
+
+UPLOADS = int(sys.argv[1]) if len(sys.argv) > 1 else 200
+DEVICES = ["fan", "pump"]
+CHANNELS = ["temp", "volts"]
+SAMPLES = 1000
+START = 1_798_761_600
+
+
+def varint(number):
+    out = bytearray()
+    while number >= 128:
+        out.append(number % 128 + 128)
+        number //= 128
+    return bytes(out) + bytes([number])
+
+
+def name(text):
+    return varint(len(text)) + text.encode()
+
+
+def value(second, channel):
+    return (second * 7919 + channel * 104_729) % 200_001 - 100_000
+
+
+def encode(device, seconds):
+    out = bytearray(b"SLOG\x01" + name(device) + varint(1000) + varint(seconds[0] * 1000))
+    out += varint(len(CHANNELS)) + b"".join(map(name, CHANNELS)) + varint(len(seconds))
+    for second in seconds:
+        out += varint(0 if second == seconds[0] else 1000)
+        for channel in range(len(CHANNELS)):
+            reading = value(second, channel)
+            out += varint(2 * reading if reading >= 0 else -2 * reading - 1)
+    return bytes(out) + zlib.crc32(out).to_bytes(4, "little")
+
+
+def stamp(second):
+    return time.strftime("%Y-%m-%dT%H:%M:%S.000Z", time.gmtime(second))
+
+
+# Of every ten uploads, one resends 100 samples, and one comes after a minute without power.
+spans, seams, unique_spans, last = [], [], [], START
+for upload in range(UPLOADS):
+    first = last + {3: -99, 7: 60}.get(upload % 10, 1)
+    if first <= last:
+        seams.append(("overlap", first, last, "1m39s"))
+    elif first > last + 1:
+        seams.append(("gap", last, first, "1m0s"))
+    spans.append(range(first, first + SAMPLES))
+    unique_spans.append(range(max(first, last + 1), first + SAMPLES))
+    last = spans[-1][-1]
+
+box = mailbox.mbox("large.mbox")
+for span in reversed(spans):
+    for device in DEVICES:
+        message = EmailMessage()
+        message.set_content("From the monitor\n")
+        message.add_attachment(encode(device, span), "application", "octet-stream", filename="log")
+        box.add(message)
+box.close()
+
+with open("large.csv", "w") as out:
+    run = subprocess.run(
+        [os.environ["PROGRAM"], "large.mbox"], stdout=out, stderr=subprocess.PIPE, text=True
+    )
+assert run.returncode == 0, run.stderr[-1000:]
+
+assert [line.split(", between ")[0] for line in run.stderr.splitlines()] == [
+    f"{kind}: {device} [temp, volts] from {stamp(start)} to {stamp(end)} ({length})"
+    for device in DEVICES
+    for kind, start, end, length in seams
+]
+
+expected_rows = (
+    f"{device},{channel},{stamp(second)},{value(second, index)}\n"
+    for device in DEVICES
+    for index, channel in enumerate(CHANNELS)
+    for second in itertools.chain(*unique_spans)
+)
+with open("large.csv") as rows:
+    assert next(rows) == "device,channel,time,value\n"
+    for row, expected in itertools.zip_longest(rows, expected_rows):
+        assert row == expected, (row, expected)
