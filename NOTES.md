@@ -20,3 +20,21 @@
 5. No reading is lost or made up: each decoded one is in the CSV or in a reported conflict.
 6. Every gap and overlap between consecutive emails is listed with its span.
 7. An attachment that can't be decoded is named with its message, and none of it gets into a series.
+
+## Other rules
+- A reading is identified by its device, channel and millisecond. Two in one log at the same time
+  are copies too, so they're merged or they conflict.
+- A device is known by the name in its log, and not by who sent the mail. Names are compared exactly.
+- Emails are consecutive in the order of their first samples, whatever the mailbox's order. Each
+  upload is compared with the earlier one that reaches furthest, or if several do, the last of them.
+- Gaps and overlaps are found for each channel. Channels that have the same one share its line.
+- A gap spans from the sample before it to the one after it. A single shared sample is an overlap
+  of 0s. A silence inside one log isn't listed, since it isn't between emails.
+- Every attachment is tried as a log, whatever its name or type, so a logo is named as undecodable.
+- A forwarded message is opened, to a depth of about 100, and its logs count as the outer message's.
+- A malformed message is reported, and any whole logs in it are still used.
+- A message with no attachment is listed, and doesn't change the exit code.
+- A message is named by its position from 1, and its Message-ID or else its subject.
+- A log with no samples is valid, and adds nothing. One with a time after the year 9999 is refused.
+- In the CSV, a name that a spreadsheet could run as a formula, such as `=A1` or `+5V`, gets a `'`
+  before it.

@@ -132,6 +132,22 @@ test "names can't break a row, run as a formula or merge" with scenarios {
   })
 }
 
+const example: [u8] = embed "../examples/site.mbox"
+
+test "the README's example" with scenarios {
+  with_mailbox([], () => {
+    result = run_command("-", input: example)
+    expect result.exit_code == 1
+    expect result.stderr.lines().map(line => line.cut(':').0)
+      == ["undecodable", "overlap", "gap", "conflict"]
+    expect result.stdout.lines()[1..4] == [
+      "pump-7,temp,2027-01-07T08:00:00.000Z,21",
+      "pump-7,temp,2027-01-07T08:01:00.000Z,22",
+      "pump-7,temp,2027-01-07T08:03:00.000Z,23",
+    ]
+  })
+}
+
 test "an empty mailbox, and input that isn't one" with scenarios {
   with_mailbox([], () => {
     expect run_command("in") == CommandResult { stdout: header }
