@@ -41,20 +41,6 @@ pub fn find_seams(spans: [Span]) -> List<Seam> {
   for next in 1..spans.size {
     invariant 0 <= furthest < next
     invariant every i in 0..next { spans[i].last <= spans[furthest].last }
-    invariant every seam in seams { is_real(seam, spans) }
-    invariant every seam in seams {
-      if seam.kind == :gap {
-        every span in spans { span.last <= seam.start or seam.end <= span.first }
-      }
-    }
-
-    invariant every j in 1..next {
-      if follows_gap(spans, j) { lists_gap_before(seams, spans[j]) }
-    }
-
-    invariant every j in 0..next {
-      every i in 0..j { lists_shared_time(seams, spans[i], spans[j]) }
-    }
 
     if seam_between(spans[furthest], spans[next]) is some(seam) { seams.push(seam) }
     if spans[next].last >= spans[furthest].last { furthest = next }

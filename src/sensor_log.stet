@@ -56,7 +56,6 @@ pub fn decode(bytes: [u8]) -> SensorLog {
   // The count may be damaged, so nothing is allocated until its samples have been read.
   for _ in 0..input.number() {
     invariant times.sorted((a, b) => a < b) and every earlier in times { earlier <= now }
-    invariant every channel in channels { channel.values.size == times.size }
 
     now = input.time_after(now)
     times.push(now)

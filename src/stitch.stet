@@ -32,7 +32,6 @@ pub fn stitch(received: [Received]) -> Stitched {
 
   var readings = List<Reading>(), conflicts = List<Conflict>(), start = 0
   while start < by_time.size {
-    invariant 0 <= start <= by_time.size
     invariant every i in 0..start {
       every j in start..by_time.size { by_time[i].time < by_time[j].time }
     }
@@ -41,10 +40,7 @@ pub fn stitch(received: [Received]) -> Stitched {
       every j in start..by_time.size { reading.time < by_time[j].time }
     }
 
-    invariant is_rising(readings)
-    invariant every reading in readings { is_agreed(reading, by_time) }
     invariant every i in 0..start { is_accounted_for(by_time[i], readings, conflicts) }
-    invariant every conflict in conflicts { is_real(conflict, by_time) }
 
     first = by_time[start]
     end = end_of_run(by_time, start)

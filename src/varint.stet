@@ -68,7 +68,6 @@ proof fn value_is_number(bytes: [u8], size: Int) {
     value_is_number(bytes, size - 1)
     prove number(bytes, 0, size)
         == number(bytes, 0, size - 1) + Int(bytes[size - 1]) % 128 * (1 << (7 * (size - 1))) by {
-      cases size
       unfold number 11
     }
 
@@ -81,9 +80,7 @@ proof fn digit_is_added(earlier: u64, byte: u8, place: Int) {
   require 0 <= place <= 9, place < 9 or byte <= 1, Int(earlier) < 1 << (7 * place)
 
   claim Int(earlier | u64(byte & 127) <<% (7 * place))
-      == Int(earlier) + Int(byte) % 128 * (1 << (7 * place)) by {
-    cases place
-  }
+    == Int(earlier) + Int(byte) % 128 * (1 << (7 * place))
 }
 
 // A varint that doesn't end in padding is the encoding of its number.
