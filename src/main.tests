@@ -74,6 +74,21 @@ test "channels share a line for a gap, which can be as long as time allows" with
   })
 }
 
+test "each monitor's own interval says how long a silence is a gap" with scenarios {
+  messages = [
+    Recording { interval: 60_000, samples: [(0, [1])] }.mailed("a"),
+    Recording { interval: 60_000, samples: [(90_000, [2])] }.mailed("b"),
+    Recording { interval: 10, samples: [(150_000, [3])] }.mailed("c"),
+    Recording { interval: 60_000, samples: [(150_020, [4])] }.mailed("d"),
+  ]
+
+  with_mailbox(messages, () => {
+    expect run_command("in").stderr
+      == "gap: pump [temp] from 1970-01-01T00:02:30.000Z to 1970-01-01T00:02:30.020Z (20ms), "
+        + "between c.slog in message 3 <c@site> and d.slog in message 4 <d@site>\n"
+  })
+}
+
 test "a conflict is reported, and left out of the series" with scenarios {
   messages = [
     Recording { samples: [(0, [1]), (1000, [2])] }.mailed("a"),

@@ -1,13 +1,14 @@
 // Compares the whole program with a slow model of the spec, on small and crowded mailboxes.
 import server/scenarios { CommandResult, run_command }
 import ./main
-import ./monitor { Recording, mailbox }
+import ./monitor { Recording, attachment, email, mailbox }
 
 type Device = fan | pump
 type Second = Int where 0 <= it <= 9
 type Value = Int where -1 <= it <= 0
-type Samples = List<(Second, Value, Value)> where 1 <= it.size <= 4
-type Mailbox = List<Sent> where it.size <= 8
+type Samples = List<(Second, Value, Value)> where it.size <= 4
+type Message = List<Sent> where it.size <= 3
+type Mailbox = List<Message> where it.size <= 8
 
 table Layout | channels: List<Text> {
   one        | ["a"]
@@ -15,11 +16,29 @@ table Layout | channels: List<Text> {
   swapped    | ["b", "a"]
 }
 
-// One message. Its monitor samples every second.
-data Sent { device: Device, layout: Layout, samples: Samples }
+// At the slowest pace, a silence of three seconds is just short of a gap.
+table Pace | interval: Int {
+  fast     | 500
+  medium   | 1000
+  slow     | 2000
+}
 
-// One reading in the message numbered `message`.
-data Fact { message: Int, device: Text, channel: Text, second: Int, value: Int }
+// Both kinds come after the last sample, so a decoder has read every reading by then.
+table Damage   | reason: Str {
+  cut_short    | "it's truncated"
+  bad_checksum | "its checksum doesn't match"
+}
+
+// One attachment.
+data Sent { device: Device, layout: Layout, pace: Pace, samples: Samples, damage: Damage? }
+
+// Which attachment of which message. Both count from 1.
+data Place { message: Int, attachment: Int }
+
+Place is Ordered
+
+// One reading in a log that isn't damaged.
+data Fact { place: Place, device: Text, interval: Int, channel: Text, second: Int, value: Int }
 
 fn Sent.recording(self) -> Recording {
   samples = @samples.sorted_by(sample => sample.0).map(((second, first, other)) => {
@@ -27,17 +46,30 @@ fn Sent.recording(self) -> Recording {
     (1000 * second, copy values[..@layout.channels.size])
   })
 
-  Recording { device: @device.name, channels: @layout.channels, samples }
+  Recording { device: @device.name, interval: @pace.interval, channels: @layout.channels, samples }
 }
 
-fn facts_of(recordings: [Recording]) -> List<Fact> {
+fn Sent.bytes(self) -> List<u8> {
+  var bytes = @recording().encode()
+  last = bytes.size - 1
+  if @damage is :cut_short { bytes.truncate(last) }
+  if @damage is :bad_checksum { bytes[last] ^= 1 }
+  bytes
+}
+
+fn mbox_of(messages: Mailbox) -> Text {
+  mailbox(List.filled_by(messages.size, m => {
+    logs = messages[m]
+    email("m{m + 1}", List.filled_by(logs.size, i => attachment("{i + 1}.slog", logs[i].bytes())))
+  }))
+}
+
+fn Sent.facts(self, place: Place) -> List<Fact> {
   var facts = List<Fact>()
-  for index, recording in recordings {
-    for (time, values) in recording.samples {
-      for i, channel in recording.channels {
-        (device, second) = (recording.device, time / 1000)
-        facts.push(Fact { message: index + 1, device, channel, second, value: values[i] })
-      }
+  (device, interval) = (@device.name, @pace.interval)
+  for (time, values) in @recording().samples {
+    for i, channel in @layout.channels {
+      facts.push(Fact { place, device, interval, channel, second: time / 1000, value: values[i] })
     }
   }
 
@@ -46,12 +78,14 @@ fn facts_of(recordings: [Recording]) -> List<Fact> {
 
 fn stamp(second: Int) -> Text { "1970-01-01T00:00:0{second}.000Z" }
 
-fn source(message: Int) -> Text { "m{message}.slog in message {message} <m{message}@site>" }
+fn label(message: Int) -> Text { "message {message} <m{message}@site>" }
+
+fn source(place: Place) -> Text { "{place.attachment}.slog in {label(place.message)}" }
 
 // A gap or an overlap, and the rest of its line after the channels.
 data Finding { kind: Text, start: Int, rest: Text }
 
-fn finding(kind: Str, start: Int, end: Int, earlier: Int, later: Int) -> Finding {
+fn finding(kind: Str, start: Int, end: Int, earlier: Place, later: Place) -> Finding {
   rest = "from {stamp(start)} to {stamp(end)} ({end - start}s), "
     + "between {source(earlier)} and {source(later)}"
   Finding { kind, start, rest }
@@ -59,26 +93,43 @@ fn finding(kind: Str, start: Int, end: Int, earlier: Int, later: Int) -> Finding
 
 // Returns the gaps and overlaps in one series' facts.
 fn findings(facts: [Fact]) -> List<Finding> {
-  var spans = List<(Int, Int, Int)>(), found = List<Finding>()
-  for message, own in facts.group_by(fact => fact.message) {
-    spans.push((own[0].second, message, own[own.size - 1].second))
+  var spans = List<(Int, Place, Int, Int)>(), found = List<Finding>()
+  for place, own in facts.group_by(fact => fact.place) {
+    spans.push((own[0].second, place, own[own.size - 1].second, own[0].interval))
   }
 
   spans.sort()
-  for i, (first, later, last) in spans {
-    (_, earlier, reach) = spans[..i].sorted_by(span => span.2).last() else continue
+  for i, (first, later, last, _) in spans {
+    (_, earlier, reach, interval) = spans[..i].sorted_by(span => span.2).last() else continue
     if first <= reach {
       found.push(finding("overlap", first, min(last, reach), earlier, later))
     }
 
-    if first >= reach + 2 { found.push(finding("gap", reach, first, earlier, later)) }
+    if F64(first - reach) > 1.5 * F64(interval) / 1000.0 {
+      found.push(finding("gap", reach, first, earlier, later))
+    }
   }
 
   found
 }
 
-fn expected_result(facts: [Fact]) -> CommandResult {
-  var result = CommandResult { stdout: "device,channel,time,value\n" }
+fn expected_result(messages: Mailbox) -> CommandResult {
+  var result = CommandResult { stdout: "device,channel,time,value\n" }, facts = List<Fact>()
+  for m, logs in messages {
+    if logs.is_empty() { result.stderr.add("no attachment: {label(m + 1)}\n") }
+    for i, sent in logs {
+      place = Place { message: m + 1, attachment: i + 1 }
+      if sent.damage is some(damage) {
+        checksum_at = sent.recording().encode().size - 4
+        reason = "{damage.reason} (at byte {checksum_at})"
+        result.stderr.add("undecodable: {source(place)}: {reason}\n")
+        result.exit_code = 1
+      } else {
+        facts.append(sent.facts(place))
+      }
+    }
+  }
+
   for device in ["fan", "pump"] {
     var seams = Map<Finding, List<Text>>(), conflicts = ""
     for channel in ["a", "b"] {
@@ -90,7 +141,7 @@ fn expected_result(facts: [Fact]) -> CommandResult {
         if copies.all(fact => fact.value == first.value) {
           result.stdout.add("{device},{channel},{stamp(second)},{first.value}\n")
         } else {
-          values = copies.map(fact => "{fact.value} from {source(fact.message)}").join("; ")
+          values = copies.map(fact => "{fact.value} from {source(fact.place)}").join("; ")
           conflicts.add("conflict: {device} [{channel}] at {stamp(second)}: {values}\n")
           result.exit_code = 1
         }
@@ -107,10 +158,17 @@ fn expected_result(facts: [Fact]) -> CommandResult {
   result
 }
 
-test "the CSV, the report and the exit code match the model" (sent: Mailbox) with scenarios {
-  recordings = sent.map(one => one.recording())
-  input = mailbox(List.filled_by(sent.size, i => recordings[i].mailed("m{i + 1}")))
+fn expect_match(messages: Mailbox) {
   scenarios.run(main.main, autostart: false, () => {
-    expect run_command("-", input: input) == expected_result(facts_of(recordings))
+    expect run_command("-", input: mbox_of(messages)) == expected_result(messages)
   })
+}
+
+test "the CSV, the report and the exit code match the model" (messages: Mailbox) with scenarios {
+  expect_match(messages)
+}
+
+// Most generated mailboxes have a lot of damage, which leaves few logs to compare.
+test "so do those of a mailbox with no damage" (messages: Mailbox) with scenarios {
+  expect_match(messages.map(logs => logs.map(sent => Sent { ..sent, damage: none })))
 }
