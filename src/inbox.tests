@@ -1,5 +1,6 @@
 import codec
 import extra/mbox
+import extra/mime
 import ./monitor { Recording, attachment, email }
 
 fn inbox_of(messages: [Text]) -> Inbox {
@@ -19,6 +20,13 @@ test "each log is found, whatever it's called and however lines end" {
   inbox = inbox_of([text])
   expect inbox.sources() == ["one.slog in message 1 <a@site>", "two.txt in message 1 <a@site>"]
   expect inbox.uploads[0].log.channels[0].values == [7]
+  expect inbox.skipped == []
+}
+
+test "a message can have more parts than the parser keeps by default" {
+  count = mime.Limits {}.max_parts + 1
+  inbox = inbox_of([email("a", List.filled(count, "\nText\n") + [good_part("last.slog")])])
+  expect inbox.sources() == ["last.slog in message 1 <a@site>"]
   expect inbox.skipped == []
 }
 
@@ -54,6 +62,13 @@ test "a forwarded upload is opened" {
   expect inbox.skipped == []
 }
 
+test "an upload is still opened after 90 forwards" {
+  layers = "Content-Type: message/rfc822\n\n".repeat(90)
+  inbox = inbox_of([layers + good_part("a.slog")])
+  expect inbox.sources() == ["a.slog in message 1"]
+  expect inbox.skipped == []
+}
+
 test "messages that nest without end are reported" {
   encoding = each("7bit", "quoted-printable")
   layer = "Content-Type: message/rfc822\nContent-Transfer-Encoding: {encoding}\n\n"
@@ -72,7 +87,21 @@ test "a message with no attachment is noted, and its subject can't forge a line"
     == [:no_attachment("message 1 \"hi\u{fffd}gap\u{fffd}\"")]
 }
 
+const folder_headers = "Subject: DON'T DELETE THIS MESSAGE -- FOLDER INTERNAL DATA\nX-IMAP: 1 2\n"
+
 test "a mail server's own first message isn't counted" {
-  folder_data = "Subject: DON'T DELETE THIS MESSAGE -- FOLDER INTERNAL DATA\nX-IMAP: 1 2\n\nText\n"
-  expect inbox_of([folder_data, email("a", [])]).skipped == [:no_attachment("message 1 <a@site>")]
+  expect inbox_of([folder_headers + "\nText\n", email("a", [])]).skipped
+    == [:no_attachment("message 1 <a@site>")]
+}
+
+test "a later message with the same headers is ordinary mail" {
+  inbox = inbox_of([
+    email("a", []),
+    folder_headers + email("b", [good_part("b.slog")]),
+    folder_headers + email("c", []),
+  ])
+
+  expect inbox.sources() == ["b.slog in message 2 <b@site>"]
+  expect inbox.skipped
+    == [:no_attachment("message 1 <a@site>"), :no_attachment("message 3 <c@site>")]
 }

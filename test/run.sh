@@ -24,6 +24,15 @@ expect_exit 0 "$PROGRAM" in
 diff expected out
 expect_text err 'no attachment: message 1 "hello"'
 
+# One message can be larger than the mailbox reader's default limit, 256 MiB.
+huge_mailbox() {
+  cat in
+  yes 'A line of text in a very long message.' | head -c 280000000
+}
+
+huge_mailbox | expect_exit 0 "$PROGRAM" -
+expect_text err 'no attachment: message 1 "hello"'
+
 expect_exit 2 "$PROGRAM" missing
 expect_text err 'no such file or folder'
 
