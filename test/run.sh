@@ -24,6 +24,17 @@ expect_exit 0 "$PROGRAM" in
 diff expected out
 expect_text err 'no attachment: message 1 "hello"'
 
+# /dev/full is a disk with no room.
+with_full_stdout() { "$@" > /dev/full; }
+
+expect_exit 3 with_full_stdout "$PROGRAM" in
+expect_text err 'the output is incomplete'
+
+# Exit code 1 would say that the CSV was written.
+printf 'From monitor@site Thu Jan  7 08:00:00 2027\nContent-Type: image/png\n\nPNG\n' > damaged
+expect_exit 1 "$PROGRAM" damaged
+expect_exit 3 with_full_stdout "$PROGRAM" damaged
+
 # One message can be larger than the mailbox reader's default limit, 256 MiB.
 huge_mailbox() {
   cat in
