@@ -24,7 +24,7 @@ Rows are sorted by device, channel and time. A reading whose copies disagree is 
 | 0 | Every reading is in the CSV. There may be gaps and overlaps. |
 | 1 | The CSV was written, but there was a conflict, an undecodable attachment or a malformed message. |
 | 2 | The command line is wrong, or the mailbox can't be read. |
-| 3 | The CSV couldn't be written in full. |
+| 3 | The CSV or the report couldn't be written in full. |
 
 Readings are held in memory. 40 million of them, in a 220 MB mailbox, took 8 seconds and 1.6 GB.
 

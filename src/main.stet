@@ -4,10 +4,11 @@
 import cli
 import io
 import system
+import unix { Stderr }
 import extra/mbox
 import ./inbox { Inbox }
 import ./output
-import ./series
+import ./series { Series }
 
 // Decodes the sensor logs that are attached to a mailbox's messages, and prints one series for each
 // device and channel as CSV. Gaps, overlaps, conflicts and attachments that can't be decoded are
@@ -29,7 +30,23 @@ fn read_mailbox(path: Path?) -> Inbox {
   inbox
 }
 
+// Returns whether every line was written. `io.print_error` wouldn't say.
+fn print_report(inbox: Inbox, all_series: [Series]) -> Bool {
+  claim result == every Stderr.write(_) returned outcome { outcome is :done }
+
+  var is_whole = true
+  output.write_report(inbox.skipped, inbox.uploads, all_series, line => {
+    if Stderr.write("{line}\n") is not :done { is_whole = false }
+  })
+
+  is_whole
+}
+
 fn main() -> u8 {
+  // If a write of the CSV or the report failed, the exit code says so.
+  claim if io.with_stdout failed _ { result == 3 }
+  claim if print_report returned false { result == 3 }
+
   options = cli.read<Options>("sensorlog") catch e { return cli.report(e) }
   inbox = read_mailbox(options.mailbox.path()) catch e {
     return io.report(exit_unreadable, "sensorlog: {system.unquoted_line("{e}")}")
@@ -38,9 +55,13 @@ fn main() -> u8 {
   all_series = series.assemble(inbox.uploads)
 
   // The report comes first, so that it isn't lost if the CSV's reader stops early.
-  output.write_report(inbox.skipped, inbox.uploads, all_series, line => io.print_error(line))
+  is_report_whole = print_report(inbox, all_series)
   io.with_stdout(add => output.write_csv(all_series, add)) catch e {
     return io.report(exit_output_lost, "sensorlog: the output is incomplete: {e}")
+  }
+
+  if not is_report_whole {
+    return io.report(exit_output_lost, "sensorlog: the report is incomplete")
   }
 
   has_conflict = all_series.any(one => not one.conflicts.is_empty())

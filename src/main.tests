@@ -147,6 +147,15 @@ test "names can't break a row, run as a formula or merge" with scenarios {
   })
 }
 
+test "a file's name or a message's ID can't act on the terminal" with scenarios {
+  message = "Message-ID: <a\u{1b}[2J@site>\n" + attachment("b\u{202e}.png", "PNG")
+  with_mailbox([message], () => {
+    expect run_command("in").stderr
+      == "undecodable: b\u{fffd}.png in message 1 <a\u{fffd}[2J@site>: "
+        + "it isn't a sensor log (at byte 0)\n"
+  })
+}
+
 const example: [u8] = embed "../examples/site.mbox"
 
 test "the README's example" with scenarios {

@@ -26,14 +26,22 @@ expect_text err 'no attachment: message 1 "hello"'
 
 # /dev/full is a disk with no room.
 with_full_stdout() { "$@" > /dev/full; }
+with_full_stderr() { "$@" 2> /dev/full; }
 
 expect_exit 3 with_full_stdout "$PROGRAM" in
 expect_text err 'the output is incomplete'
 
-# Exit code 1 would say that the CSV was written.
+# The CSV is still written when the report is lost, and an empty report can't be lost.
+expect_exit 3 with_full_stderr "$PROGRAM" in
+diff expected out
+: > empty
+expect_exit 0 with_full_stderr "$PROGRAM" empty
+
+# Exit code 1 would say that the CSV and the report were written.
 printf 'From monitor@site Thu Jan  7 08:00:00 2027\nContent-Type: image/png\n\nPNG\n' > damaged
 expect_exit 1 "$PROGRAM" damaged
 expect_exit 3 with_full_stdout "$PROGRAM" damaged
+expect_exit 3 with_full_stderr "$PROGRAM" damaged
 
 # One message can be larger than the mailbox reader's default limit, 256 MiB.
 huge_mailbox() {
