@@ -31,6 +31,8 @@
 - A gap spans from the sample before it to the one after it. A single shared sample is an overlap
   of 0s. A silence inside one log isn't listed, since it isn't between emails.
 - Every attachment is tried as a log, whatever its name or type, so a logo is named as undecodable.
+- A part that's labeled as text, or has no type, is an attachment too if it begins as a log does,
+  has a control character other than white space or escape, or has an unknown transfer encoding.
 - A forwarded message is opened, to a depth of about 100, and its logs count as the outer message's.
 - A malformed message is reported, and any whole logs in it are still used.
 - A message with no attachment is listed, and doesn't change the exit code.

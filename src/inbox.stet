@@ -3,6 +3,7 @@ import printf
 import system
 import extra/mbox
 import extra/mime
+import ./attachments
 import ./sensor_log { SensorLog }
 
 // A decoded log. `source` names its attachment and its message.
@@ -57,7 +58,7 @@ fn Inbox.add_message(edit self, bytes: [u8], label: Str) {
 fn Inbox.add_attachments(edit self, message: mime.Part, label: Str) {
   max_depth 100  // This is the MIME parser's limit too.
 
-  for index, part in message.attachments() {
+  for index, part in attachments.find(message) {
     if part.parts is [forwarded] {
       @add_attachments(forwarded, label)
       continue

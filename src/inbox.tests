@@ -35,6 +35,73 @@ test "a log can be the whole message, with no name" {
   expect inbox_of([headers + codec.base64(good_log())]).sources() == ["attachment 1 in message 1"]
 }
 
+// Returns a part that has no file name, and no content type unless `headers` has one.
+fn bare_part(bytes: [u8], headers: Str = "") -> Text {
+  "{headers}Content-Transfer-Encoding: base64\n\n{codec.base64(bytes)}\n"
+}
+
+fn alternatives(parts: [Text]) -> Text {
+  "Content-Type: multipart/alternative; boundary=alt\n\n"
+    + parts.map(part => "--alt\n{part}").join("")
+    + "--alt--\n"
+}
+
+test "a log that's labeled as text is found, in its place" {
+  part = each(
+    bare_part(good_log()),
+    bare_part(good_log(), "Content-Type: text/plain\n"),
+    bare_part(good_log(), "Content-Type: text/html\n"),
+    bare_part(good_log(), "Content-Type: text/plain; charset=utf-16\n"),
+    bare_part(good_log(), "Content-Type: nonsense\n"),
+    "Content-Transfer-Encoding: quoted-printable\n\n"
+      + good_log().map(byte => "={byte.hex(2)}").join("")
+      + "=\n",
+    alternatives([bare_part(good_log()), "\nText\n"]),
+    "Content-Type: message/rfc822\n\n" + bare_part(good_log()),
+  )
+
+  inbox = inbox_of([email("a", [part, good_part("b.slog")]), part])
+  expect inbox.sources() == [
+    "attachment 1 in message 1 <a@site>",
+    "b.slog in message 1 <a@site>",
+    "attachment 1 in message 2",
+  ]
+
+  expect inbox.skipped == []
+}
+
+test "a damaged log that's labeled as text is named" {
+  part = each(
+    bare_part(good_log()[..12]),
+    bare_part(good_log()[2..]),
+    bare_part(good_log()).replace("U0xP", "U0*P"),
+    bare_part(good_log()).replace("base64", "base-64"),
+  )
+
+  inbox = inbox_of([email("a", [good_part("a.slog"), part])])
+  expect inbox.sources() == ["a.slog in message 1 <a@site>"]
+  expect inbox.skipped is [:undecodable("attachment 2 in message 1 <a@site>", _)]
+}
+
+test "text isn't taken for a damaged log" {
+  part = each(
+    bare_part("SLOG upload\r\n\tfrom pompe n°7\u{c}\u{1b}[0m"),
+    bare_part([0xff, 0xfe, 'h', 0, 'i', 0], "Content-Type: text/plain; charset=utf-16\n"),
+    bare_part([]),
+    "Content-Transfer-Encoding: quoted-printable\n\nsloppy =Z\n",
+    alternatives(["\nText\n", "Content-Type: text/html\n\n<p>Text\n"]),
+  )
+
+  inbox = inbox_of([email("a", [part, good_part("a.slog")])])
+  expect inbox.sources() == ["a.slog in message 1 <a@site>"]
+  expect inbox.skipped == []
+}
+
+test "a log that's both text and an attachment is used once" {
+  part = bare_part(good_log(), "Content-Disposition: inline; filename=a.slog\n")
+  expect inbox_of([email("a", [part])]).sources() == ["a.slog in message 1 <a@site>"]
+}
+
 test "a bad attachment is named with its message, and the others are still decoded" {
   bad_base64 = attachment("c.slog", "abc").replace("YWJj", "YW*j")
   inbox = inbox_of([
@@ -74,6 +141,12 @@ test "messages that nest without end are reported" {
   layer = "Content-Type: message/rfc822\nContent-Transfer-Encoding: {encoding}\n\n"
   expect inbox_of([layer.repeat(300)]).skipped.last()
     == :malformed("message 1", "attached messages nest too deeply")
+}
+
+test "parts that nest without end are reported" {
+  layers = List.filled_by(300, i => "Content-Type: multipart/mixed; boundary=b{i}x\n\n--b{i}x\n")
+  inbox = inbox_of([layers.join("") + good_part("a.slog")])
+  expect inbox.uploads.is_empty() and inbox.skipped.first() is some(:malformed("message 1", _))
 }
 
 test "a message that's cut short is reported, and its whole logs are used" {

@@ -41,6 +41,11 @@ pub data Error { damage: Damage, offset: Size }
 const magic = "SLOG"
 const version = 1
 
+// Whether `bytes` begin as a log does, whatever follows.
+pub fn has_signature(bytes: [u8]) -> Bool {
+  bytes.starts_with(magic) and bytes.get(magic.size) == version
+}
+
 // Decodes a whole log, or fails at its first fault.
 pub fn decode(bytes: [u8]) -> SensorLog {
   if not bytes.starts_with(magic) { fail Error { damage: :not_a_log, offset: 0 } }
