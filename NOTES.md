@@ -36,7 +36,8 @@
 - A forwarded message is opened, to a depth of about 100, and its logs count as the outer message's.
 - A malformed message is reported, and any whole logs in it are still used.
 - A message with no attachment is listed, and doesn't change the exit code.
-- A message is named by its position from 1, and its Message-ID or else its subject.
+- A message is named by its position from 1, and its Message-ID or else its subject. A mail
+  server's own first message isn't counted or listed, unless it's malformed or has an attachment.
 - A log with no samples is valid, and adds nothing. One with a time after the year 9999 is refused.
 - In the CSV, a name that a spreadsheet could run as a formula, such as `=A1` or `+5V`, gets a `'`
   before it.

@@ -36,16 +36,19 @@ pub fn Inbox.new() -> Inbox { Inbox {} }
 
 // Adds the mailbox's next message.
 pub fn Inbox.add(edit self, message: mbox.Message) {
-  if @message_count == 0 and message.is_folder_data() { return }
-  @message_count += 1
-
-  label = message_label(@message_count, mime.Headers.parse(message.bytes))
+  label = message_label(@message_count + 1, mime.Headers.parse(message.bytes))
   entries_before = @uploads.size + @skipped.size
   @add_message(message.bytes, label) catch TooDeep {} {
     @skipped.push(:malformed(label, "attached messages nest too deeply"))
   }
 
-  if @uploads.size + @skipped.size == entries_before { @skipped.push(:no_attachment(label)) }
+  if @uploads.size + @skipped.size == entries_before {
+    // A real upload can have the header that marks a server's own message, so this comes last.
+    if @message_count == 0 and message.is_folder_data() { return }
+    @skipped.push(:no_attachment(label))
+  }
+
+  @message_count += 1
 }
 
 // The logs in a malformed message are still tried, since each has its own checksum.

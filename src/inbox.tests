@@ -178,3 +178,9 @@ test "a later message with the same headers is ordinary mail" {
   expect inbox.skipped
     == [:no_attachment("message 1 <a@site>"), :no_attachment("message 3 <c@site>")]
 }
+
+test "so is a first one that has an attachment" {
+  inbox = inbox_of([folder_headers + email("a", [good_part("a.slog")]), email("b", [])])
+  expect inbox.sources() == ["a.slog in message 1 <a@site>"]
+  expect inbox.skipped == [:no_attachment("message 2 <b@site>")]
+}
