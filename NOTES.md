@@ -35,6 +35,8 @@
   has a control character other than white space or escape, or has an unknown transfer encoding.
 - A forwarded message is opened, to a depth of about 100, and its logs count as the outer message's.
 - A malformed message is reported, and any whole logs in it are still used.
+- A message is malformed too if a From line and a Content- header follow its parts, or are in its
+  only part, since it may have swallowed the next message. That one's logs aren't used.
 - A message with no attachment is listed, and doesn't change the exit code.
 - A message is named by its position from 1, and its Message-ID or else its subject. A mail
   server's own first message isn't counted or listed, unless it's malformed or has an attachment.

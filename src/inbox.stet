@@ -55,7 +55,19 @@ pub fn Inbox.add(edit self, message: mbox.Message) {
 fn Inbox.add_message(edit self, bytes: [u8], label: Str) {
   (root, problems) = mime.parse(bytes, limits)
   for problem in problems { @skipped.push(:malformed(label, "{problem}")) }
+  if runs_on(root, bytes) {
+    @skipped.push(:malformed(label, "another message seems to be in it"))
+  }
+
   @add_attachments(root, label)
+}
+
+// The mailbox's reader takes the next message for more of this one if its From line has an unknown
+// form, or if this one's Content-Length covers it. No MIME part has its attachments then.
+fn runs_on(message: mime.Part, bytes: [u8]) -> Bool {
+  after_parts = bytes[(message.parts.last()?.end else 0)..]
+  (_, next_message) = after_parts.cut_bytes("\nFrom ")
+  next_message is some(text) and text.lower_ascii().contains("\ncontent-")
 }
 
 fn Inbox.add_attachments(edit self, message: mime.Part, label: Str) {

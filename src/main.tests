@@ -137,6 +137,37 @@ test "a malformed message is a failure, and one with no attachment isn't" with s
   })
 }
 
+test "a message that the one before it swallows isn't lost silently" with scenarios {
+  (headers, some(body)) = each(email("a", []), "Message-ID: <a@site>\n\nText\n").cut_text("\n\n")
+    else panic("both have a body")
+  upload = Recording { samples: [(0, [1])] }.mailed("b")
+  both = "{body}\nFrom monitor@site Thu Jan  7 08:00:00 2027\n{upload}"
+  message = each(
+    "{headers}\n\n{body}\nFrom root\n{upload}",
+    "{headers}\nContent-Length: {both.size}\n\n{both}",
+  )
+
+  with_mailbox([message], () => {
+    expect run_command("in") == CommandResult {
+      exit_code: 1,
+      stdout: header,
+      stderr: "malformed: message 1 <a@site>: another message seems to be in it\n",
+    }
+  })
+}
+
+test "a line that begins with From doesn't make a message malformed" with scenarios {
+  messages = [
+    email("a", ["\nFrom pump 7\n", attachment("a.slog", Recording { samples: [] }.encode())]),
+    "Content-Type: text/plain\n\nFrom pump 7\n",
+  ]
+
+  with_mailbox(messages, () => {
+    expect run_command("in")
+      == CommandResult { stdout: header, stderr: "no attachment: message 2\n" }
+  })
+}
+
 test "names can't break a row, run as a formula or merge" with scenarios {
   recording = Recording { device: "a,\"b\"", channels: ["'=1+1", "=1+1"], samples: [(0, [1, -2])] }
   with_mailbox([recording.mailed("a")], () => {
