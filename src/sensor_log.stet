@@ -21,6 +21,7 @@ pub type SensorLog {
 }
   claim @times.sorted((a, b) => a < b)
   claim every channel in @channels { channel.values.size == @times.size }
+  claim @channels.all_distinct(channel => channel.name)
 
 pub table Damage   | message: Str {
   not_a_log        | "it isn't a sensor log"
@@ -48,6 +49,11 @@ pub fn has_signature(bytes: [u8]) -> Bool {
 
 // Decodes a whole log, or fails at its first fault.
 pub fn decode(bytes: [u8]) -> SensorLog {
+  // A log is only accepted if it ends with the checksum of all its other bytes.
+  claim if succeeds {
+    bytes.size >= 4 and bytes.le32(bytes.size - 4) == crc.crc32(0, bytes[..bytes.size - 4])
+  }
+
   if not bytes.starts_with(magic) { fail Error { damage: :not_a_log, offset: 0 } }
   var input = Input { bytes, field_start: 0, position: magic.size }
   if input.number() != version { fail input.error(:unknown_version) }
@@ -113,6 +119,8 @@ fn Input.channels(edit self) -> List<Channel> {
     every channel in result { channel.values.is_empty() }
   }
 
+  claim if succeeds { result.all_distinct(channel => channel.name) }
+
   var names = Set<Text>()
   for _ in 0..@number() {
     name = @name()
@@ -128,6 +136,8 @@ fn Input.add_readings(edit self, edit channels: [Channel]) {
   claim if succeeds {
     every i in 0..channels.size { channels[i].values.size == (old channels)[i].values.size + 1 }
   }
+
+  claim every i in 0..channels.size { channels[i].name == (old channels)[i].name }
 
   for edit channel in channels { channel.values.push(leb128.from_zigzag(@number())) }
 }
