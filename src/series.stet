@@ -1,4 +1,6 @@
 // Sorts the uploads' readings into one series for each device and channel.
+part proofs/series
+
 import ./coverage { Seam, Span }
 import ./inbox { Upload }
 import ./sensor_log { SensorLog }
@@ -30,16 +32,27 @@ pub fn assemble(uploads: [Upload]) -> List<Series> {
     }
   }
 
-  claim every series in result {
-    any entry in uploads { has_samples(entry.log, series.device, series.channel) }
-  }
+  claim every series in result { is_sampled(series, uploads) }
+
+  // Each has the readings of its own device and channel, from all the uploads.
+  claim every series in result { has_right_readings(series, uploads) }
 
   columns = columns_by_name(uploads)
   columns.keys().sorted().map(((device, channel)) => {
-    own_columns = columns[(device, channel)]
-    Stitched { readings, conflicts } = stitch.stitch(received(uploads, own_columns))
-    Series { device, channel, readings, conflicts, seams: seams(uploads, own_columns) }
+    series_of(uploads, device, channel, columns[(device, channel)])
   })
+}
+
+fn series_of(uploads: [Upload], device: Str, channel: Str, columns: [Column]) -> Series {
+  proved require columns.size > 0 and are_all_columns(columns, uploads, device, channel)
+
+  claim result.device == device and result.channel == channel
+  claim is_sampled(result, uploads)
+  claim has_right_readings(result, uploads)
+
+  prove has_samples(uploads[columns[0].upload].log, device, channel)
+  Stitched { readings, conflicts } = stitch.stitch(received(uploads, columns))
+  Series { device, channel, readings, conflicts, seams: seams(uploads, columns) }
 }
 
 // Each list is in the uploads' order.
@@ -87,10 +100,31 @@ fn columns_by_name(uploads: [Upload]) -> Map<Names, List<Column>> {
 }
 
 fn received(uploads: [Upload], columns: [Column]) -> List<Received> {
+  proved require every column in columns {
+    column.upload < uploads.size and column.channel < uploads[column.upload].log.channels.size
+  }
+
+  claim every one in result {
+    any column in columns { is_from(one, column, uploads) }
+  }
+
+  claim every column in columns { has_all_of(result, column, uploads) }
+
   var found = List<Received>()
-  for column in columns {
+  for at, column in columns {
+    invariant every k in 0..at { has_all_of(found, columns[k], uploads) }
+
     log = uploads[column.upload].log
     for i, value in log.channels[column.channel].values {
+      invariant every k in 0..at { has_all_of(found, columns[k], uploads) }
+      invariant every j in 0..i {
+        found.has(Received {
+          time: log.times[j],
+          value: log.channels[column.channel].values[j],
+          upload: column.upload,
+        })
+      }
+
       found.push(Received { time: log.times[i], value, upload: column.upload })
     }
   }
@@ -116,25 +150,56 @@ spec fn has_samples(log: SensorLog, device: Str, channel: Str) -> Bool {
     and any named in log.channels { named.name == channel }
 }
 
-spec fn is_column(column: Column, uploads: [Upload], device: Str, channel: Str) -> Bool {
-  if column.upload >= uploads.size { return false }
-  log = uploads[column.upload].log
-  log.device == device
-    and log.times.size > 0
-    and column.channel < log.channels.size
-    and log.channels[column.channel].name == channel
+spec fn is_sampled(series: Series, uploads: [Upload]) -> Bool {
+  opaque
+  any entry in uploads { has_samples(entry.log, series.device, series.channel) }
 }
 
-spec fn is_filed(
-  columns: Map<Names, List<Column>>,
-  uploads: [Upload],
-  upload: Int,
-  channel: Int,
-) -> Bool {
-  if not (0 <= upload < uploads.size) { return false }
-  log = uploads[upload].log
-  if not (0 <= channel < log.channels.size) { return false }
-  log.times.size == 0
-    or columns.get((log.device, log.channels[channel].name)) is some(own)
-      and any column in own { column.upload == upload and column.channel == channel }
+spec fn has_right_readings(series: Series, uploads: [Upload]) -> Bool {
+  opaque
+  stitch.is_rising(series.readings)
+    and makes_nothing_up(series, uploads)
+    and loses_nothing(series, uploads)
+}
+
+// Each reading, and each copy in a conflict, is in a log. A conflict's copies really differ.
+spec fn makes_nothing_up(series: Series, uploads: [Upload]) -> Bool {
+  (every reading in series.readings {
+    any entry in uploads { is_logged(entry.log, series, reading.time, reading.value) }
+  })
+    and every conflict in series.conflicts {
+      (every one in conflict.copies {
+        one.time == conflict.time
+          and one.upload < uploads.size
+          and is_logged(uploads[one.upload].log, series, one.time, one.value)
+      }) and any one in conflict.copies { one.value != conflict.copies[0].value }
+    }
+}
+
+spec fn is_logged(log: SensorLog, series: Series, time: Int, value: Int) -> Bool {
+  log.device == series.device and any named in log.channels {
+    named.name == series.channel
+      and any i in 0..log.times.size { log.times[i] == time and named.values[i] == value }
+  }
+}
+
+spec fn loses_nothing(series: Series, uploads: [Upload]) -> Bool {
+  every upload, entry in uploads {
+    every named in entry.log.channels {
+      if entry.log.device == series.device and named.name == series.channel {
+        every i, time in entry.log.times {
+          is_respected(Received { time, value: named.values[i], upload }, series)
+        }
+      }
+    }
+  }
+}
+
+// The series has this copy's value at its time, or else has nothing there and lists it in a
+// conflict.
+spec fn is_respected(one: Received, series: Series) -> Bool {
+  stitch.is_accounted_for(one, series.readings, series.conflicts)
+    and every reading in series.readings {
+      if reading.time == one.time { reading.value == one.value }
+    }
 }

@@ -70,7 +70,7 @@ fn end_of_run(by_time: [Received], start: Size) -> Size {
   end
 }
 
-spec fn is_rising(readings: [Reading]) -> Bool {
+pub spec fn is_rising(readings: [Reading]) -> Bool {
   every j in 0..readings.size {
     every i in 0..j { readings[i].time < readings[j].time }
   }
@@ -82,7 +82,7 @@ spec fn is_agreed(reading: Reading, received: [Received]) -> Bool {
   }
 }
 
-spec fn is_accounted_for(one: Received, readings: [Reading], conflicts: [Conflict]) -> Bool {
+pub spec fn is_accounted_for(one: Received, readings: [Reading], conflicts: [Conflict]) -> Bool {
   (any reading in readings { reading.time == one.time })
     or any conflict in conflicts { conflict.copies.has(one) }
 }
