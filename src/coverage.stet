@@ -63,7 +63,7 @@ fn seam_between(before: Span, after: Span) -> Seam? {
 // Whether more than one and a half intervals pass between the end of `span` and `time`.
 spec fn is_overdue(span: Span, time: Int) -> Bool { 2 * (time - span.last) > 3 * span.interval }
 
-spec fn is_real(seam: Seam, spans: [Span]) -> Bool {
+pub spec fn is_real(seam: Seam, spans: [Span]) -> Bool {
   any j in 0..spans.size {
     any i in 0..j { is_between(seam, spans[i], spans[j]) }
   }
@@ -79,19 +79,19 @@ spec fn is_between(seam: Seam, a: Span, b: Span) -> Bool {
 }
 
 // Whether the upload that ended last before `spans[j]` began was overdue by then.
-spec fn follows_gap(spans: [Span], j: Int) -> Bool {
+pub spec fn follows_gap(spans: [Span], j: Int) -> Bool {
   0 < j < spans.size and every i in 0..j {
     is_overdue(spans[i], spans[j].first) or any k in 0..j { spans[k].last > spans[i].last }
   }
 }
 
-spec fn lists_gap_before(seams: [Seam], span: Span) -> Bool {
+pub spec fn lists_gap_before(seams: [Seam], span: Span) -> Bool {
   any seam in seams {
     seam.kind == :gap and seam.later == span.upload and seam.end == span.first
   }
 }
 
-spec fn lists_shared_time(seams: [Seam], a: Span, b: Span) -> Bool {
+pub spec fn lists_shared_time(seams: [Seam], a: Span, b: Span) -> Bool {
   (start, end) = (max(a.first, b.first), min(a.last, b.last))
   start > end or any seam in seams {
     seam.kind == :overlap and seam.start <= start and end <= seam.end

@@ -37,6 +37,9 @@ pub fn assemble(uploads: [Upload]) -> List<Series> {
   // Each has the readings of its own device and channel, from all the uploads.
   claim every series in result { has_right_readings(series, uploads) }
 
+  // Each has the gaps and overlaps between the uploads that have its device and channel.
+  claim every series in result { has_right_seams(series, uploads) }
+
   columns = columns_by_name(uploads)
   columns.keys().sorted().map(((device, channel)) => {
     series_of(uploads, device, channel, columns[(device, channel)])
@@ -49,10 +52,18 @@ fn series_of(uploads: [Upload], device: Str, channel: Str, columns: [Column]) ->
   claim result.device == device and result.channel == channel
   claim is_sampled(result, uploads)
   claim has_right_readings(result, uploads)
+  claim has_right_seams(result, uploads)
 
   prove has_samples(uploads[columns[0].upload].log, device, channel)
-  Stitched { readings, conflicts } = stitch.stitch(received(uploads, columns))
-  Series { device, channel, readings, conflicts, seams: seams(uploads, columns) }
+  copies = received(uploads, columns)
+  Stitched { readings, conflicts } = stitch.stitch(copies)
+  spans = spans_of(uploads, columns)
+  series = Series { device, channel, readings, conflicts, seams: coverage.find_seams(spans) }
+
+  proof nothing_is_lost(series, copies, columns, uploads)
+  prove are_all_spans(spans, uploads, device, channel)
+  proof seams_carry_over(series, spans, uploads)
+  series
 }
 
 // Each list is in the uploads' order.
@@ -133,7 +144,22 @@ fn received(uploads: [Upload], columns: [Column]) -> List<Received> {
 }
 
 // Mail can arrive late, so uploads are compared in the order of their readings.
-fn seams(uploads: [Upload], columns: [Column]) -> List<Seam> {
+fn spans_of(uploads: [Upload], columns: [Column]) -> List<Span> {
+  proved require every column in columns {
+    column.upload < uploads.size and uploads[column.upload].log.times.size > 0
+  }
+
+  proved require columns.all_distinct(column => column.upload)
+
+  claim result.sorted((a, b) => a.first < b.first) and result.all_distinct(span => span.upload)
+  claim every span in result {
+    is_span(span, uploads) and any column in columns { column.upload == span.upload }
+  }
+
+  claim every column in columns {
+    any span in result { span.upload == column.upload }
+  }
+
   var spans = columns.map(column => {
     log = uploads[column.upload].log
     last = log.times[log.times.size - 1]
@@ -141,7 +167,7 @@ fn seams(uploads: [Upload], columns: [Column]) -> List<Seam> {
   })
 
   spans.sort_by_int(span => span.first)
-  coverage.find_seams(spans)
+  spans
 }
 
 spec fn has_samples(log: SensorLog, device: Str, channel: Str) -> Bool {
@@ -202,4 +228,92 @@ spec fn is_respected(one: Received, series: Series) -> Bool {
     and every reading in series.readings {
       if reading.time == one.time { reading.value == one.value }
     }
+}
+
+spec fn has_right_seams(series: Series, uploads: [Upload]) -> Bool {
+  opaque
+  (every seam in series.seams { is_real(seam, series, uploads) })
+    and gaps_are_empty(series, uploads)
+    and lists_every_gap(series, uploads)
+    and lists_every_overlap(series, uploads)
+}
+
+spec fn feeds(log: SensorLog, series: Series) -> Bool {
+  has_samples(log, series.device, series.channel)
+}
+
+spec fn first_time(log: SensorLog) -> Int { log.times.first() else 0 }
+
+spec fn last_time(log: SensorLog) -> Int { log.times.last() else 0 }
+
+// Whether more than one and a half of the log's own intervals pass between its end and `time`.
+spec fn is_overdue(log: SensorLog, time: Int) -> Bool {
+  2 * (time - last_time(log)) > 3 * log.interval
+}
+
+// The seam is between two different uploads of this series, and has the span that their logs give.
+spec fn is_real(seam: Seam, series: Series, uploads: [Upload]) -> Bool {
+  if seam.earlier >= uploads.size or seam.later >= uploads.size { return false }
+  a = uploads[seam.earlier].log
+  b = uploads[seam.later].log
+  seam.earlier != seam.later
+    and feeds(a, series)
+    and feeds(b, series)
+    and first_time(a) <= first_time(b)
+    and match seam.kind {
+      :gap => seam.start == last_time(a) and seam.end == first_time(b) and is_overdue(a, seam.end)
+      :overlap => seam.start == first_time(b)
+        and seam.end == min(last_time(a), last_time(b))
+        and seam.start <= seam.end
+    }
+}
+
+spec fn gaps_are_empty(series: Series, uploads: [Upload]) -> Bool {
+  every seam in series.seams {
+    every entry in uploads {
+      if seam.kind == :gap and feeds(entry.log, series) {
+        every time in entry.log.times { time <= seam.start or seam.end <= time }
+      }
+    }
+  }
+}
+
+spec fn lists_every_gap(series: Series, uploads: [Upload]) -> Bool {
+  every entry in uploads {
+    if feeds(entry.log, series) and ends_silence(first_time(entry.log), series, uploads) {
+      any seam in series.seams { seam.kind == :gap and seam.end == first_time(entry.log) }
+    }
+  }
+}
+
+// Whether some uploads began before `time`, and those of them that ended last were overdue by then.
+spec fn ends_silence(time: Int, series: Series, uploads: [Upload]) -> Bool {
+  (any entry in uploads { began_before(entry.log, time, series) }) and every entry in uploads {
+    if began_before(entry.log, time, series) {
+      is_overdue(entry.log, time) or any other in uploads {
+        began_before(other.log, time, series) and last_time(other.log) > last_time(entry.log)
+      }
+    }
+  }
+}
+
+spec fn began_before(log: SensorLog, time: Int, series: Series) -> Bool {
+  feeds(log, series) and first_time(log) < time
+}
+
+spec fn lists_every_overlap(series: Series, uploads: [Upload]) -> Bool {
+  every j in 0..uploads.size {
+    every i in 0..j { lists_shared_time(series, uploads[i].log, uploads[j].log) }
+  }
+}
+
+spec fn lists_shared_time(series: Series, a: SensorLog, b: SensorLog) -> Bool {
+  (start, end) = (max(first_time(a), first_time(b)), min(last_time(a), last_time(b)))
+  if feeds(a, series) and feeds(b, series) and start <= end {
+    any seam in series.seams {
+      seam.kind == :overlap and seam.start <= start and end <= seam.end
+    }
+  } else {
+    true
+  }
 }
