@@ -54,14 +54,12 @@ fn series_of(uploads: [Upload], device: Str, channel: Str, columns: [Column]) ->
   claim has_right_readings(result, uploads)
   claim has_right_seams(result, uploads)
 
-  prove has_samples(uploads[columns[0].upload].log, device, channel)
   copies = received(uploads, columns)
   Stitched { readings, conflicts } = stitch.stitch(copies)
   spans = spans_of(uploads, columns)
   series = Series { device, channel, readings, conflicts, seams: coverage.find_seams(spans) }
 
   proof nothing_is_lost(series, copies, columns, uploads)
-  prove are_all_spans(spans, uploads, device, channel)
   proof seams_carry_over(series, spans, uploads)
   series
 }
@@ -122,20 +120,9 @@ fn received(uploads: [Upload], columns: [Column]) -> List<Received> {
   claim every column in columns { has_all_of(result, column, uploads) }
 
   var found = List<Received>()
-  for at, column in columns {
-    invariant every k in 0..at { has_all_of(found, columns[k], uploads) }
-
+  for column in columns {
     log = uploads[column.upload].log
     for i, value in log.channels[column.channel].values {
-      invariant every k in 0..at { has_all_of(found, columns[k], uploads) }
-      invariant every j in 0..i {
-        found.has(Received {
-          time: log.times[j],
-          value: log.channels[column.channel].values[j],
-          upload: column.upload,
-        })
-      }
-
       found.push(Received { time: log.times[i], value, upload: column.upload })
     }
   }

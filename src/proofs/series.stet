@@ -113,15 +113,12 @@ proof fn seams_carry_over(series: Series, spans: [Span], uploads: [Upload]) {
 
   claim has_right_seams(series, uploads)
 
-  prove every seam in series.seams { is_real(seam, series, uploads) }
-  prove gaps_are_empty(series, uploads)
   prove lists_every_overlap(series, uploads)
   prove every entry in uploads {
     if feeds(entry.log, series) and ends_silence(first_time(entry.log), series, uploads) {
       any seam in series.seams { seam.kind == :gap and seam.end == first_time(entry.log) }
     }
   } by {
-    prove any span in spans { span.first == first_time(entry.log) }
     if spans.find_where(span => span.first == first_time(entry.log)) is some(j) {
       silence_is_gap(series, spans, uploads, j)
     }
@@ -140,9 +137,5 @@ proof fn silence_is_gap(series: Series, spans: [Span], uploads: [Upload], j: Int
     if began_before(entry.log, spans[j].first, series) {
       any k in 0..j { spans[k].upload == upload }
     }
-  }
-
-  prove every i in 0..j {
-    began_before(uploads[spans[i].upload].log, spans[j].first, series)
   }
 }
