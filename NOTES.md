@@ -20,6 +20,7 @@
 5. No reading is lost or made up: each decoded one is in the CSV or in a reported conflict.
 6. Every gap and overlap between consecutive emails is listed with its span.
 7. An attachment that can't be decoded is named with its message, and none of it gets into a series.
+8. If the CSV or the report is cut short, the exit code says so.
 
 ## Other rules
 - A reading is identified by its device, channel and millisecond. Two in one log at the same time
@@ -33,6 +34,7 @@
 - Every attachment is tried as a log, whatever its name or type, so a logo is named as undecodable.
 - A part that's labeled as text, or has no type, is an attachment too if it begins as a log does,
   has a control character other than white space or escape, or has an unknown transfer encoding.
+  Base64 that's pasted into a message's text isn't searched for logs.
 - A forwarded message is opened, to a depth of about 100, and its logs count as the outer message's.
 - A malformed message is reported, and any whole logs in it are still used.
 - A message is malformed too if a From line and a Content- header follow its parts, or are in its

@@ -55,18 +55,33 @@ written as 0, 1, 2 and 3.
 - A decoded varint takes one to ten bytes, and encoding its value gives back those bytes. Every
   valid varint is accepted. One is called truncated exactly when the input ends inside it, short of
   ten bytes.
-- No bytes can crash the log decoder, and a decoded log's timestamps never decrease.
-- Given the copies of one channel's readings, stitching keeps no reading twice, makes none up, and
-  keeps only those that match every copy. Every other copy is in a conflict, and each conflict has
-  copies that really differ.
-- Given the time spans of one channel's uploads, each gap and overlap that's found has the right
-  start and end, and no upload has a sample inside a gap. No gap is missed, and all the time that
-  any two uploads share is inside an overlap.
+- No bytes can crash the log decoder. A decoded log's timestamps never decrease, its channels' names
+  differ, and its checksum matches.
+
+These hold for any list of decoded logs. They stop at the series in memory, before any is printed.
+
+- There's exactly one series for each device and channel that has a sample, in order of their names.
+- A series is in order of time, and has no reading twice. Each of its readings is in a log of its
+  own device and channel, and matches every copy there.
+- Every reading of every log is in its series or in a conflict. A conflict's copies are in the logs
+  that it names, and really differ.
+- Each gap and overlap is between two different uploads of its series, and has the start and end
+  that their samples give. A gap is longer than one and a half of the earlier log's own intervals,
+  and no upload of that series has a sample inside it.
+- All the time that two uploads of a series share is inside an overlap. A gap is listed wherever an
+  upload begins after all that began earlier have ended, and those that ended last are overdue.
+
+One rule is proved of the command itself: if it's told that a write of the CSV or of a line of the
+report failed, it returns the exit code 3.
 
 ## What's only tested
 
-- Reading the mailbox, finding its attachments, and naming those that can't be decoded.
-- That a log's fields are read as the table says, and that damaged logs are refused.
-- Gathering each channel's copies and time spans from the logs.
-- The CSV, the report and the exit code. These are compared with a slow model on generated
-  mailboxes. The CSV, gaps and overlaps are also checked on a large mailbox that Python writes.
+- Reading the mailbox, finding its attachments, telling them from text, and naming those that can't
+  be decoded. So it's only tested that every good log reaches the list that the proofs begin with.
+- That a log's fields are read as the table says, that valid logs are accepted, and that each kind
+  of damage is refused and named.
+- Which upload a gap or an overlap names when several could be, the interval that counts when
+  several end together, and that nothing is listed twice.
+- Printing the CSV and the report, and the exit codes 0 to 2. These are compared with a slow model
+  on generated mailboxes, which mix sampling intervals, several logs in a message and damaged logs.
+  The built program is also run on a large mailbox that Python writes, and on a full disk.
