@@ -156,6 +156,26 @@ test "a message that the one before it swallows isn't lost silently" with scenar
   })
 }
 
+test "a log that's outside its message's attachments isn't lost silently" with scenarios {
+  first = email("a", [attachment("a.slog", Recording { samples: [] }.encode())])
+  upload = Recording { samples: [(0, [1])] }.mailed("b")
+  input = each(
+    mailbox([first]) + "\u{feff}" + mailbox([upload]),  // a second export, with a byte-order mark
+    mailbox([first]) + upload,  // a saved message, with no From line
+    mailbox(["Message-ID: <a@site>\n\nText"]).trim() + mailbox([upload]),  // an interrupted write
+    mailbox(["Message-ID: <a@site>\n\nThis is a copy of the message.\n\n{upload}"]),  // a bounce
+    mailbox(["Message-ID: <a@site>\nContent-Type: message/rfc822\n\n{first}\nFrom root\n{upload}"]),
+  )
+
+  with_mailbox([], () => {
+    expect run_command("-", input) == CommandResult {
+      exit_code: 1,
+      stdout: header,
+      stderr: "malformed: message 1 <a@site>: it has a log that isn't in an attachment\n",
+    }
+  })
+}
+
 test "a line that begins with From doesn't make a message malformed" with scenarios {
   messages = [
     email("a", ["\nFrom pump 7\n", attachment("a.slog", Recording { samples: [] }.encode())]),
