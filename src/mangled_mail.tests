@@ -1,0 +1,112 @@
+// Damages the mail around logs, and checks that no log is lost without a word.
+import codec
+import extra/mbox
+import ./inbox { Inbox }
+import ./monitor { Recording, attachment, email, mailbox }
+
+type Encoding = base64 | quoted_printable | uuencode | binary
+type Wrapper = multipart | forwarded
+
+// How a log is mailed. With `is_pasted`, it's in text and has no headers of its own.
+data Packing { encoding: Encoding, is_pasted: Bool, wrappers: Wrappers }
+type Wrappers = List<Wrapper> where it.size <= 2
+
+type Slip = drop_line | join_next_line | add_blank_line | add_prefix
+
+// Stands for the line that holds a log, which no slip touches.
+const placeholder = "LOG"
+
+fn log_bytes() -> List<u8> { Recording { samples: [(0, [7])] }.encode() }
+
+fn uuencoded_line(bytes: [u8]) -> List<u8> {
+  digits = "ABCDEFGHIJKLMNOPQRSTUVWXYZabcdefghijklmnopqrstuvwxyz0123456789+/"
+  concat([
+    [u8(32 + bytes.size)],
+    codec.base64(bytes).bytes.map(c => u8(32 + (digits.find(c) else 0))),
+  ])
+}
+
+fn Encoding.line(self) -> List<u8> {
+  match self {
+    :base64 => codec.base64(log_bytes()).bytes
+    :quoted_printable => concat(["SLOG", log_bytes()[4..].map(b => "={b.hex(2)}").join(""), "="])
+    :uuencode => uuencoded_line(log_bytes())
+    :binary => log_bytes()
+  }
+}
+
+fn Packing.message(self, id: Str) -> Text {
+  line = "{placeholder} {id}\n"
+  body = if @encoding is :uuencode { "begin 644 a.slog\n{line}`\nend\n" } else { line }
+  var text = if @is_pasted {
+    "Subject: readings\n\nHere they are.\n{body}"
+  } else {
+    name = @encoding.name.replace("_", "-")
+    "Content-Type: application/octet-stream\nContent-Transfer-Encoding: {name}\n\n{body}"
+  }
+
+  for depth, wrapper in @wrappers {
+    text = match wrapper {
+      :multipart => email("{id}{depth}", [text])
+      :forwarded => "Content-Type: message/rfc822\n\n{text}"
+    }
+  }
+
+  text
+}
+
+fn Slip.apply(self, line: Str) -> Text {
+  match self {
+    :drop_line => ""
+    :join_next_line => line
+    :add_blank_line => "\n{line}\n"
+    :add_prefix => "\u{feff}{line}\n"
+  }
+}
+
+// Replaces each placeholder with its log, which needn't be text.
+fn with_logs(text: Str, a: Encoding, b: Encoding) -> List<u8> {
+  text.bytes.replace("{placeholder} a", a.line()).replace("{placeholder} b", b.line())
+}
+
+fn inbox_of(file: [u8]) -> Inbox {
+  var inbox = Inbox.new()
+  for message in mbox.parse(file) { inbox.add(message) }
+  inbox
+}
+
+fn expect_used_or_reported(file: [u8], log_count: Int) {
+  inbox = inbox_of(file)
+  expect inbox.uploads.size == log_count or inbox.skipped.any(one => one.is_damage())
+}
+
+test "with no slip, an attached log is used" (encoding: Encoding, outer: Wrapper) {
+  attached = Packing { encoding, is_pasted: false, wrappers: [:multipart, outer] }
+  pasted = Packing { encoding: :uuencode, is_pasted: true, wrappers: [outer] }
+  text = mailbox([attached.message("a"), pasted.message("b")])
+  inbox = inbox_of(with_logs(text, encoding, :uuencode))
+  expect inbox.uploads.size == 2 and inbox.skipped == []
+}
+
+test "after any slip in any line, each log is used or damage is reported" (a: Packing, b: Packing) {
+  lines = mailbox([a.message("a"), b.message("b")]).lines()
+  for slipped in 1..lines.size {
+    if lines[slipped].starts_with(placeholder) { continue }
+    for slip in Slip.all {
+      var text = ""
+      for index, line in lines {
+        text.add(if index == slipped { slip.apply(line) } else { "{line}\n" })
+      }
+
+      expect_used_or_reported(with_logs(text, a.encoding, b.encoding), 2)
+    }
+  }
+}
+
+test "a log in encoded text is used or reported" (encoding: Encoding) {
+  text = concat(["Here they are.\n", encoding.line(), "\n"])
+  (charset, bytes) = each(("utf-8", text), ("utf-16le", text.flat_map(byte => concat([[byte, 0]]))))
+  part = "Content-Type: text/plain; charset={charset}\n"
+    + "Content-Transfer-Encoding: base64\n\n{codec.base64(bytes)}\n"
+  expect_used_or_reported(mailbox([email("a", [attachment("a.slog", log_bytes()), part])]), 2)
+}
