@@ -34,7 +34,9 @@
 - Every attachment is tried as a log, whatever its name or type, so a logo is named as undecodable.
 - A part that's labeled as text, or has no type, is an attachment too if it begins as a log does,
   has a control character other than white space or escape, or has an unknown transfer encoding.
-  Base64 that's pasted into a message's text isn't searched for logs.
+- A log that's outside every attachment, as when it's pasted into text, quoted in a bounce or behind
+  a damaged boundary, isn't used. Its message is reported as malformed. It's known by its first five
+  bytes, as they are or in Base64, quoted-printable or uuencode.
 - A forwarded message is opened, to a depth of about 100, and its logs count as the outer message's.
 - A malformed message is reported, and any whole logs in it are still used.
 - A message is malformed too if a From line and a Content- header follow its parts, or are in its

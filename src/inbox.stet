@@ -73,7 +73,12 @@ fn runs_on(message: mime.Part, bytes: [u8]) -> Bool {
 fn Inbox.add_attachments(edit self, message: mime.Part, label: Str) {
   max_depth 100  // This is the MIME parser's limit too.
 
-  for index, part in attachments.find(message) {
+  found = attachments.find(message)
+  if attachments.has_stray_log(message, found) {
+    @skipped.push(:malformed(label, "it has a log that isn't in an attachment"))
+  }
+
+  for index, part in found {
     if part.parts is [forwarded] {
       @add_attachments(forwarded, label)
       continue

@@ -151,7 +151,8 @@ test "a message that the one before it swallows isn't lost silently" with scenar
     expect run_command("in") == CommandResult {
       exit_code: 1,
       stdout: header,
-      stderr: "malformed: message 1 <a@site>: another message seems to be in it\n",
+      stderr: "malformed: message 1 <a@site>: another message seems to be in it\n"
+        + "malformed: message 1 <a@site>: it has a log that isn't in an attachment\n",
     }
   })
 }
