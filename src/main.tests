@@ -177,6 +177,16 @@ test "a log that's outside its message's attachments isn't lost silently" with s
   })
 }
 
+test "a mailbox that's cut short before an upload's body is reported" with scenarios {
+  rest = each("From moni", "From monitor@site Thu Jan  7 08:00:00 2027\nReceived: by site\n")
+  with_mailbox([], () => {
+    result = run_command("-", mailbox([Recording { samples: [(0, [1])] }.mailed("a")]) + rest)
+    expect result.exit_code == 1
+    expect result.stdout == header + "pump,temp,1970-01-01T00:00:00.000Z,1\n"
+    expect result.stderr.lines().last() == "cut short: the mailbox ends inside a line or a header"
+  })
+}
+
 test "a line that begins with From doesn't make a message malformed" with scenarios {
   messages = [
     email("a", ["\nFrom pump 7\n", attachment("a.slog", Recording { samples: [] }.encode())]),
