@@ -187,6 +187,29 @@ test "a mailbox that's cut short before an upload's body is reported" with scena
   })
 }
 
+test "a mailbox that's cut anywhere but between messages is a failure" with scenarios {
+  recording = Recording { samples: [(0, [1])] }
+  upload =
+    "Received: by site\n" + each(recording.mailed("a"), attachment("a.slog", recording.encode()))
+  line_ending = each("\n", "\r\n")
+  one = mailbox([upload]).replace("\n", line_ending)
+  with_mailbox([], () => {
+    for size in 0..=one.size {
+      // The empty line after a message is optional.
+      is_between = [0, one.size - line_ending.size, one.size].has(size)
+      expect run_command("-", one + one[..size]).exit_code == if is_between { 0 } else { 1 }
+    }
+  })
+}
+
+test "a whole message may have no body" with scenarios {
+  input = mailbox(["Message-ID: <a@site>\n"]).replace("\n", each("\n", "\r\n"))
+  with_mailbox([], () => {
+    expect run_command("-", input)
+      == CommandResult { stdout: header, stderr: "no attachment: message 1 <a@site>\n" }
+  })
+}
+
 test "a line that begins with From doesn't make a message malformed" with scenarios {
   messages = [
     email("a", ["\nFrom pump 7\n", attachment("a.slog", Recording { samples: [] }.encode())]),
