@@ -41,6 +41,8 @@
 - A malformed message is reported, and any whole logs in it are still used.
 - A message is malformed too if a From line and a Content- header follow its parts, or are in its
   only part, since it may have swallowed the next message. That one's logs aren't used.
+- A mailbox is reported as cut short if its last line has no ending, or it stops in a header. A cut
+  between two messages, or after a line of a plain text message, can't be seen.
 - A message with no attachment is listed, and doesn't change the exit code.
 - A message is named by its position from 1, and its Message-ID or else its subject. A mail
   server's own first message isn't counted or listed, unless it's malformed or has an attachment.

@@ -22,7 +22,7 @@ Rows are sorted by device, channel and time. A reading whose copies disagree is 
 | Exit code | Meaning |
 |-|-|
 | 0 | Every reading is in the CSV. There may be gaps and overlaps. |
-| 1 | The CSV was written, but there was a conflict, an undecodable attachment or a malformed message. |
+| 1 | The CSV was written, but there was a conflict, an undecodable attachment or a malformed message, or the mailbox was cut short. |
 | 2 | The command line is wrong, or the mailbox can't be read. |
 | 3 | The CSV or the report couldn't be written in full. |
 

@@ -14,11 +14,12 @@ pub type Skipped =
   | undecodable(source: Text, reason: Text)
   | malformed(message: Text, reason: Text)
   | no_attachment(message: Text)
+  | cut_short
 
 // Whether readings may have been lost, as opposed to there being none.
 pub fn Skipped.is_damage(self) -> Bool {
   match self {
-    :undecodable(_, _) | :malformed(_, _) => true
+    :undecodable(_, _) | :malformed(_, _) | :cut_short => true
     :no_attachment(_) => false
   }
 }
@@ -26,6 +27,7 @@ pub fn Skipped.is_damage(self) -> Bool {
 // Both lists are in the mailbox's order.
 pub type Inbox {
   message_count: Int = 0,
+  last_lacks_body: Bool = false,
   pub readonly uploads: List<Upload> = [],
   pub readonly skipped: List<Skipped> = [],
 }
@@ -36,7 +38,10 @@ pub fn Inbox.new() -> Inbox { Inbox {} }
 
 // Adds the mailbox's next message.
 pub fn Inbox.add(edit self, message: mbox.Message) {
-  label = message_label(@message_count + 1, mime.Headers.parse(message.bytes))
+  headers = mime.Headers.parse(message.bytes)
+  @last_lacks_body = headers.raw.size == message.bytes.size
+
+  label = message_label(@message_count + 1, headers)
   entries_before = @uploads.size + @skipped.size
   @add_message(message.bytes, label) catch TooDeep {} {
     @skipped.push(:malformed(label, "attached messages nest too deeply"))
@@ -49,6 +54,16 @@ pub fn Inbox.add(edit self, message: mbox.Message) {
   }
 
   @message_count += 1
+}
+
+// How many of the mailbox's last bytes `finish` needs.
+pub const ending_size = 3
+
+// Notes whether the mailbox stops partway through a message. Nothing else would show a cut in a
+// From line or a header, since a message needn't have a body.
+pub fn Inbox.finish(edit self, ending: [u8]) {
+  if ending.is_empty() or ending.ends_with("\n\n") or ending.ends_with("\n\r\n") { return }
+  if @last_lacks_body or not ending.ends_with("\n") { @skipped.push(:cut_short) }
 }
 
 // The logs in a malformed message are still tried, since each has its own checksum.

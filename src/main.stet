@@ -6,7 +6,7 @@ import io
 import system
 import unix { Stderr }
 import extra/mbox
-import ./inbox { Inbox }
+import ./inbox { Inbox, ending_size }
 import ./output
 import ./series { Series }
 
@@ -26,8 +26,20 @@ const exit_output_lost: u8 = 3
 fn read_mailbox(path: Path?) -> Inbox {
   var file = io.reader_or_stdin(path), messages = mbox.Reader.new(), inbox = Inbox.new()
   messages.max_message_bytes = system.no_limit
-  while messages.next(() => file.next()) is some(message) { inbox.add(message) }
+  var ending = List<u8>()
+  while messages.next(() => next_chunk(edit file, edit ending)) is some(message) {
+    inbox.add(message)
+  }
+
+  inbox.finish(ending)
   inbox
+}
+
+// Reads more of the file, and keeps the last bytes that have been read in `ending`.
+fn next_chunk(edit file: io.Reader, edit ending: List<u8>) -> List<u8>? {
+  chunk = try file.next()
+  ending = copy concat([ending, chunk.last_items(ending_size)]).last_items(ending_size)
+  chunk
 }
 
 // Returns whether every line was written. `io.print_error` wouldn't say.

@@ -53,6 +53,7 @@ fn skipped_line(skipped: Skipped) -> Text {
     :undecodable(source, reason) => "undecodable: {source}: {reason}"
     :malformed(message, reason) => "malformed: {message}: {reason}"
     :no_attachment(message) => "no attachment: {message}"
+    :cut_short => "cut short: the mailbox ends inside a line or a header"
   }
 }
 

@@ -47,6 +47,7 @@ expect_exit 3 with_full_stderr "$PROGRAM" damaged
 huge_mailbox() {
   cat in
   yes 'A line of text in a very long message.' | head -c 280000000
+  echo
 }
 
 huge_mailbox | expect_exit 0 "$PROGRAM" -
