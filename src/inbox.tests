@@ -143,6 +143,14 @@ test "messages that nest without end are reported" {
     == :malformed("message 1", "attached messages nest too deeply")
 }
 
+test "a log after messages that nest without end is still used" {
+  deep = "Content-Type: message/rfc822\n\n".repeat(300)
+  inbox = inbox_of([email("a", [deep, good_part("a.slog")])])
+  expect inbox.sources() == ["a.slog in message 1 <a@site>"]
+  expect inbox.skipped.last()
+    == :malformed("message 1 <a@site>", "attached messages nest too deeply")
+}
+
 test "parts that nest without end are reported" {
   layers = List.filled_by(300, i => "Content-Type: multipart/mixed; boundary=b{i}x\n\n--b{i}x\n")
   inbox = inbox_of([layers.join("") + good_part("a.slog")])
