@@ -120,6 +120,25 @@ test "a bad attachment is named with its message, and the others are still decod
   ]
 }
 
+table BadPart      | text: Text {
+  not_a_log        | attachment("logo.png", "PNG")
+  bad_base64       | attachment("c.slog", "abc").replace("YWJj", "YW*j")
+  unknown_encoding | bare_part(good_log()).replace("base64", "base-64")
+  pasted_log       | "\n{codec.base64(good_log())}\n"
+  no_boundary      | "Content-Type: multipart/mixed; boundary=none\n\nText\n"
+  deep_parts       | List.filled_by(300, i => "Content-Type: multipart/mixed; boundary=b{i}x\n\n--b{i}x\n").join("")
+  deep_forwards    | "Content-Type: message/rfc822\n\n".repeat(300)
+  deep_encoded     | "Content-Type: message/rfc822\nContent-Transfer-Encoding: quoted-printable\n\n".repeat(300)
+}
+
+test "no bad part keeps a good log beside it from being used" {
+  parts = [good_part("a.slog"), each(BadPart.all).text, good_part("b.slog")]
+  forwarded = "Content-Type: message/rfc822\n\n" + email("inner", parts)
+  inbox = inbox_of([each(email("a", parts), email("a", [forwarded]))])
+  expect inbox.sources() == ["a.slog in message 1 <a@site>", "b.slog in message 1 <a@site>"]
+  expect inbox.skipped.any(one => one.is_damage())
+}
+
 test "a forwarded upload is opened" {
   inner = email("inner", [good_part("a.slog")])
   part = "Content-Type: message/rfc822\n"
