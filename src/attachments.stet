@@ -16,9 +16,8 @@ pub fn find(message: mime.Part) -> List<mime.Part> {
 }
 
 // `Part.body_parts` won't do here, since it keeps just one version from a multipart/alternative.
+// The parser limits the depth.
 fn leaves(part: mime.Part) -> List<mime.Part> {
-  max_depth 200  // The parser stops sooner.
-
   if part.is_multipart { part.parts.flat_map(inner => leaves(inner)) } else { [part] }
 }
 

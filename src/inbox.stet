@@ -33,6 +33,7 @@ pub type Inbox {
 }
 
 const limits = mime.Limits { max_parts: system.no_limit }
+const max_forwards = 100  // This is the MIME parser's limit too.
 
 pub fn Inbox.new() -> Inbox { Inbox {} }
 
@@ -43,9 +44,7 @@ pub fn Inbox.add(edit self, message: mbox.Message) {
 
   label = message_label(@message_count + 1, headers)
   entries_before = @uploads.size + @skipped.size
-  @add_message(message.bytes, label) catch TooDeep {} {
-    @skipped.push(:malformed(label, "attached messages nest too deeply"))
-  }
+  @add_message(message.bytes, label, 0)
 
   if @uploads.size + @skipped.size == entries_before {
     // A real upload can have the header that marks a server's own message, so this comes last.
@@ -66,15 +65,16 @@ pub fn Inbox.finish(edit self, ending: [u8]) {
   if @last_lacks_body or not ending.ends_with("\n") { @skipped.push(:cut_short) }
 }
 
-// The logs in a malformed message are still tried, since each has its own checksum.
-fn Inbox.add_message(edit self, bytes: [u8], label: Str) {
+// The logs in a malformed message are still tried, since each has its own checksum. `depth` is
+// how many forwards it's inside.
+fn Inbox.add_message(edit self, bytes: [u8], label: Str, depth: Int) {
   (root, problems) = mime.parse(bytes, limits)
   for problem in problems { @skipped.push(:malformed(label, "{problem}")) }
   if runs_on(root, bytes) {
     @skipped.push(:malformed(label, "another message seems to be in it"))
   }
 
-  @add_attachments(root, label)
+  @add_attachments(root, label, depth)
 }
 
 // The mailbox's reader takes the next message for more of this one if its From line has an unknown
@@ -85,8 +85,11 @@ fn runs_on(message: mime.Part, bytes: [u8]) -> Bool {
   next_message is some(text) and text.lower_ascii().contains("\ncontent-")
 }
 
-fn Inbox.add_attachments(edit self, message: mime.Part, label: Str) {
-  max_depth 100  // This is the MIME parser's limit too.
+fn Inbox.add_attachments(edit self, message: mime.Part, label: Str, depth: Int) {
+  if depth >= max_forwards {
+    @skipped.push(:malformed(label, "attached messages nest too deeply"))
+    return
+  }
 
   found = attachments.find(message)
   if attachments.has_stray_log(message, found) {
@@ -95,7 +98,7 @@ fn Inbox.add_attachments(edit self, message: mime.Part, label: Str) {
 
   for index, part in found {
     if part.parts is [forwarded] {
-      @add_attachments(forwarded, label)
+      @add_attachments(forwarded, label, depth + 1)
       continue
     }
 
@@ -108,7 +111,7 @@ fn Inbox.add_attachments(edit self, message: mime.Part, label: Str) {
 
     // The parser doesn't open a forwarded message that has a transfer encoding.
     if part.headers.content_type() is "message/rfc822" | "message/global" {
-      @add_message(bytes, label)
+      @add_message(bytes, label, depth + 1)
     } else {
       @add_log(bytes, source)
     }
