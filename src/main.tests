@@ -89,6 +89,18 @@ test "each monitor's own interval says how long a silence is a gap" with scenari
   })
 }
 
+test "a resend with another interval can't hide a gap, wherever it is" with scenarios {
+  fast = Recording { interval: 1000, samples: [(0, [1])] }.mailed("fast")
+  slow = Recording { interval: 60_000, samples: [(0, [1])] }.mailed("slow")
+  next = Recording { samples: [(30_000, [2])] }.mailed("next")
+  with_mailbox(each([fast, slow, next], [slow, fast, next]), () => {
+    expect run_command("in").stderr.contains(
+      "gap: pump [temp] from 1970-01-01T00:00:00.000Z to 1970-01-01T00:00:30.000Z (30s), "
+        + "between fast.slog"
+    )
+  })
+}
+
 test "a conflict is reported, and left out of the series" with scenarios {
   messages = [
     Recording { samples: [(0, [1]), (1000, [2])] }.mailed("a"),
