@@ -28,6 +28,7 @@
 - A device is known by the name in its log, and not by who sent the mail. Names are compared exactly.
 - Emails are consecutive in the order of their first samples, whatever the mailbox's order. Each
   upload is compared with the earlier one that reaches furthest, or if several do, the last of them.
+  Of two that begin together, the one with the shorter sampling interval counts as the later.
 - Gaps and overlaps are found for each channel. Channels that have the same one share its line.
 - A gap spans from the sample before it to the one after it. A single shared sample is an overlap
   of 0s. A silence inside one log isn't listed, since it isn't between emails.

@@ -98,7 +98,7 @@ fn findings(facts: [Fact]) -> List<Finding> {
     spans.push((own[0].second, place, own[own.size - 1].second, own[0].interval))
   }
 
-  spans.sort()
+  spans.sort_by(((first, place, _, interval)) => (first, -interval, place))
   for i, (first, later, last, _) in spans {
     (_, earlier, reach, interval) = spans[..i].sorted_by(span => span.2).last() else continue
     if first <= reach {

@@ -153,7 +153,8 @@ fn spans_of(uploads: [Upload], columns: [Column]) -> List<Span> {
     Span { upload: column.upload, first: log.times[0], last, interval: log.interval }
   })
 
-  spans.sort_by_int(span => span.first)
+  // Of two that cover the same time, the later one decides on a gap, so that's the stricter one.
+  spans.sort_by(span => (span.first, -span.interval))
   spans
 }
 
