@@ -9,6 +9,18 @@
 3. **What about a varint of over 64 bits?** SPEC.md allows only two errors, truncated and
    non-minimal. It isn't the minimal encoding of any 64-bit value, so it counts as non-minimal, and
    the message names both causes.
+4. **Should a silence inside one log be listed?** SPEC.md asks for gaps between emails, so it isn't.
+   But if a monitor loses power, and then resends its old readings along with new ones, the report
+   has only an overlap, and nothing shows the outage.
+5. **Should a log that's outside any attachment be used?** It's reported and left out, since it may
+   belong to another message. Its checksum would make it safe to use, and the engineer wouldn't have
+   to mend the mailbox. That matters most if a wrong Content-Length covers many later messages.
+6. **Should the report name the inner message of a forward?** It names only the outer one, so if
+   several uploads with the same file name are forwarded together, their lines look alike.
+7. **Should a logo, a signature or a quoted mail give exit code 1?** They do, since a damaged log can
+   look like any of them. A script can't then tell such mail from lost readings.
+8. **Do any monitors attach a log with no transfer encoding?** An mbox can't hold every such log.
+   One that ends in a CR byte, or is a whole message's body, may be named as undecodable.
 
 ## Rules that must always hold
 1. A varint decodes to a value and a size of at most ten bytes, or is reported as truncated or
@@ -20,7 +32,8 @@
 5. No reading is lost or made up: each decoded one is in the CSV or in a reported conflict.
 6. Every gap and overlap between consecutive emails is listed with its span.
 7. An attachment that can't be decoded is named with its message, and none of it gets into a series.
-8. If the CSV or the report is cut short, the exit code says so.
+8. A log isn't lost silently because the mail around it is damaged or cut short.
+9. If the CSV or the report is cut short, the exit code says so.
 
 ## Other rules
 - A reading is identified by its device, channel and millisecond. Two in one log at the same time
@@ -37,7 +50,8 @@
   has a control character other than white space or escape, or has an unknown transfer encoding.
 - A log that's outside every attachment, as when it's pasted into text, quoted in a bounce or behind
   a damaged boundary, isn't used. Its message is reported as malformed. It's known by its first five
-  bytes, as they are or in Base64, quoted-printable or uuencode.
+  bytes, as they are or in Base64, quoted-printable or uuencode, so it's missed if those are damaged
+  too, or if it's inside a whole message that was pasted as Base64.
 - A forwarded message is opened, to a depth of about 100, and its logs count as the outer message's.
 - A malformed message is reported, and any whole logs in it are still used.
 - A message is malformed too if a From line and a Content- header follow its parts, or are in its

@@ -21,10 +21,11 @@ Rows are sorted by device, channel and time. A reading whose copies disagree is 
 
 | Exit code | Meaning |
 |-|-|
-| 0 | Every reading is in the CSV. There may be gaps and overlaps. |
+| 0 | No damage was found, and every decoded reading is in the CSV. There may be gaps and overlaps. |
 | 1 | The CSV was written, but there was a conflict, an undecodable attachment or a malformed message, or the mailbox was cut short. |
 | 2 | The command line is wrong, or the mailbox can't be read. |
 | 3 | The CSV or the report couldn't be written in full. |
+| 141 | The CSV's reader stopped early, as `head` does. |
 
 Readings are held in memory. 40 million of them, in a 220 MB mailbox, took 8 seconds and 1.6 GB.
 
@@ -78,10 +79,13 @@ report failed, it returns the exit code 3.
 
 - Reading the mailbox, finding its attachments, telling them from text, and naming those that can't
   be decoded. So it's only tested that every good log reaches the list that the proofs begin with.
+- Noticing a mailbox that's cut short, or a log that's outside any attachment. The tests cut a
+  message at every byte, and damage each line around a log, one at a time.
 - That a log's fields are read as the table says, that valid logs are accepted, and that each kind
   of damage is refused and named.
 - Which upload a gap or an overlap names when several could be, the interval that counts when
-  several end together, and that nothing is listed twice.
+  several end together, that nothing is listed twice, and that the mailbox's order doesn't change
+  the spans.
 - Printing the CSV and the report, and the exit codes 0 to 2. These are compared with a slow model
   on generated mailboxes, which mix sampling intervals, several logs in a message and damaged logs.
   The built program is also run on a large mailbox that Python writes, and on a full disk.
