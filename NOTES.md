@@ -1,26 +1,11 @@
 # Notes
 
 ## Open questions
-1. **What is the monitors' exact byte layout?** SPEC.md gives only its outline, and there's no
-   sample. So this project chose one, with the device's name, its sampling interval and a checksum
-   in each log. Check it against the firmware before use. Only src/sensor_log.stet depends on it.
-2. **How long a silence is a gap?** SPEC.md doesn't say. Here it's more than one and a half of the
-   earlier log's sampling intervals, so a missed sample is a gap and a slightly late one isn't.
-3. **What about a varint of over 64 bits?** SPEC.md allows only two errors, truncated and
-   non-minimal. It isn't the minimal encoding of any 64-bit value, so it counts as non-minimal, and
-   the message names both causes.
-4. **Should a silence inside one log be listed?** SPEC.md asks for gaps between emails, so it isn't.
+1. **Should a silence inside one log be listed?** SPEC.md asks for gaps between emails, so it isn't.
    But if a monitor loses power, and then resends its old readings along with new ones, the report
    has only an overlap, and nothing shows the outage.
-5. **Should a log that's outside any attachment be used?** It's reported and left out, since it may
-   belong to another message. Its checksum would make it safe to use, and the engineer wouldn't have
-   to mend the mailbox. That matters most if a wrong Content-Length covers many later messages.
-6. **Should the report name the inner message of a forward?** It names only the outer one, so if
+2. **Should the report name the inner message of a forward?** It names only the outer one, so if
    several uploads with the same file name are forwarded together, their lines look alike.
-7. **Should a logo, a signature or a quoted mail give exit code 1?** They do, since a damaged log can
-   look like any of them. A script can't then tell such mail from lost readings.
-8. **Do any monitors attach a log with no transfer encoding?** An mbox can't hold every such log.
-   One that ends in a CR byte, or is a whole message's body, may be named as undecodable.
 
 ## Rules that must always hold
 1. A varint decodes to a value and a size of at most ten bytes, or is reported as truncated or
@@ -43,19 +28,19 @@
   upload is compared with the earlier one that reaches furthest, or if several do, the last of them.
   Of two that begin together, the one with the shorter sampling interval counts as the later.
 - Gaps and overlaps are found for each channel. Channels that have the same one share its line.
+- A silence between uploads is a gap if it's longer than one and a half of the earlier log's
+  sampling intervals, so a missed sample is a gap and a slightly late one isn't.
 - A gap spans from the sample before it to the one after it. A single shared sample is an overlap
   of 0s. A silence inside one log isn't listed, since it isn't between emails.
-- Every attachment is tried as a log, whatever its name or type, so a logo is named as undecodable.
 - A part that's labeled as text, or has no type, is an attachment too if it begins as a log does,
   has a control character other than white space or escape, or has an unknown transfer encoding.
-- A log that's outside every attachment, as when it's pasted into text, quoted in a bounce or behind
-  a damaged boundary, isn't used. Its message is reported as malformed. It's known by its first five
-  bytes, as they are or in Base64, quoted-printable or uuencode, so it's missed if those are damaged
-  too, or if it's inside a whole message that was pasted as Base64.
+- A log that's outside every attachment is known by its first five bytes, as they are or in Base64,
+  quoted-printable or uuencode. So it's missed if those are damaged too, or if it's inside a whole
+  message that was pasted as Base64.
 - A forwarded message is opened, to a depth of about 100, and its logs count as the outer message's.
 - A malformed message is reported, and any whole logs in it are still used.
 - A message is malformed too if a From line and a Content- header follow its parts, or are in its
-  only part, since it may have swallowed the next message. That one's logs aren't used.
+  only part, since it may have swallowed the next message.
 - A mailbox is reported as cut short if its last line has no ending, or it stops in a header. A cut
   between two messages, or after a line of a plain text message, can't be seen.
 - A message with no attachment is listed, and doesn't change the exit code.

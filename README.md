@@ -29,12 +29,23 @@ Rows are sorted by device, channel and time. A reading whose copies disagree is 
 
 Readings are held in memory. 40 million of them, in a 220 MB mailbox, took 8 seconds and 1.6 GB.
 
+## Limits
+
+- A log that's outside every attachment, as when it's pasted into text, quoted in a bounce or behind
+  a damaged boundary, isn't used. Nor is one in a message that the one before it has swallowed. The
+  message that holds it is reported as malformed. If a wrong Content-Length line is the cause,
+  removing that line brings back the messages that it swallowed.
+- Every attachment is tried as a log, whatever its name or type. Any that can't be decoded gives
+  exit code 1, even a logo.
+- A log needs a transfer encoding, such as Base64, to be sure of arriving whole. Without one, it may
+  be named as undecodable, for instance if it ends in a CR byte.
+- Mail that's marked as deleted, but is still in the file, is used.
+
 ## The log format
 
-**This layout is the project's own choice, and hasn't been checked against a real monitor.**
-
-A varint is an unsigned LEB128 number of up to 64 bits, in its shortest form. A name is a varint
-size and then that many bytes of printable UTF-8, at least one.
+A varint is an unsigned LEB128 number of up to 64 bits, in its shortest form. One of over 64 bits
+counts as non-minimal. A name is a varint size and then that many bytes of printable UTF-8, at least
+one.
 
 | Field | Encoding |
 |-|-|

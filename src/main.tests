@@ -169,6 +169,33 @@ test "a message that the one before it swallows isn't lost silently" with scenar
   })
 }
 
+test "removing a wrong Content-Length brings back the messages that it swallowed" with scenarios {
+  uploads = [
+    Recording { samples: [(0, [1])] }.mailed("b"),
+    Recording { samples: [(1000, [2])] }.mailed("c"),
+  ]
+
+  length_line = "Content-Length: {"Text\n\n{mailbox(uploads)}".size - 1}\n"
+  input = mailbox(["Message-ID: <a@site>\n{length_line}\nText\n"]) + mailbox(uploads)
+  with_mailbox([], () => {
+    swallowed = run_command("-", input)
+    expect swallowed.exit_code == 1 and swallowed.stdout == header
+    expect run_command("-", input.replace(length_line, "")) == CommandResult {
+      stdout: header
+        + lines(["pump,temp,1970-01-01T00:00:00.000Z,1", "pump,temp,1970-01-01T00:00:01.000Z,2"]),
+      stderr: "no attachment: message 1 <a@site>\n",
+    }
+  })
+}
+
+test "mail that's marked as deleted is used" with scenarios {
+  mark = each("X-Status: D\n", "X-Mozilla-Status: 0009\n")
+  with_mailbox([mark + Recording { samples: [(0, [1])] }.mailed("a")], () => {
+    expect run_command("in")
+      == CommandResult { stdout: header + "pump,temp,1970-01-01T00:00:00.000Z,1\n" }
+  })
+}
+
 test "a log that's outside its message's attachments isn't lost silently" with scenarios {
   first = email("a", [attachment("a.slog", Recording { samples: [] }.encode())])
   upload = Recording { samples: [(0, [1])] }.mailed("b")
