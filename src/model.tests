@@ -83,15 +83,35 @@ fn label(message: Int) -> Text { "message {message} <m{message}@site>" }
 fn source(place: Place) -> Text { "{place.attachment}.slog in {label(place.message)}" }
 
 // A gap or an overlap, and the rest of its line after the channels.
-data Finding { kind: Text, start: Int, rest: Text }
+data Finding { kind: Text, start: Int, is_inside: Bool, rest: Text }
+
+fn period(start: Int, end: Int) -> Text { "from {stamp(start)} to {stamp(end)} ({end - start}s)" }
 
 fn finding(kind: Str, start: Int, end: Int, earlier: Place, later: Place) -> Finding {
-  rest = "from {stamp(start)} to {stamp(end)} ({end - start}s), "
-    + "between {source(earlier)} and {source(later)}"
-  Finding { kind, start, rest }
+  rest = "{period(start, end)}, between {source(earlier)} and {source(later)}"
+  Finding { kind, start, is_inside: false, rest }
 }
 
-// Returns the gaps and overlaps in one series' facts.
+// Returns the gaps inside the logs of one series, whose facts are in the mailbox's order.
+fn findings_inside(facts: [Fact]) -> List<Finding> {
+  var found = List<Finding>()
+  for start in 0..10 {
+    if not facts.any(fact => fact.second == start) { continue }
+    end = facts.map(fact => fact.second).filter(second => second > start).min() else continue
+    earlier = facts.first_where(fact => {
+      fact.second <= start
+        and facts.any(later => later.place == fact.place and later.second >= end)
+        and F64(end - start) > 1.5 * F64(fact.interval) / 1000.0
+    }) else continue
+
+    rest = "{period(start, end)}, inside {source(earlier.place)}"
+    found.push(Finding { kind: "gap", start, is_inside: true, rest })
+  }
+
+  found
+}
+
+// Returns the gaps and overlaps between the uploads of one series.
 fn findings(facts: [Fact]) -> List<Finding> {
   var spans = List<(Int, Place, Int, Int)>(), found = List<Finding>()
   for place, own in facts.group_by(fact => fact.place) {
@@ -134,7 +154,10 @@ fn expected_result(messages: Mailbox) -> CommandResult {
     var seams = Map<Finding, List<Text>>(), conflicts = ""
     for channel in ["a", "b"] {
       own = facts.filter(fact => fact.device == device and fact.channel == channel)
-      for seam in findings(own) { seams.get_or_insert(seam, []).push(channel) }
+      for seam in findings(own) + findings_inside(own) {
+        seams.get_or_insert(seam, []).push(channel)
+      }
+
       for second in 0..10 {
         copies = own.filter(fact => fact.second == second)
         first = copies.first() else continue
@@ -148,7 +171,9 @@ fn expected_result(messages: Mailbox) -> CommandResult {
       }
     }
 
-    for seam in seams.keys().sorted_by(seam => seam.start) {
+    in_order = seams.keys().sorted_by(seam => { (seam.start, seam.is_inside, copy seams[seam][0]) })
+
+    for seam in in_order {
       result.stderr.add("{seam.kind}: {device} [{seams[seam].join(", ")}] {seam.rest}\n")
     }
 

@@ -3,7 +3,7 @@ part proofs/series
 
 import ./coverage { Seam, Span }
 import ./inbox { Upload }
-import ./sensor_log { SensorLog }
+import ./sensor_log { Millis, SensorLog }
 import ./stitch { Conflict, Reading, Received, Stitched }
 
 pub data Series {
@@ -40,6 +40,9 @@ pub fn assemble(uploads: [Upload]) -> List<Series> {
   // Each has the gaps and overlaps between the uploads that have its device and channel.
   claim every series in result { has_right_seams(series, uploads) }
 
+  // No log has an outage in it that isn't listed.
+  claim every series in result { lists_every_gap_inside(series, uploads) }
+
   columns = columns_by_name(uploads)
   columns.keys().sorted().map(((device, channel)) => {
     series_of(uploads, device, channel, columns[(device, channel)])
@@ -53,6 +56,7 @@ fn series_of(uploads: [Upload], device: Str, channel: Str, columns: [Column]) ->
   claim is_sampled(result, uploads)
   claim has_right_readings(result, uploads)
   claim has_right_seams(result, uploads)
+  claim lists_every_gap_inside(result, uploads)
 
   copies = received(uploads, columns)
   Stitched { readings, conflicts } = stitch.stitch(copies)
@@ -287,6 +291,40 @@ spec fn ends_silence(time: Int, series: Series, uploads: [Upload]) -> Bool {
 
 spec fn began_before(log: SensorLog, time: Int, series: Series) -> Bool {
   feeds(log, series) and first_time(log) < time
+}
+
+spec fn lists_every_gap_inside(series: Series, uploads: [Upload]) -> Bool {
+  every start: Millis {
+    every end: Millis {
+      if is_silence(start, end, series, uploads)
+        and any entry in uploads { is_outage_in(entry.log, start, end, series) } {
+        any seam in series.seams { seam.kind == :gap and seam.start == start and seam.end == end }
+      }
+    }
+  }
+}
+
+// Whether the series has samples at these two times, from any of its uploads, and none between.
+spec fn is_silence(start: Int, end: Int, series: Series, uploads: [Upload]) -> Bool {
+  has_sample_at(start, series, uploads)
+    and has_sample_at(end, series, uploads)
+    and every entry in uploads {
+      if feeds(entry.log, series) {
+        every time in entry.log.times { time <= start or end <= time }
+      }
+    }
+}
+
+spec fn has_sample_at(time: Int, series: Series, uploads: [Upload]) -> Bool {
+  any entry in uploads { feeds(entry.log, series) and any own in entry.log.times { own == time } }
+}
+
+// Whether the log covers this time, which is longer than one and a half of its intervals.
+spec fn is_outage_in(log: SensorLog, start: Int, end: Int, series: Series) -> Bool {
+  feeds(log, series)
+    and first_time(log) <= start
+    and end <= last_time(log)
+    and 2 * (end - start) > 3 * log.interval
 }
 
 spec fn lists_every_overlap(series: Series, uploads: [Upload]) -> Bool {
