@@ -1,10 +1,7 @@
 # Notes
 
 ## Open questions
-1. **Should a silence inside one log be listed?** SPEC.md asks for gaps between emails, so it isn't.
-   But if a monitor loses power, and then resends its old readings along with new ones, the report
-   has only an overlap, and nothing shows the outage.
-2. **Should the report name the inner message of a forward?** It names only the outer one, so if
+1. **Should the report name the inner message of a forward?** It names only the outer one, so if
    several uploads with the same file name are forwarded together, their lines look alike.
 
 ## Rules that must always hold
@@ -16,9 +13,12 @@
 4. No reading appears twice in a series.
 5. No reading is lost or made up: each decoded one is in the CSV or in a reported conflict.
 6. Every gap and overlap between consecutive emails is listed with its span.
-7. An attachment that can't be decoded is named with its message, and none of it gets into a series.
-8. A log isn't lost silently because the mail around it is damaged or cut short.
-9. If the CSV or the report is cut short, the exit code says so.
+7. Every outage is listed once with its span, whether it falls between uploads or inside one, and
+   whatever the mailbox's order.
+8. No upload of a series has a sample inside one of that series' gaps.
+9. An attachment that can't be decoded is named with its message, and none of it gets into a series.
+10. A log isn't lost silently because the mail around it is damaged or cut short.
+11. If the CSV or the report is cut short, the exit code says so.
 
 ## Other rules
 - A reading is identified by its device, channel and millisecond. Two in one log at the same time
@@ -27,11 +27,18 @@
 - Emails are consecutive in the order of their first samples, whatever the mailbox's order. Each
   upload is compared with the earlier one that reaches furthest, or if several do, the last of them.
   Of two that begin together, the one with the shorter sampling interval counts as the later.
-- Gaps and overlaps are found for each channel. Channels that have the same one share its line.
+- Gaps and overlaps are found for each channel. Channels share a line if they have the same span and
+  the same logs.
+- A silence is the time between two neighboring samples of a series, from any of its uploads. A
+  sample in a conflict counts.
 - A silence between uploads is a gap if it's longer than one and a half of the earlier log's
   sampling intervals, so a missed sample is a gap and a slightly late one isn't.
+- A silence between the first and last samples of a log of that series is a gap if it's longer than
+  one and a half of that log's intervals. If several logs qualify, the first in the mailbox is named.
 - A gap spans from the sample before it to the one after it. A single shared sample is an overlap
-  of 0s. A silence inside one log isn't listed, since it isn't between emails.
+  of 0s.
+- A device's gaps and overlaps are in order of their starts. At the same start, gaps inside logs
+  follow the other lines, in order of their first channels' names.
 - A part that's labeled as text, or has no type, is an attachment too if it begins as a log does,
   has a control character other than white space or escape, or has an unknown transfer encoding.
 - A log that's outside every attachment is known by its first five bytes, as they are or in Base64,

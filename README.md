@@ -19,6 +19,11 @@ Build it with `stet release -o out/sensorlog`. Then give it an mbox file, or `-`
 
 Rows are sorted by device, channel and time. A reading whose copies disagree is left out.
 
+A gap is a silence of over one and a half sampling intervals. It can also be inside a log, as when a
+monitor loses power and then resends its old readings along with new ones:
+
+    gap: pump-7 [temp, volts] from 2027-01-07T08:02:00.000Z to 2027-01-07T08:30:00.000Z (28m0s), inside b.slog in message 2 <2@s>
+
 | Exit code | Meaning |
 |-|-|
 | 0 | No damage was found, and every decoded reading is in the CSV. There may be gaps and overlaps. |

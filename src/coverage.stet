@@ -1,6 +1,7 @@
-// Finds the gaps and overlaps between the uploads of one series.
+// Finds the gaps and overlaps in one series, between its uploads and inside them.
 must only panic explicitly
 
+import ./min_tree { MinTree }
 import ./sensor_log { Millis }
 
 // The times of an upload's first and last samples. `upload` is that upload's index.
@@ -8,9 +9,15 @@ pub data Span { upload: Size, first: Millis, last: Millis, interval: Millis } wh
 
 pub type Kind = gap | overlap
 
-// Where two uploads don't simply follow on. A gap runs from the sample before it to the one after
-// it, and an overlap from the first time that both cover to the last.
-pub data Seam { kind: Kind, start: Millis, end: Millis, earlier: Size, later: Size }
+// These are uploads' indexes. Only a gap can be inside one.
+pub type Place = between(earlier: Size, later: Size) | inside(upload: Size)
+
+// Where samples don't simply follow on. A gap runs from the sample before it to the one after it,
+// and an overlap from the first time that both uploads cover to the last.
+pub data Seam { kind: Kind, start: Millis, end: Millis, place: Place }
+
+// The longest silence that isn't a gap, which is one and a half intervals.
+fn Span.longest_silence(self) -> Int { @interval + @interval / 2 }
 
 // Compares each span with the earlier one that reaches furthest. That needn't be the one just
 // before it, which may have been a short resend.
@@ -50,14 +57,42 @@ pub fn find_seams(spans: [Span]) -> List<Seam> {
 }
 
 fn seam_between(before: Span, after: Span) -> Seam? {
-  (earlier, later) = (before.upload, after.upload)
+  place = Place.between(before.upload, after.upload)
   if after.first <= before.last {
-    Seam { kind: :overlap, start: after.first, end: min(before.last, after.last), earlier, later }
-  } else if after.first > before.last + before.interval + before.interval / 2 {
-    Seam { kind: :gap, start: before.last, end: after.first, earlier, later }
+    Seam { kind: :overlap, start: after.first, end: min(before.last, after.last), place }
+  } else if after.first - before.last > before.longest_silence() {
+    Seam { kind: :gap, start: before.last, end: after.first, place }
   } else {
     none
   }
+}
+
+// Returns the silences between neighboring `times` that a span covers, and that are too long for
+// its interval. Each names the first such span in the mailbox.
+pub fn find_gaps_inside(spans: [Span], times: [Millis]) -> List<Seam> {
+  by_upload = spans.sorted_by(span => span.upload)
+  by_first = List.filled_by(spans.size, slot => slot).sorted_by(slot => by_upload[slot].first)
+
+  // Each span that has begun has its longest silence here, until it's found to have ended.
+  var open = MinTree.new(spans.size), begun = 0, gaps = List<Seam>()
+  for next in 1..times.size {
+    (start, end) = (times[next - 1], times[next])
+    while by_first.get(begun) is some(slot) and by_upload[slot].first <= start {
+      open.set(slot, by_upload[slot].longest_silence())
+      begun += 1
+    }
+
+    while open.first_below(end - start) is some(slot) {
+      if end <= by_upload[slot].last {
+        gaps.push(Seam { kind: :gap, start, end, place: :inside(by_upload[slot].upload) })
+        break
+      }
+
+      open.set(slot, min_tree.empty)
+    }
+  }
+
+  gaps
 }
 
 // Whether more than one and a half intervals pass between the end of `span` and `time`.
@@ -70,7 +105,7 @@ pub spec fn is_real(seam: Seam, spans: [Span]) -> Bool {
 }
 
 spec fn is_between(seam: Seam, a: Span, b: Span) -> Bool {
-  seam.earlier == a.upload and seam.later == b.upload and match seam.kind {
+  seam.place == :between(a.upload, b.upload) and match seam.kind {
     :gap => seam.start == a.last and seam.end == b.first and is_overdue(a, b.first)
     :overlap => seam.start == max(a.first, b.first)
       and seam.end == min(a.last, b.last)
@@ -87,7 +122,10 @@ pub spec fn follows_gap(spans: [Span], j: Int) -> Bool {
 
 pub spec fn lists_gap_before(seams: [Seam], span: Span) -> Bool {
   any seam in seams {
-    seam.kind == :gap and seam.later == span.upload and seam.end == span.first
+    seam.kind == :gap
+      and seam.end == span.first
+      and seam.place is :between(_, later)
+      and later == span.upload
   }
 }
 

@@ -6,11 +6,11 @@ fn seams_of(times: [(Millis, Millis)]) -> List<Seam> {
 }
 
 fn gap(start: Millis, end: Millis, earlier: Size, later: Size) -> Seam {
-  Seam { kind: :gap, start, end, earlier, later }
+  Seam { kind: :gap, start, end, place: :between(earlier, later) }
 }
 
 fn overlap(start: Millis, end: Millis, earlier: Size, later: Size) -> Seam {
-  Seam { kind: :overlap, start, end, earlier, later }
+  Seam { kind: :overlap, start, end, place: :between(earlier, later) }
 }
 
 test "fewer than two uploads have no seams" {

@@ -38,14 +38,16 @@ pub fn write_report(skipped: [Skipped], uploads: [Upload], all_series: [Series],
 }
 
 // A device's channels usually have the same seams. This returns each seam once, in order of time,
-// with the channels that have it.
+// with the channels that have it. At the same start, those inside a log come last. Other ties stay
+// in the order of their first channels.
 fn shared_seams(of_device: [Series]) -> List<(Seam, List<Text>)> {
   var channels = Map<Seam, List<Text>>()
   for series in of_device {
     for seam in series.seams { channels.get_or_insert(seam, []).push(series.channel) }
   }
 
-  channels.map((seam, names) => (seam, names)).sorted_by(((seam, _)) => seam.start)
+  shared = channels.map((seam, names) => (seam, names))
+  shared.sorted_by(((seam, _)) => (seam.start, seam.place is :inside(_)))
 }
 
 fn skipped_line(skipped: Skipped) -> Text {
@@ -59,9 +61,13 @@ fn skipped_line(skipped: Skipped) -> Text {
 
 fn seam_line(device: Str, channels: [Text], seam: Seam, uploads: [Upload]) -> Text {
   length = time.format_duration(Duration.from_ms(seam.end - seam.start))
+  place = match seam.place {
+    :between(earlier, later) => "between {uploads[earlier].source} and {uploads[later].source}"
+    :inside(upload) => "inside {uploads[upload].source}"
+  }
+
   "{seam.kind.name}: {device} [{channels.join(", ")}] "
-    + "from {timestamp(seam.start)} to {timestamp(seam.end)} ({length}), "
-    + "between {uploads[seam.earlier].source} and {uploads[seam.later].source}"
+    + "from {timestamp(seam.start)} to {timestamp(seam.end)} ({length}), {place}"
 }
 
 fn conflict_line(series: Series, conflict: Conflict, uploads: [Upload]) -> Text {

@@ -61,7 +61,9 @@ fn series_of(uploads: [Upload], device: Str, channel: Str, columns: [Column]) ->
   copies = received(uploads, columns)
   Stitched { readings, conflicts } = stitch.stitch(copies)
   spans = spans_of(uploads, columns)
-  series = Series { device, channel, readings, conflicts, seams: coverage.find_seams(spans) }
+  times = sample_times(readings, conflicts)
+  seams = coverage.find_seams(spans) + coverage.find_gaps_inside(spans, times)
+  series = Series { device, channel, readings, conflicts, seams }
 
   proof nothing_is_lost(series, copies, columns, uploads)
   proof seams_carry_over(series, spans, uploads)
@@ -132,6 +134,14 @@ fn received(uploads: [Upload], columns: [Column]) -> List<Received> {
   }
 
   found
+}
+
+// A sample in a conflict was still taken, so it ends a silence.
+fn sample_times(readings: [Reading], conflicts: [Conflict]) -> List<Millis> {
+  var times = readings.map(one => one.time)
+  times.append(conflicts.map(one => one.time))
+  times.sort()
+  times
 }
 
 // Mail can arrive late, so uploads are compared in the order of their readings.
@@ -245,10 +255,11 @@ spec fn is_overdue(log: SensorLog, time: Int) -> Bool {
 
 // The seam is between two different uploads of this series, and has the span that their logs give.
 spec fn is_real(seam: Seam, series: Series, uploads: [Upload]) -> Bool {
-  if seam.earlier >= uploads.size or seam.later >= uploads.size { return false }
-  a = uploads[seam.earlier].log
-  b = uploads[seam.later].log
-  seam.earlier != seam.later
+  :between(earlier, later) = seam.place else return false
+  if earlier >= uploads.size or later >= uploads.size { return false }
+  a = uploads[earlier].log
+  b = uploads[later].log
+  earlier != later
     and feeds(a, series)
     and feeds(b, series)
     and first_time(a) <= first_time(b)
@@ -297,8 +308,10 @@ spec fn lists_every_gap_inside(series: Series, uploads: [Upload]) -> Bool {
   every start: Millis {
     every end: Millis {
       if is_silence(start, end, series, uploads)
-        and any entry in uploads { is_outage_in(entry.log, start, end, series) } {
-        any seam in series.seams { seam.kind == :gap and seam.start == start and seam.end == end }
+          and any entry in uploads { is_outage_in(entry.log, start, end, series) } {
+        any seam in series.seams {
+          seam.kind == :gap and seam.start == start and seam.end == end
+        }
       }
     }
   }
@@ -316,7 +329,9 @@ spec fn is_silence(start: Int, end: Int, series: Series, uploads: [Upload]) -> B
 }
 
 spec fn has_sample_at(time: Int, series: Series, uploads: [Upload]) -> Bool {
-  any entry in uploads { feeds(entry.log, series) and any own in entry.log.times { own == time } }
+  any entry in uploads {
+    feeds(entry.log, series) and any own in entry.log.times { own == time }
+  }
 }
 
 // Whether the log covers this time, which is longer than one and a half of its intervals.

@@ -1,9 +1,10 @@
 #!/usr/bin/env python3
-"""Runs the built program, $PROGRAM, on a large mailbox, and checks all that it prints.
+"""Runs the built program, $PROGRAM, on two large mailboxes, and checks what it prints.
 
-The logs, messages and mailbox are written here by Python, so they share no code with the program.
-An argument sets the number of uploads from each device.
+The logs, messages and mailboxes are written here by Python, so they share no code with the program.
+An argument sets the number of uploads from each device in the first.
 """
+import base64
 import itertools
 import mailbox
 import os
@@ -17,6 +18,7 @@ UPLOADS = int(sys.argv[1]) if len(sys.argv) > 1 else 200
 DEVICES = ["fan", "pump"]
 CHANNELS = ["temp", "volts"]
 SAMPLES = 1000
+RESENDS = 200_000
 START = 1_798_761_600
 
 
@@ -39,8 +41,8 @@ def value(second, channel):
 def encode(device, seconds):
     out = bytearray(b"SLOG\x01" + name(device) + varint(1000) + varint(seconds[0] * 1000))
     out += varint(len(CHANNELS)) + b"".join(map(name, CHANNELS)) + varint(len(seconds))
-    for second in seconds:
-        out += varint(0 if second == seconds[0] else 1000)
+    for previous, second in zip([seconds[0], *seconds], seconds):
+        out += varint((second - previous) * 1000)
         for channel in range(len(CHANNELS)):
             reading = value(second, channel)
             out += varint(2 * reading if reading >= 0 else -2 * reading - 1)
@@ -94,3 +96,21 @@ with open("large.csv") as rows:
     assert next(rows) == "device,channel,time,value\n"
     for row, expected in itertools.zip_longest(rows, expected_rows):
         assert row == expected, (row, expected)
+
+# This monitor loses power after each upload, and resends its very first sample in every one. So
+# each log covers all the earlier outages, and trying every log for every silence would take minutes.
+restarts = range(START + 10, START + 10 + 10 * RESENDS, 10)
+with open("resends.mbox", "wb") as out:
+    for second in restarts:
+        out.write(b"From monitor@site Thu Jan  7 08:00:00 2027\nContent-Transfer-Encoding: base64\n\n")
+        out.write(base64.encodebytes(encode("pump", [START, second])) + b"\n")
+
+run = subprocess.run(
+    [os.environ["PROGRAM"], "resends.mbox"], capture_output=True, text=True, timeout=60
+)
+assert run.returncode == 0, run.stderr[-1000:]
+assert [line for line in run.stderr.splitlines() if not line.startswith("overlap: ")] == [
+    f"gap: pump [temp, volts] from {stamp(second - 10)} to {stamp(second)} (10s), "
+    f"inside attachment 1 in message {number}"
+    for number, second in enumerate(restarts, 1)
+]
