@@ -82,9 +82,13 @@ These hold for any list of decoded logs. They stop at the series in memory, befo
   own device and channel, and matches every copy there.
 - Every reading of every log is in its series or in a conflict. A conflict's copies are in the logs
   that it names, and really differ.
-- Each gap and overlap is between two different uploads of its series, and has the start and end
-  that their samples give. A gap is longer than one and a half of the earlier log's own intervals,
-  and no upload of that series has a sample inside it.
+- No gap is in a series twice, and no upload of that series has a sample inside one.
+- Each overlap, and each gap between uploads, names two different uploads of its series, and has the
+  start and end that their samples give. Such a gap is longer than one and a half of the earlier
+  log's own intervals.
+- The gaps inside logs are exactly the silences between neighboring samples of a series, conflicts
+  included, that one of its logs covers and that are longer than one and a half of that log's
+  intervals. Each names the first such log in the list.
 - All the time that two uploads of a series share is inside an overlap. A gap is listed wherever an
   upload begins after all that began earlier have ended, and those that ended last are overdue.
 
@@ -99,9 +103,9 @@ report failed, it returns the exit code 3.
   message at every byte, and damage each line around a log, one at a time.
 - That a log's fields are read as the table says, that valid logs are accepted, and that each kind
   of damage is refused and named.
-- Which upload a gap or an overlap names when several could be, the interval that counts when
-  several end together, that nothing is listed twice, and that the mailbox's order doesn't change
-  the spans.
+- Between uploads: which ones a gap or an overlap names when several could be, the interval that
+  counts when several end together, that no overlap is listed twice, and that the mailbox's order
+  doesn't change the spans.
 - Printing the CSV and the report, and the exit codes 0 to 2. These are compared with a slow model
   on generated mailboxes, which mix sampling intervals, several logs in a message and damaged logs.
-  The built program is also run on a large mailbox that Python writes, and on a full disk.
+  The built program is also run on large mailboxes that Python writes, and on a full disk.

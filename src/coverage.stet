@@ -1,6 +1,8 @@
 // Finds the gaps and overlaps in one series, between its uploads and inside them.
 must only panic explicitly
 
+part proofs/coverage
+
 import ./min_tree { MinTree }
 import ./sensor_log { Millis }
 
@@ -34,6 +36,8 @@ pub fn find_seams(spans: [Span]) -> List<Seam> {
     }
   }
 
+  claim has_each_gap_once(result)
+
   // Every gap is listed, and so is all the time that two uploads share.
   claim every j in 1..spans.size {
     if follows_gap(spans, j) { lists_gap_before(result, spans[j]) }
@@ -48,6 +52,10 @@ pub fn find_seams(spans: [Span]) -> List<Seam> {
   for next in 1..spans.size {
     invariant 0 <= furthest < next
     invariant every i in 0..next { spans[i].last <= spans[furthest].last }
+    invariant has_each_gap_once(seams)
+    invariant every seam in seams {
+      if seam.kind == :gap { seam.start < spans[furthest].last }
+    }
 
     if seam_between(spans[furthest], spans[next]) is some(seam) { seams.push(seam) }
     if spans[next].last >= spans[furthest].last { furthest = next }
@@ -70,29 +78,131 @@ fn seam_between(before: Span, after: Span) -> Seam? {
 // Returns the silences between neighboring `times` that a span covers, and that are too long for
 // its interval. Each names the first such span in the mailbox.
 pub fn find_gaps_inside(spans: [Span], times: [Millis]) -> List<Seam> {
+  proved require times.sorted((a, b) => a < b)
+
+  claim every seam in result { is_silence(seam, times) and names_first_span(seam, spans) }
+  claim has_each_gap_once(result)
+  claim every next in 1..times.size { lists_outage(result, spans, times[next - 1], times[next]) }
+
+  if times.is_empty() { return [] }
   by_upload = spans.sorted_by(span => span.upload)
-  by_first = List.filled_by(spans.size, slot => slot).sorted_by(slot => by_upload[slot].first)
+  by_first = order_by_first(by_upload)
 
   // Each span that has begun has its longest silence here, until it's found to have ended.
   var open = MinTree.new(spans.size), begun = 0, gaps = List<Seam>()
   for next in 1..times.size {
+    invariant 0 <= begun <= by_first.size
+    invariant holds_only_begun(open, by_upload, times[next - 1])
+    invariant every k in 0..begun { is_held(open, by_upload, by_first[k], times[next - 1]) }
+    invariant every seam in gaps { is_silence(seam, times) and names_first_span(seam, spans) }
+    invariant every seam in gaps { seam.start < times[next - 1] }
+    invariant has_each_gap_once(gaps)
+    invariant every i in 1..next { lists_outage(gaps, spans, times[i - 1], times[i]) }
+
     (start, end) = (times[next - 1], times[next])
     while by_first.get(begun) is some(slot) and by_upload[slot].first <= start {
+      invariant 0 <= begun <= by_first.size
+      invariant holds_only_begun(open, by_upload, start)
+      invariant every k in 0..begun { is_held(open, by_upload, by_first[k], start) }
+
       open.set(slot, by_upload[slot].longest_silence())
       begun += 1
     }
 
-    while open.first_below(end - start) is some(slot) {
-      if end <= by_upload[slot].last {
-        gaps.push(Seam { kind: :gap, start, end, place: :inside(by_upload[slot].upload) })
-        break
-      }
-
-      open.set(slot, min_tree.empty)
+    prove every slot in 0..by_upload.size {
+      if by_upload[slot].first <= start { is_held(open, by_upload, slot, start) }
     }
+
+    if first_with_outage(edit open, by_upload, start, end) is some(slot) {
+      gap = Seam { kind: :gap, start, end, place: :inside(by_upload[slot].upload) }
+      prove names_first_span(gap, spans)
+      prove is_silence(gap, times)
+      gaps.push(gap)
+    }
+
+    prove lists_outage(gaps, spans, start, end)
   }
 
   gaps
+}
+
+// Returns the spans' indexes, in order of their first samples.
+fn order_by_first(spans: [Span]) -> List<Int> {
+  claim every slot in result { 0 <= slot < spans.size }
+  claim every slot in 0..spans.size { result.has(slot) }
+  claim every j in 0..result.size {
+    every i in 0..j { spans[result[i]].first <= spans[result[j]].first }
+  }
+
+  slots = List.filled_by(spans.size, slot => slot)
+  prove every slot in 0..spans.size { slots[slot] == slot and slots.has(slot) }
+  slots.sorted_by(slot => spans[slot].first)
+}
+
+// Returns the first open span for which this silence is a gap, and closes any ended ones on the
+// way.
+fn first_with_outage(edit open: MinTree, spans: [Span], start: Millis, end: Millis) -> Size? {
+  proved require start <= end and holds_only_begun(open, spans, start)
+  proved require every slot in 0..spans.size {
+    if spans[slot].first <= start { is_held(open, spans, slot, start) }
+  }
+
+  claim if result is some(slot) { slot < spans.size and is_outage(spans[slot], start, end) }
+  claim every slot in 0..(result else spans.size) { not is_outage(spans[slot], start, end) }
+  claim holds_only_begun(open, spans, start)
+  claim every slot in 0..spans.size {
+    if is_held(old open, spans, slot, start) { is_held(open, spans, slot, end) }
+  }
+
+  while open.first_below(end - start) is some(slot) {
+    invariant holds_only_begun(open, spans, start)
+    invariant every i in 0..spans.size {
+      if is_held(old open, spans, i, start) { is_held(open, spans, i, end) }
+    }
+
+    if end <= spans[slot].last { return slot }
+    open.set(slot, min_tree.empty)
+  }
+
+  none
+}
+
+// Whether the span covers this time, which is longer than one and a half of its intervals.
+pub spec fn is_outage(span: Span, start: Int, end: Int) -> Bool {
+  span.first <= start and end <= span.last and 2 * (end - start) > 3 * span.interval
+}
+
+pub spec fn is_silence(seam: Seam, times: [Millis]) -> Bool {
+  any next in 1..times.size { seam.start == times[next - 1] and seam.end == times[next] }
+}
+
+pub spec fn names_first_span(seam: Seam, spans: [Span]) -> Bool {
+  :inside(upload) = seam.place else return false
+  seam.kind == :gap
+    and (any span in spans {
+      span.upload == upload and is_outage(span, seam.start, seam.end)
+    })
+    and every span in spans {
+      span.upload >= upload or not is_outage(span, seam.start, seam.end)
+    }
+}
+
+pub spec fn lists_outage(seams: [Seam], spans: [Span], start: Int, end: Int) -> Bool {
+  if any span in spans { is_outage(span, start, end) } {
+    any seam in seams {
+      seam.kind == :gap and seam.start == start and seam.end == end
+    }
+  } else {
+    true
+  }
+}
+
+pub spec fn has_each_gap_once(seams: [Seam]) -> Bool {
+  every j in 0..seams.size {
+    every i in 0..j {
+      if seams[i].kind == :gap and seams[j].kind == :gap { seams[i].start != seams[j].start }
+    }
+  }
 }
 
 // Whether more than one and a half intervals pass between the end of `span` and `time`.

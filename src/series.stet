@@ -37,7 +37,7 @@ pub fn assemble(uploads: [Upload]) -> List<Series> {
   // Each has the readings of its own device and channel, from all the uploads.
   claim every series in result { has_right_readings(series, uploads) }
 
-  // Each has the gaps and overlaps between the uploads that have its device and channel.
+  // Each has the gaps and overlaps of the uploads that have its device and channel.
   claim every series in result { has_right_seams(series, uploads) }
 
   // No log has an outage in it that isn't listed.
@@ -62,11 +62,19 @@ fn series_of(uploads: [Upload], device: Str, channel: Str, columns: [Column]) ->
   Stitched { readings, conflicts } = stitch.stitch(copies)
   spans = spans_of(uploads, columns)
   times = sample_times(readings, conflicts)
-  seams = coverage.find_seams(spans) + coverage.find_gaps_inside(spans, times)
+  var seams = coverage.find_seams(spans)
+  spec between = seams
+  inside = coverage.find_gaps_inside(spans, times)
+  seams.extend(inside)
   series = Series { device, channel, readings, conflicts, seams }
 
   proof nothing_is_lost(series, copies, columns, uploads)
-  proof seams_carry_over(series, spans, uploads)
+  prove makes_nothing_up(series, uploads)
+  prove are_all_spans(spans, uploads, device, channel)
+  proof times_are_complete(series, times, uploads)
+  proof inside_gaps_carry_over(series, inside, spans, times, uploads)
+  proof no_inside_gap_is_missed(series, inside, spans, times, uploads)
+  proof seams_carry_over(series, between, inside, spans, uploads)
   series
 }
 
@@ -138,6 +146,9 @@ fn received(uploads: [Upload], columns: [Column]) -> List<Received> {
 
 // A sample in a conflict was still taken, so it ends a silence.
 fn sample_times(readings: [Reading], conflicts: [Conflict]) -> List<Millis> {
+  claim result.sorted((a, b) => a < b)
+  claim has_times_of(result, readings, conflicts)
+
   var times = readings.map(one => one.time)
   times.append(conflicts.map(one => one.time))
   times.sort()
@@ -236,6 +247,7 @@ spec fn has_right_seams(series: Series, uploads: [Upload]) -> Bool {
   opaque
   (every seam in series.seams { is_real(seam, series, uploads) })
     and gaps_are_empty(series, uploads)
+    and coverage.has_each_gap_once(series.seams)
     and lists_every_gap(series, uploads)
     and lists_every_overlap(series, uploads)
 }
@@ -253,8 +265,24 @@ spec fn is_overdue(log: SensorLog, time: Int) -> Bool {
   2 * (time - last_time(log)) > 3 * log.interval
 }
 
-// The seam is between two different uploads of this series, and has the span that their logs give.
 spec fn is_real(seam: Seam, series: Series, uploads: [Upload]) -> Bool {
+  is_real_between(seam, series, uploads) or is_real_inside(seam, series, uploads)
+}
+
+// The seam is a silence of this series, and names the first upload for which that's an outage.
+spec fn is_real_inside(seam: Seam, series: Series, uploads: [Upload]) -> Bool {
+  :inside(upload) = seam.place else return false
+  seam.kind == :gap
+    and is_silence(seam.start, seam.end, series, uploads)
+    and upload < uploads.size
+    and is_outage_in(uploads[upload].log, seam.start, seam.end, series)
+    and every i in 0..upload {
+      not is_outage_in(uploads[i].log, seam.start, seam.end, series)
+    }
+}
+
+// The seam is between two different uploads of this series, and has the span that their logs give.
+spec fn is_real_between(seam: Seam, series: Series, uploads: [Upload]) -> Bool {
   :between(earlier, later) = seam.place else return false
   if earlier >= uploads.size or later >= uploads.size { return false }
   a = uploads[earlier].log

@@ -93,26 +93,126 @@ spec fn are_all_spans(spans: [Span], uploads: [Upload], device: Str, channel: St
     }
 }
 
-// What `find_seams` claims about the spans is true of the logs that they came from.
-proof fn seams_carry_over(series: Series, spans: [Span], uploads: [Upload]) {
+// Whether `times` are just those of the readings and the conflicts.
+spec fn has_times_of(times: [Millis], readings: [Reading], conflicts: [Conflict]) -> Bool {
+  (every one in readings { times.has(one.time) })
+    and (every one in conflicts { times.has(one.time) })
+    and every time in times {
+      (any one in readings { one.time == time }) or any one in conflicts { one.time == time }
+    }
+}
+
+// Whether `times` are just those of the series' samples in the logs, in order.
+spec fn are_all_times(times: [Millis], series: Series, uploads: [Upload]) -> Bool {
+  times.sorted((a, b) => a < b)
+    and (every time in times { has_sample_at(time, series, uploads) })
+    and every entry in uploads {
+      if feeds(entry.log, series) {
+        every time in entry.log.times { times.has(time) }
+      }
+    }
+}
+
+proof fn times_are_complete(series: Series, times: [Millis], uploads: [Upload]) {
+  require times.sorted((a, b) => a < b), has_times_of(times, series.readings, series.conflicts)
+  require makes_nothing_up(series, uploads), loses_nothing(series, uploads)
+
+  claim are_all_times(times, series, uploads)
+
+  prove every one in series.readings { has_sample_at(one.time, series, uploads) }
+  prove every one in series.conflicts { has_sample_at(one.time, series, uploads) }
+}
+
+// Each gap that `find_gaps_inside` returns is one in the logs.
+proof fn inside_gaps_carry_over(
+  series: Series,
+  inside: [Seam],
+  spans: [Span],
+  times: [Millis],
+  uploads: [Upload],
+) {
   require are_all_spans(spans, uploads, series.device, series.channel)
-  require every seam in series.seams { coverage.is_real(seam, spans) }
-  require every seam in series.seams {
+  require are_all_times(times, series, uploads)
+  require every seam in inside {
+    coverage.is_silence(seam, times) and coverage.names_first_span(seam, spans)
+  }
+
+  claim every seam in inside { is_real_inside(seam, series, uploads) }
+
+  prove every seam in inside { is_silence(seam.start, seam.end, series, uploads) }
+}
+
+proof fn no_inside_gap_is_missed(
+  series: Series,
+  inside: [Seam],
+  spans: [Span],
+  times: [Millis],
+  uploads: [Upload],
+) {
+  require are_all_spans(spans, uploads, series.device, series.channel)
+  require are_all_times(times, series, uploads)
+  require every seam in inside { series.seams.has(seam) }
+  require every next in 1..times.size {
+    coverage.lists_outage(inside, spans, times[next - 1], times[next])
+  }
+
+  claim lists_every_gap_inside(series, uploads)
+
+  prove every start: Millis {
+    every end: Millis {
+      if start < end and is_silence(start, end, series, uploads) {
+        coverage.lists_outage(inside, spans, start, end)
+      }
+    }
+  } by {
+    if times.find_where(time => time >= end) is some(next) {
+      prove times.has(start) and times.has(end)
+      prove next > 0 and times[next] == end
+      prove has_sample_at(times[next - 1], series, uploads)
+      prove times[next - 1] == start
+    }
+  }
+}
+
+// What `find_seams` claims about the spans is true of the logs that they came from. None of its
+// gaps is inside a span, so none is in both lists.
+proof fn seams_carry_over(
+  series: Series,
+  between: [Seam],
+  inside: [Seam],
+  spans: [Span],
+  uploads: [Upload],
+) {
+  require are_all_spans(spans, uploads, series.device, series.channel)
+  require series.seams == between + inside
+  require every seam in inside { is_real_inside(seam, series, uploads) }
+  require coverage.has_each_gap_once(between), coverage.has_each_gap_once(inside)
+  require every seam in between { coverage.is_real(seam, spans) }
+  require every seam in between {
     if seam.kind == :gap {
       every span in spans { span.last <= seam.start or seam.end <= span.first }
     }
   }
 
   require every j in 1..spans.size {
-    if coverage.follows_gap(spans, j) { coverage.lists_gap_before(series.seams, spans[j]) }
+    if coverage.follows_gap(spans, j) { coverage.lists_gap_before(between, spans[j]) }
   }
 
   require every j in 0..spans.size {
-    every i in 0..j { coverage.lists_shared_time(series.seams, spans[i], spans[j]) }
+    every i in 0..j { coverage.lists_shared_time(between, spans[i], spans[j]) }
   }
 
   claim has_right_seams(series, uploads)
 
+  prove every seam in between { is_real_between(seam, series, uploads) }
+  prove every seam in series.seams { is_real(seam, series, uploads) }
+  prove every a in between {
+    every b in inside { a.kind != :gap or a.start != b.start }
+  }
+
+  prove coverage.has_each_gap_once(series.seams)
+  prove gaps_are_empty(series, uploads)
+  prove every seam in between { series.seams.has(seam) }
   prove lists_every_overlap(series, uploads)
   prove every entry in uploads {
     if feeds(entry.log, series) and ends_silence(first_time(entry.log), series, uploads) {
