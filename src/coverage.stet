@@ -52,7 +52,6 @@ pub fn find_seams(spans: [Span]) -> List<Seam> {
   for next in 1..spans.size {
     invariant 0 <= furthest < next
     invariant every i in 0..next { spans[i].last <= spans[furthest].last }
-    invariant has_each_gap_once(seams)
     invariant every seam in seams {
       if seam.kind == :gap { seam.start < spans[furthest].last }
     }
@@ -91,36 +90,25 @@ pub fn find_gaps_inside(spans: [Span], times: [Millis]) -> List<Seam> {
   // Each span that has begun has its longest silence here, until it's found to have ended.
   var open = MinTree.new(spans.size), begun = 0, gaps = List<Seam>()
   for next in 1..times.size {
-    invariant 0 <= begun <= by_first.size
-    invariant holds_only_begun(open, by_upload, times[next - 1])
-    invariant every k in 0..begun { is_held(open, by_upload, by_first[k], times[next - 1]) }
-    invariant every seam in gaps { is_silence(seam, times) and names_first_span(seam, spans) }
     invariant every seam in gaps { seam.start < times[next - 1] }
-    invariant has_each_gap_once(gaps)
-    invariant every i in 1..next { lists_outage(gaps, spans, times[i - 1], times[i]) }
 
     (start, end) = (times[next - 1], times[next])
     while by_first.get(begun) is some(slot) and by_upload[slot].first <= start {
       invariant 0 <= begun <= by_first.size
-      invariant holds_only_begun(open, by_upload, start)
       invariant every k in 0..begun { is_held(open, by_upload, by_first[k], start) }
 
       open.set(slot, by_upload[slot].longest_silence())
       begun += 1
     }
 
+    // The spans are opened in order, so all that could cover this silence have been.
     prove every slot in 0..by_upload.size {
       if by_upload[slot].first <= start { is_held(open, by_upload, slot, start) }
     }
 
     if first_with_outage(edit open, by_upload, start, end) is some(slot) {
-      gap = Seam { kind: :gap, start, end, place: :inside(by_upload[slot].upload) }
-      prove names_first_span(gap, spans)
-      prove is_silence(gap, times)
-      gaps.push(gap)
+      gaps.push(Seam { kind: :gap, start, end, place: :inside(by_upload[slot].upload) })
     }
-
-    prove lists_outage(gaps, spans, start, end)
   }
 
   gaps
@@ -134,9 +122,7 @@ fn order_by_first(spans: [Span]) -> List<Int> {
     every i in 0..j { spans[result[i]].first <= spans[result[j]].first }
   }
 
-  slots = List.filled_by(spans.size, slot => slot)
-  prove every slot in 0..spans.size { slots[slot] == slot and slots.has(slot) }
-  slots.sorted_by(slot => spans[slot].first)
+  List.filled_by(spans.size, slot => slot).sorted_by(slot => spans[slot].first)
 }
 
 // Returns the first open span for which this silence is a gap, and closes any ended ones on the

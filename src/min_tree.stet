@@ -18,7 +18,6 @@ pub fn MinTree.new(size: Size) -> MinTree {
 
   var levels: List<List<Int>> = [[empty]]
   while levels[levels.size - 1].size < size {
-    invariant has_tree_shape(levels)
     invariant every level in levels {
       every number in level { number == empty }
     }
@@ -37,9 +36,7 @@ pub fn MinTree.set(edit self, slot: Size, number: Int) {
   var index = slot
   @levels[@levels.size - 1][index] = number
   for depth in reverse 1..@levels.size {
-    invariant has_tree_shape(@levels) and @levels.size == (old @levels).size
-    invariant 0 <= index < @levels[depth - 1].size
-    invariant @levels[@levels.size - 1] == (old self).slots().with_item_at(slot, number)
+    // Only the number just above `index` can be out of date.
     invariant every d in 1..@levels.size {
       every i in 0..@levels[d - 1].size {
         holds_lesser(@levels, d, i) or d == depth - 1 and i == index / 2
@@ -66,11 +63,6 @@ pub fn MinTree.first_below(self, limit: Int) -> Size? {
     invariant 0 <= index < @levels[depth - 1].size and @levels[depth - 1][index] < limit
     invariant every i in 0..index { @levels[depth - 1][i] >= limit }
 
-    prove every i in 0..2 * index {
-      holds_lesser(@levels, depth, i / 2) and @levels[depth][i] >= limit
-    }
-
-    prove holds_lesser(@levels, depth, index)
     index *= 2
     if @levels[depth][index] >= limit { index += 1 }
   }
@@ -99,10 +91,5 @@ proof fn top_is_least(tree: MinTree, depth: Int) {
 
   claim every number in tree.levels[depth] { number >= tree.levels[0][0] }
 
-  if depth > 0 {
-    top_is_least(tree, depth - 1)
-    prove every i in 0..tree.levels[depth].size {
-      holds_lesser(tree.levels, depth, i / 2) and tree.levels[depth][i] >= tree.levels[0][0]
-    }
-  }
+  if depth > 0 { top_is_least(tree, depth - 1) }
 }

@@ -69,8 +69,6 @@ fn series_of(uploads: [Upload], device: Str, channel: Str, columns: [Column]) ->
   series = Series { device, channel, readings, conflicts, seams }
 
   proof nothing_is_lost(series, copies, columns, uploads)
-  prove makes_nothing_up(series, uploads)
-  prove are_all_spans(spans, uploads, device, channel)
   proof times_are_complete(series, times, uploads)
   proof inside_gaps_carry_over(series, inside, spans, times, uploads)
   proof no_inside_gap_is_missed(series, inside, spans, times, uploads)

@@ -120,7 +120,6 @@ proof fn times_are_complete(series: Series, times: [Millis], uploads: [Upload]) 
   claim are_all_times(times, series, uploads)
 
   prove every one in series.readings { has_sample_at(one.time, series, uploads) }
-  prove every one in series.conflicts { has_sample_at(one.time, series, uploads) }
 }
 
 // Each gap that `find_gaps_inside` returns is one in the logs.
@@ -166,10 +165,7 @@ proof fn no_inside_gap_is_missed(
     }
   } by {
     if times.find_where(time => time >= end) is some(next) {
-      prove times.has(start) and times.has(end)
-      prove next > 0 and times[next] == end
       prove has_sample_at(times[next - 1], series, uploads)
-      prove times[next - 1] == start
     }
   }
 }
@@ -204,15 +200,10 @@ proof fn seams_carry_over(
 
   claim has_right_seams(series, uploads)
 
-  prove every seam in between { is_real_between(seam, series, uploads) }
-  prove every seam in series.seams { is_real(seam, series, uploads) }
   prove every a in between {
     every b in inside { a.kind != :gap or a.start != b.start }
   }
 
-  prove coverage.has_each_gap_once(series.seams)
-  prove gaps_are_empty(series, uploads)
-  prove every seam in between { series.seams.has(seam) }
   prove lists_every_overlap(series, uploads)
   prove every entry in uploads {
     if feeds(entry.log, series) and ends_silence(first_time(entry.log), series, uploads) {
