@@ -1,7 +1,7 @@
 // These tests run the real main on a simulated machine.
 import csv
 import server/scenarios { CommandResult, run_command, start_command }
-import ./monitor { Recording, attachment, email, mailbox }
+import ./monitor { Recording, attachment, email, forward, mailbox }
 
 const header = "device,channel,time,value\n"
 
@@ -132,6 +132,52 @@ test "none of a damaged log is used, and the next one is" with scenarios {
       stdout: header + "pump,temp,1970-01-01T00:00:02.000Z,3\n",
       stderr: "undecodable: a.slog in message 1 <a@site>: it's truncated (at byte 24)\n",
     }
+  })
+}
+
+// Returns an attachment called log.slog, with one sample.
+fn log_part(time: Int, value: Int) -> Text {
+  attachment("log.slog", Recording { samples: [(time, [value])] }.encode())
+}
+
+test "an attachment in a forward is named with the message that it came in" with scenarios {
+  cut = Recording { samples: [(0, [1]), (1000, [2])] }.encode()[..24]
+  forwards = [
+    forward(email("1", [log_part(0, 1)])),
+    forward(email("2", [attachment("log.slog", cut)])),
+  ]
+
+  with_mailbox([email("fw", forwards)], () => {
+    expect run_command("in") == CommandResult {
+      exit_code: 1,
+      stdout: header + "pump,temp,1970-01-01T00:00:00.000Z,1\n",
+      stderr: "undecodable: log.slog in attachment 2 <2@site> in message 1 <fw@site>: "
+        + "it's truncated (at byte 24)\n",
+    }
+  })
+}
+
+test "forwards are named from the innermost out" with scenarios {
+  middle = email("mid", [forward(email("in", [log_part(9000, 2)]))])
+  with_mailbox([email("out", [log_part(0, 1), forward(middle)])], () => {
+    result = run_command("in")
+    expect result.exit_code == 0
+    expect result.stderr
+      == "gap: pump [temp] from 1970-01-01T00:00:00.000Z to 1970-01-01T00:00:09.000Z (9s), "
+        + "between log.slog in message 1 <out@site> and "
+        + "log.slog in attachment 1 <in@site> in attachment 2 <mid@site> in message 1 <out@site>\n"
+  })
+}
+
+test "attachments that share a file name are told apart by their places" with scenarios {
+  other = attachment("other.slog", Recording { samples: [(1000, [22])] }.encode())
+  with_mailbox([email("1", [log_part(0, 21), other, log_part(0, 71)])], () => {
+    result = run_command("in")
+    expect result.exit_code == 1
+    expect result.stderr.lines().last()
+      == "conflict: pump [temp] at 1970-01-01T00:00:00.000Z: "
+        + "21 from log.slog (attachment 1) in message 1 <1@site>; "
+        + "71 from log.slog (attachment 3) in message 1 <1@site>"
   })
 }
 

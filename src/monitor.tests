@@ -49,6 +49,9 @@ pub fn email(id: Str, parts: [Text]) -> Text {
   text + "--={id}=--\n"
 }
 
+// Returns a MIME part that holds another message.
+pub fn forward(message: Str) -> Text { "Content-Type: message/rfc822\n\n{message}" }
+
 // Returns a message whose one attachment is `id.slog`.
 pub fn Recording.mailed(self, id: Str) -> Text { email(id, [attachment("{id}.slog", @encode())]) }
 
