@@ -1,8 +1,7 @@
 # Notes
 
 ## Open questions
-1. **Should the report name the inner message of a forward?** It names only the outer one, so if
-   several uploads with the same file name are forwarded together, their lines look alike.
+None.
 
 ## Rules that must always hold
 1. A varint decodes to a value and a size of at most ten bytes, or is reported as truncated or
@@ -17,8 +16,9 @@
    whatever the mailbox's order.
 8. No upload of a series has a sample inside one of that series' gaps.
 9. An attachment that can't be decoded is named with its message, and none of it gets into a series.
-10. A log isn't lost silently because the mail around it is damaged or cut short.
-11. If the CSV or the report is cut short, the exit code says so.
+10. A line that names an attachment leads me to the message that it came in.
+11. A log isn't lost silently because the mail around it is damaged or cut short.
+12. If the CSV or the report is cut short, the exit code says so.
 
 ## Other rules
 - A reading is identified by its device, channel and millisecond. Two in one log at the same time
@@ -44,7 +44,10 @@
 - A log that's outside every attachment is known by its first five bytes, as they are or in Base64,
   quoted-printable or uuencode. So it's missed if those are damaged too, or if it's inside a whole
   message that was pasted as Base64.
-- A forwarded message is opened, to a depth of about 100, and its logs count as the outer message's.
+- A forwarded message is opened, to a depth of about 100. `malformed:` and `no attachment:` lines
+  name the outer message alone.
+- An attachment's place counts from 1 among its own message's attachments, forwards included. One
+  with no file name is named by its place. File names that print alike count as shared.
 - A malformed message is reported, and any whole logs in it are still used.
 - A message is malformed too if a From line and a Content- header follow its parts, or are in its
   only part, since it may have swallowed the next message.

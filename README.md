@@ -24,6 +24,11 @@ monitor loses power and then resends its old readings along with new ones:
 
     gap: pump-7 [temp, volts] from 2027-01-07T08:02:00.000Z to 2027-01-07T08:30:00.000Z (28m0s), inside b.slog in message 2 <2@s>
 
+An attachment is named with each forward that it's in, innermost first, as in
+`log.slog in attachment 2 <2@s> in message 1 <fw@s>`. A forward has its place among the attachments
+of the message that holds it, and its Message-ID or else its subject. Attachments of one message that
+share a file name get their places too, as in `log.slog (attachment 3) in message 1 <1@s>`.
+
 | Exit code | Meaning |
 |-|-|
 | 0 | No damage was found, and every decoded reading is in the CSV. There may be gaps and overlaps. |
@@ -99,6 +104,8 @@ report failed, it returns the exit code 3.
 
 - Reading the mailbox, finding its attachments, telling them from text, and naming those that can't
   be decoded. So it's only tested that every good log reaches the list that the proofs begin with.
+- The names that the report gives attachments. They're checked on generated mail, which nests
+  forwards and repeats file names.
 - Noticing a mailbox that's cut short, or a log that's outside any attachment. The tests cut a
   message at every byte, and damage each line around a log, one at a time.
 - That a log's fields are read as the table says, that valid logs are accepted, and that each kind

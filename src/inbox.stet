@@ -6,7 +6,7 @@ import extra/mime
 import ./attachments
 import ./sensor_log { SensorLog }
 
-// A decoded log. `source` names its attachment and its message.
+// A decoded log. `source` names its attachment, and each message around it.
 pub data Upload { source: Text, log: SensorLog }
 
 // Something that gave no readings. All of its text is safe to print.
@@ -32,6 +32,16 @@ pub type Inbox {
   pub readonly skipped: List<Skipped> = [],
 }
 
+// Where a message is. `label` names it and each message around it, and `outer` names just the
+// mailbox's own. `depth` is how many forwards it's inside.
+data Origin { label: Text, outer: Text, depth: Int }
+
+// Returns the origin of a message that's attached to this one. `place` counts from 1.
+fn Origin.forward(self, place: Int, headers: mime.Headers) -> Origin {
+  label = "{message_label("attachment {place}", headers)} in {@label}"
+  Origin { label, outer: @outer, depth: @depth + 1 }
+}
+
 const limits = mime.Limits { max_parts: system.no_limit }
 const max_forwards = 100  // This is the MIME parser's limit too.
 
@@ -42,9 +52,9 @@ pub fn Inbox.add(edit self, message: mbox.Message) {
   headers = mime.Headers.parse(message.bytes)
   @last_lacks_body = headers.raw.size == message.bytes.size
 
-  label = message_label(@message_count + 1, headers)
+  label = message_label("message {@message_count + 1}", headers)
   entries_before = @uploads.size + @skipped.size
-  @add_message(message.bytes, label, 0)
+  @add_message(message.bytes, Origin { label, outer: label, depth: 0 })
 
   if @uploads.size + @skipped.size == entries_before {
     // A real upload can have the header that marks a server's own message, so this comes last.
@@ -65,16 +75,15 @@ pub fn Inbox.finish(edit self, ending: [u8]) {
   if @last_lacks_body or not ending.ends_with("\n") { @skipped.push(:cut_short) }
 }
 
-// The logs in a malformed message are still tried, since each has its own checksum. `depth` is
-// how many forwards it's inside.
-fn Inbox.add_message(edit self, bytes: [u8], label: Str, depth: Int) {
+// The logs in a malformed message are still tried, since each has its own checksum.
+fn Inbox.add_message(edit self, bytes: [u8], origin: Origin) {
   (root, problems) = mime.parse(bytes, limits)
-  for problem in problems { @skipped.push(:malformed(label, "{problem}")) }
+  for problem in problems { @skipped.push(:malformed(origin.outer, "{problem}")) }
   if runs_on(root, bytes) {
-    @skipped.push(:malformed(label, "another message seems to be in it"))
+    @skipped.push(:malformed(origin.outer, "another message seems to be in it"))
   }
 
-  @add_attachments(root, label, depth)
+  @add_attachments(root, origin)
 }
 
 // The mailbox's reader takes the next message for more of this one if its From line has an unknown
@@ -85,25 +94,25 @@ fn runs_on(message: mime.Part, bytes: [u8]) -> Bool {
   next_message is some(text) and text.lower_ascii().contains("\ncontent-")
 }
 
-fn Inbox.add_attachments(edit self, message: mime.Part, label: Str, depth: Int) {
-  if depth >= max_forwards {
-    @skipped.push(:malformed(label, "attached messages nest too deeply"))
+fn Inbox.add_attachments(edit self, message: mime.Part, origin: Origin) {
+  if origin.depth >= max_forwards {
+    @skipped.push(:malformed(origin.outer, "attached messages nest too deeply"))
     return
   }
 
   found = attachments.find(message)
   if attachments.has_stray_log(message, found) {
-    @skipped.push(:malformed(label, "it has a log that isn't in an attachment"))
+    @skipped.push(:malformed(origin.outer, "it has a log that isn't in an attachment"))
   }
 
+  names = attachment_names(found)
   for index, part in found {
     if part.parts is [forwarded] {
-      @add_attachments(forwarded, label, depth + 1)
+      @add_attachments(forwarded, origin.forward(index + 1, forwarded.headers))
       continue
     }
 
-    name = part.headers.file_name() else "attachment {index + 1}"
-    source = "{printf.replace_control_chars(name)} in {label}"
+    source = "{names[index]} in {origin.label}"
     bytes = part.decoded_body_strict() catch error {
       @skipped.push(:undecodable(source, error.message))
       continue
@@ -111,7 +120,7 @@ fn Inbox.add_attachments(edit self, message: mime.Part, label: Str, depth: Int) 
 
     // The parser doesn't open a forwarded message that has a transfer encoding.
     if part.headers.content_type() is "message/rfc822" | "message/global" {
-      @add_message(bytes, label, depth + 1)
+      @add_message(bytes, origin.forward(index + 1, mime.Headers.parse(bytes)))
     } else {
       @add_log(bytes, source)
     }
@@ -127,16 +136,35 @@ fn Inbox.add_log(edit self, bytes: [u8], source: Str) {
   @uploads.push(Upload { source, log })
 }
 
+// Names each of a message's attachments by its file name, or its place, or both if the file name
+// is shared. File names are compared as they're printed, since that's how they look alike.
+fn attachment_names(found: [mime.Part]) -> List<Text> {
+  file_names = found.map(part => {
+    part.headers.file_name().map(name => printf.replace_control_chars(name))
+  })
+
+  var counts = Map<Text, Int>()
+  for file_name in file_names {
+    if file_name is some(name) { counts.increment(name) }
+  }
+
+  List.filled_by(found.size, index => {
+    place = "attachment {index + 1}"
+    name = file_names[index] else return place
+    if counts[name] > 1 { "{name} ({place})" } else { name }
+  })
+}
+
 // Names a message by its position, and by something that a mail program can search for.
-fn message_label(number: Int, headers: mime.Headers) -> Text {
+fn message_label(position: Str, headers: mime.Headers) -> Text {
   ids = mime.parse_message_ids(headers.get("message-id") else [])
   printf.replace_control_chars(
     if ids.first() is some(id) {
-      "message {number} <{id}>"
+      "{position} <{id}>"
     } else if headers.get_text("subject") is some(subject) {
-      "message {number} \"{subject}\""
+      "{position} \"{subject}\""
     } else {
-      "message {number}"
+      position
     }
   )
 }

@@ -1,7 +1,7 @@
 import codec
 import extra/mbox
 import extra/mime
-import ./monitor { Recording, attachment, email }
+import ./monitor { Recording, attachment, email, forward }
 
 fn inbox_of(messages: [Text]) -> Inbox {
   var inbox = Inbox.new()
@@ -57,7 +57,6 @@ test "a log that's labeled as text is found, in its place" {
       + good_log().map(byte => "={byte.hex(2)}").join("")
       + "=\n",
     alternatives([bare_part(good_log()), "\nText\n"]),
-    "Content-Type: message/rfc822\n\n" + bare_part(good_log()),
   )
 
   inbox = inbox_of([email("a", [part, good_part("b.slog")]), part])
@@ -65,6 +64,18 @@ test "a log that's labeled as text is found, in its place" {
     "attachment 1 in message 1 <a@site>",
     "b.slog in message 1 <a@site>",
     "attachment 1 in message 2",
+  ]
+
+  expect inbox.skipped == []
+}
+
+test "so is one that's the whole of a forward" {
+  part = forward(bare_part(good_log()))
+  inbox = inbox_of([email("a", [part, good_part("b.slog")]), part])
+  expect inbox.sources() == [
+    "attachment 1 in attachment 1 in message 1 <a@site>",
+    "b.slog in message 1 <a@site>",
+    "attachment 1 in attachment 1 in message 2",
   ]
 
   expect inbox.skipped == []
@@ -133,9 +144,13 @@ table BadPart      | text: Text {
 
 test "no bad part keeps a good log beside it from being used" {
   parts = [good_part("a.slog"), each(BadPart.all).text, good_part("b.slog")]
-  forwarded = "Content-Type: message/rfc822\n\n" + email("inner", parts)
-  inbox = inbox_of([each(email("a", parts), email("a", [forwarded]))])
-  expect inbox.sources() == ["a.slog in message 1 <a@site>", "b.slog in message 1 <a@site>"]
+  (message, label) = each(
+    (email("a", parts), "message 1 <a@site>"),
+    (email("a", [forward(email("in", parts))]), "attachment 1 <in@site> in message 1 <a@site>"),
+  )
+
+  inbox = inbox_of([message])
+  expect inbox.sources() == ["a.slog in {label}", "b.slog in {label}"]
   expect inbox.skipped.any(one => one.is_damage())
 }
 
@@ -144,15 +159,53 @@ test "a forwarded upload is opened" {
   part = "Content-Type: message/rfc822\n"
     + each("\n{inner}", "Content-Transfer-Encoding: base64\n\n{codec.base64(inner)}\n")
   inbox = inbox_of([email("outer", [part])])
-  expect inbox.sources() == ["a.slog in message 1 <outer@site>"]
+  expect inbox.sources() == ["a.slog in attachment 1 <inner@site> in message 1 <outer@site>"]
   expect inbox.skipped == []
 }
 
 test "an upload is still opened after 90 forwards" {
   layers = "Content-Type: message/rfc822\n\n".repeat(90)
   inbox = inbox_of([layers + good_part("a.slog")])
-  expect inbox.sources() == ["a.slog in message 1"]
+  expect inbox.sources() == ["a.slog{" in attachment 1".repeat(90)} in message 1"]
   expect inbox.skipped == []
+}
+
+test "only the outer message is called malformed, or said to have no attachment" {
+  cut = email("in", []).trim_suffix("--=in=--\n")
+  part = each(
+    forward(email("in", [BadPart.pasted_log.text])),
+    "Content-Transfer-Encoding: base64\n" + forward("{codec.base64(cut)}\n"),
+  )
+
+  expect inbox_of([email("a", [part]), email("b", [forward(email("in", []))])]).skipped
+    is [:malformed("message 1 <a@site>", _), :no_attachment("message 2 <b@site>")]
+}
+
+test "a group of parts isn't a forward, and the messages in a digest are" {
+  group = "Content-Disposition: attachment; filename=group\n"
+    + email("group", []).replace("\nHere are my readings.\n", good_part("a.slog"))
+  digest = "Content-Type: multipart/digest; boundary=d\n\n--d\n\n"
+    + email("in", [good_part("a.slog")])
+    + "--d--\n"
+  expect inbox_of([email("a", [group, digest])]).sources()
+    == ["a.slog in message 1 <a@site>", "a.slog in attachment 2 <in@site> in message 1 <a@site>"]
+}
+
+test "a forward that can't be opened is named as any attachment is" {
+  headers = "Content-Disposition: attachment; filename=fw.eml\nContent-Transfer-Encoding: base64\n"
+  inner = codec.base64(email("in", [good_part("a.slog")]))
+  inbox = inbox_of([email("a", [headers + forward("{inner}\n"), headers + forward("YW*j\n")])])
+  expect inbox.sources() == ["a.slog in attachment 1 <in@site> in message 1 <a@site>"]
+  expect inbox.skipped is [:undecodable("fw.eml (attachment 2) in message 1 <a@site>", _)]
+}
+
+test "a forward's subject can't forge a line, and names that print alike get their places" {
+  inner = email("in", [good_part("a\u{202d}"), good_part("a\u{202e}")])
+    .replace("Message-ID: <in@site>", "Subject: =?utf-8?Q?hi=0Agap?=")
+  expect inbox_of([email("a", [forward(inner)])]).sources() == [
+    "a\u{fffd} (attachment 1) in attachment 1 \"hi\u{fffd}gap\" in message 1 <a@site>",
+    "a\u{fffd} (attachment 2) in attachment 1 \"hi\u{fffd}gap\" in message 1 <a@site>",
+  ]
 }
 
 test "messages that nest without end are reported" {
