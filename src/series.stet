@@ -336,7 +336,7 @@ spec fn lists_every_gap_inside(series: Series, uploads: [Upload]) -> Bool {
       if is_silence(start, end, series, uploads)
           and any entry in uploads { is_outage_in(entry.log, start, end, series) } {
         any seam in series.seams {
-          seam.kind == :gap and seam.start == start and seam.end == end
+          seam.kind == :gap and seam.place is :inside(_) and seam.start == start and seam.end == end
         }
       }
     }

@@ -150,7 +150,7 @@ proof fn no_inside_gap_is_missed(
 ) {
   require are_all_spans(spans, uploads, series.device, series.channel)
   require are_all_times(times, series, uploads)
-  require every seam in inside { series.seams.has(seam) }
+  require every seam in inside { seam.place is :inside(_) and series.seams.has(seam) }
   require every next in 1..times.size {
     coverage.lists_outage(inside, spans, times[next - 1], times[next])
   }
