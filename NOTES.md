@@ -4,6 +4,8 @@
 None.
 
 ## Rules that must always hold
+Rules 3 and 5 to 8 hold for whatever is chosen. In a table, rule 13 takes the place of rule 5.
+
 1. A varint decodes to a value and a size of at most ten bytes, or is reported as truncated or
    non-minimal. Encoding that value gives back the same bytes.
 2. Time never runs backward within one attachment.
@@ -19,6 +21,11 @@ None.
 10. A line that names an attachment leads me to the message that it came in.
 11. A log isn't lost silently because the mail around it is damaged or cut short.
 12. If the CSV or the report is cut short, the exit code says so.
+13. Each chosen reading counts in exactly one cell of the table, and nothing else counts in any.
+14. The table never passes off a period as whole for a series that has a conflict or missing time
+    in it.
+15. Choosing only leaves things out. It never makes up or changes a reading, a gap, an overlap or a
+    conflict.
 
 ## Other rules
 - A reading is identified by its device, channel and millisecond. Two in one log at the same time
@@ -58,4 +65,12 @@ None.
   server's own first message isn't counted or listed, unless it's malformed or has an attachment.
 - A log with no samples is valid, and adds nothing. One with a time after the year 9999 is refused.
 - In the CSV, a name that a spreadsheet could run as a formula, such as `=A1` or `+5V`, gets a `'`
-  before it.
+  before it. In a table, that goes for each heading and each `incomplete` cell as a whole.
+- A name is looked for among all the mailbox's series, whatever else is chosen. So a device and a
+  channel that both exist, but not together, choose nothing and aren't `not found`. A name that's
+  only in logs with no samples, or in damaged ones, is `not found`.
+- A line that channels share lists just the chosen ones, and is put in order by those.
+- A TIME has to be in one of its three forms exactly, so an offset, a small `z` or a leap second is
+  refused. It may be before 1970.
+- If `--from`, `--to`, `--every` or `--stat` is given twice, the last one counts.
+- A table's first row can begin before the window does, since periods are counted from 1970.
