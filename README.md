@@ -31,13 +31,23 @@ share a file name get their places too, as in `log.slog (attachment 3) in messag
 
 | Exit code | Meaning |
 |-|-|
-| 0 | No damage was found, and every decoded reading is in the CSV. There may be gaps and overlaps. |
-| 1 | The CSV was written, but there was a conflict, an undecodable attachment or a malformed message, or the mailbox was cut short. |
+| 0 | No damage was found, and every chosen reading is in the CSV. There may be gaps and overlaps. |
+| 1 | The CSV was written, but there was a conflict, an undecodable attachment or a malformed message, the mailbox was cut short, or a chosen name wasn't found. |
 | 2 | The command line is wrong, or the mailbox can't be read. |
 | 3 | The CSV or the report couldn't be written in full. |
 | 141 | The CSV's reader stopped early, as `head` does. |
 
 Readings are held in memory. 40 million of them, in a 220 MB mailbox, took 8 seconds and 1.6 GB.
+
+## Choosing readings
+
+`--device NAME` and `--channel NAME` keep only the series with exactly those names, and each can be
+repeated. If no series in the mailbox has a name, the report ends with `not found: device NAME` or
+`not found: channel NAME`, and the exit code is 1.
+
+The report has the gaps, overlaps and conflicts of just the chosen series, and a conflict that's left
+out doesn't affect the exit code. Its other lines always stay, since a damaged upload could be any
+device's.
 
 ## Limits
 

@@ -1,4 +1,4 @@
-// sensorlog MAILBOX
+// sensorlog MAILBOX [OPTIONS]
 //
 // Prints the readings in a mailbox's sensor logs as CSV, and a report on standard error.
 import cli
@@ -6,6 +6,7 @@ import io
 import system
 import unix { Stderr }
 import extra/mbox
+import ./choice { Choice, NotFound }
 import ./inbox { Inbox, ending_size }
 import ./output
 import ./series { Series }
@@ -14,10 +15,21 @@ import ./series { Series }
 // device and channel as CSV. Gaps, overlaps, conflicts and attachments that can't be decoded are
 // reported on standard error.
 data Options {
-  mailbox: cli.FileOrDash,  // an mbox file, or - for standard input
+  mailbox: cli.FileOrDash,      // an mbox file, or - for standard input
+  devices: List<cli.AnyText>,   // keep only the devices that are named
+  channels: List<cli.AnyText>,  // keep only the channels that are named
 }
 
-Options is cli.Cli { mailbox as "MAILBOX" }
+Options is cli.Cli {
+  mailbox as "MAILBOX", devices as "--device NAME", channels as "--channel NAME"
+}
+
+fn Options.choice(self) -> Choice {
+  Choice {
+    devices: @devices.map(name => name.text()),
+    channels: @channels.map(name => name.text()),
+  }
+}
 
 const exit_readings_left_out: u8 = 1
 const exit_unreadable: u8 = 2
@@ -43,11 +55,11 @@ fn next_chunk(edit file: io.Reader, edit ending: List<u8>) -> List<u8>? {
 }
 
 // Returns whether every line was written. `io.print_error` wouldn't say.
-fn print_report(inbox: Inbox, all_series: [Series]) -> Bool {
+fn print_report(inbox: Inbox, chosen: [Series], not_found: [NotFound]) -> Bool {
   claim result == every Stderr.write(_) returned outcome { outcome is :done }
 
   var is_whole = true
-  output.write_report(inbox.skipped, inbox.uploads, all_series, line => {
+  output.write_report(inbox.skipped, inbox.uploads, chosen, not_found, line => {
     if Stderr.write("{line}\n") is not :done { is_whole = false }
   })
 
@@ -65,10 +77,13 @@ fn main() -> u8 {
   }
 
   all_series = series.assemble(inbox.uploads)
+  wanted = options.choice()
+  not_found = wanted.not_found(all_series)
+  chosen = wanted.apply(all_series)
 
   // The report comes first, so that it isn't lost if the CSV's reader stops early.
-  is_report_whole = print_report(inbox, all_series)
-  io.with_stdout(add => output.write_csv(all_series, add)) catch e {
+  is_report_whole = print_report(inbox, chosen, not_found)
+  io.with_stdout(add => output.write_csv(chosen, add)) catch e {
     return io.report(exit_output_lost, "sensorlog: the output is incomplete: {e}")
   }
 
@@ -76,6 +91,7 @@ fn main() -> u8 {
     return io.report(exit_output_lost, "sensorlog: the report is incomplete")
   }
 
-  has_conflict = all_series.any(one => not one.conflicts.is_empty())
-  if has_conflict or inbox.skipped.any(one => one.is_damage()) { exit_readings_left_out } else { 0 }
+  has_conflict = chosen.any(one => not one.conflicts.is_empty())
+  has_damage = inbox.skipped.any(one => one.is_damage())
+  if has_conflict or has_damage or not not_found.is_empty() { exit_readings_left_out } else { 0 }
 }

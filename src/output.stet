@@ -1,6 +1,8 @@
 // Words the results: the series as CSV, and the report as lines of text.
 import csv
+import printf
 import time
+import ./choice { NotFound }
 import ./coverage { Seam }
 import ./inbox { Skipped, Upload }
 import ./sensor_log { Millis }
@@ -24,7 +26,13 @@ fn name_cells(series: Series) -> Text {
 }
 
 // Passes the report to `add`, a line at a time.
-pub fn write_report(skipped: [Skipped], uploads: [Upload], all_series: [Series], add: fn(Str)) {
+pub fn write_report(
+  skipped: [Skipped],
+  uploads: [Upload],
+  all_series: [Series],
+  not_found: [NotFound],
+  add: fn(Str),
+) {
   for entry in skipped { add(skipped_line(entry)) }
   for of_device in all_series.chunks_by(series => series.device) {
     for (seam, channels) in shared_seams(of_device) {
@@ -35,6 +43,8 @@ pub fn write_report(skipped: [Skipped], uploads: [Upload], all_series: [Series],
       for conflict in series.conflicts { add(conflict_line(series, conflict, uploads)) }
     }
   }
+
+  for name in not_found { add(not_found_line(name)) }
 }
 
 // A device's channels usually have the same seams. This returns each seam once, in order of time,
@@ -73,6 +83,13 @@ fn seam_line(device: Str, channels: [Text], seam: Seam, uploads: [Upload]) -> Te
 fn conflict_line(series: Series, conflict: Conflict, uploads: [Upload]) -> Text {
   values = conflict.copies.map(one => "{one.value} from {uploads[one.upload].source}").join("; ")
   "conflict: {series.device} [{series.channel}] at {timestamp(conflict.time)}: {values}"
+}
+
+fn not_found_line(not_found: NotFound) -> Text {
+  printf.replace_control_chars(match not_found {
+    :device(name) => "not found: device {name}"
+    :channel(name) => "not found: channel {name}"
+  })
 }
 
 fn timestamp(millis: Millis) -> Text { time.format_ms(Moment.from_ms(millis)) }
