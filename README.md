@@ -45,9 +45,17 @@ Readings are held in memory. 40 million of them, in a 220 MB mailbox, took 8 sec
 repeated. If no series in the mailbox has a name, the report ends with `not found: device NAME` or
 `not found: channel NAME`, and the exit code is 1.
 
-The report has the gaps, overlaps and conflicts of just the chosen series, and a conflict that's left
-out doesn't affect the exit code. Its other lines always stay, since a damaged upload could be any
-device's.
+`--from TIME` and `--to TIME`, together or alone, set a window that includes its start but not its
+end. TIME is like `2027-01-07T08:00:00.000Z` or `2027-01-07T08:00:00Z`, or `2027-01-07` for that
+day's midnight in UTC.
+
+Gaps, overlaps and conflicts are still found from the whole mailbox. For the chosen series, the
+report keeps the conflicts in the window, the overlaps that share a moment with it, and the gaps
+whose missing time does. Spans are printed whole. A conflict that's left out doesn't affect the exit
+code. The report's other lines always stay, since a damaged upload could be any device's.
+
+A gap's *missing time* begins one sampling interval after its start, going by the first log that its
+line names. It runs up to the gap's end, but excludes that.
 
 ## Limits
 

@@ -85,3 +85,69 @@ test "another series' conflict is left out, but a damaged upload never is" with 
   expect damaged.exit_code == 1
   expect damaged.stderr == "undecodable: d.slog in message 4 <d@site>: it's truncated (at byte 4)\n"
 }
+
+test "a window keeps its own readings, and a gap whose span is printed whole" with scenarios {
+  messages = [
+    log_of("pump-7", [(0, 20, 120), (1, 21, 121), (2, 22, 122)]).mailed("a"),
+    log_of("pump-7", [(0, 99, 120), (30, 50, 150), (31, 51, 999)]).mailed("b"),
+    log_of("pump-7", [(31, 51, 151), (32, 52, 152)]).mailed("c"),
+    log_of("pump-8", [(2, 7, 0), (2, 8, 0)]).mailed("d"),
+  ]
+
+  options =
+    "--device pump-7 --channel temp --from 2027-01-07T08:10:00Z --to 2027-01-07T08:32:00.000Z"
+  expect run_on(messages, options) == CommandResult {
+    stdout: header
+      + "pump-7,temp,2027-01-07T08:30:00.000Z,50\n"
+      + "pump-7,temp,2027-01-07T08:31:00.000Z,51\n",
+    stderr: "gap: pump-7 [temp] from 2027-01-07T08:02:00.000Z to 2027-01-07T08:30:00.000Z (28m0s), "
+      + "inside b.slog in message 2 <b@site>\n"
+      + "overlap: pump-7 [temp] from 2027-01-07T08:31:00.000Z to 2027-01-07T08:31:00.000Z (0s), "
+      + "between b.slog in message 2 <b@site> and c.slog in message 3 <c@site>\n",
+  }
+}
+
+// Returns the first word of each line of the report.
+fn reported(messages: [Text], options: Str) -> List<Text> {
+  run_on(messages, options).stderr.lines().map(line => line.cut(':').0)
+}
+
+test "a gap's missing time goes by the first log that it names" with scenarios {
+  later = Recording { ..log_of("pump-7", [(10, 0, 0)]), interval: 5 * minute }
+  messages = [later.mailed("a"), log_of("pump-7", [(0, 0, 0)]).mailed("b")]
+  expect reported(messages, "--to 2027-01-07T08:01:00.000Z") == []
+  expect reported(messages, "--to 2027-01-07T08:01:00.001Z") == ["gap"]
+  expect reported(messages, "--from 2027-01-07T08:09:59.999Z") == ["gap"]
+  expect reported(messages, "--from 2027-01-07T08:10:00.000Z") == []
+}
+
+test "an overlap includes both its ends, and a conflict is one moment" with scenarios {
+  messages = [
+    log_of("pump-7", [(0, 0, 0), (1, 0, 0)]).mailed("a"),
+    log_of("pump-7", [(0, 0, 0), (1, 9, 0)]).mailed("b"),
+  ]
+
+  expect reported(messages, "--to 2027-01-07T08:00:00.000Z") == []
+  expect reported(messages, "--to 2027-01-07T08:00:00.001Z") == ["overlap"]
+  expect reported(messages, "--from 2027-01-07T08:01:00.000Z") == ["overlap", "conflict"]
+  expect reported(messages, "--from 2027-01-07T08:01:00.001Z") == []
+  expect run_on(messages, "--to 2027-01-07T08:01:00.000Z").exit_code == 0
+  expect run_on(messages, "--to 2027-01-07T08:01:00.001Z").exit_code == 1
+}
+
+test "a series with nothing in the window is still found" with scenarios {
+  options = each("--to 0000-01-01", "--to 1970-01-01", "--from 9999-12-31T23:59:59.999Z")
+  expect run_on(two_pumps(), "--device pump-7 {options}") == CommandResult { stdout: header }
+}
+
+test "a bad time or an empty window is refused" with scenarios {
+  options = each(
+    "--from 2027-01-07 --to 2027-01-07T00:00:00Z",
+    "--from 2027-01-08 --to 2027-01-07",
+    "--from yesterday",
+    "--to 2027-02-30",
+  )
+
+  result = run_on(two_pumps(), options)
+  expect result.exit_code == 2 and result.stdout == ""
+}

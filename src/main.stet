@@ -4,12 +4,15 @@
 import cli
 import io
 import system
+import time
 import unix { Stderr }
 import extra/mbox
+import ./arguments { Time }
 import ./choice { Choice, NotFound }
 import ./inbox { Inbox, ending_size }
 import ./output
 import ./series { Series }
+import ./window { Window }
 
 // Decodes the sensor logs that are attached to a mailbox's messages, and prints one series for each
 // device and channel as CSV. Gaps, overlaps, conflicts and attachments that can't be decoded are
@@ -18,16 +21,28 @@ data Options {
   mailbox: cli.FileOrDash,      // an mbox file, or - for standard input
   devices: List<cli.AnyText>,   // keep only the devices that are named
   channels: List<cli.AnyText>,  // keep only the channels that are named
+  from: Time?,                  // leave out what's before this time or date, in UTC
+  to: Time?,                    // leave out what's at or after this time or date, in UTC
 }
+  where not (from is some(start) and to is some(end) and start.millis >= end.millis),
+    "--from isn't before --to"
 
 Options is cli.Cli {
-  mailbox as "MAILBOX", devices as "--device NAME", channels as "--channel NAME"
+  mailbox as "MAILBOX",
+  devices as "--device NAME",
+  channels as "--channel NAME",
+  from as "--from TIME",
+  to as "--to TIME"
 }
 
 fn Options.choice(self) -> Choice {
   Choice {
     devices: @devices.map(name => name.text()),
     channels: @channels.map(name => name.text()),
+    window: Window {
+      start: @from?.millis else time.min_millis,
+      end: @to?.millis else (time.max_millis + 1),
+    },
   }
 }
 
@@ -79,7 +94,7 @@ fn main() -> u8 {
   all_series = series.assemble(inbox.uploads)
   wanted = options.choice()
   not_found = wanted.not_found(all_series)
-  chosen = wanted.apply(all_series)
+  chosen = wanted.apply(all_series, inbox.uploads)
 
   // The report comes first, so that it isn't lost if the CSV's reader stops early.
   is_report_whole = print_report(inbox, chosen, not_found)

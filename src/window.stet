@@ -1,0 +1,25 @@
+// Stretches of time, and the ones that gaps and overlaps take up.
+import ./coverage { Seam }
+import ./inbox { Upload }
+
+// Milliseconds since 1970, from `start` up to but not including `end`.
+pub data Window { start: Int, end: Int }
+
+pub fn Window.has(self, time: Int) -> Bool { @start <= time < @end }
+
+// Whether the two share a moment.
+pub fn Window.meets(self, other: Window) -> Bool { max(@start, other.start) < min(@end, other.end) }
+
+// Returns all of an overlap, or a gap's missing time. That begins when the next sample was due,
+// going by the first log that the gap's line names.
+pub fn of_seam(seam: Seam, uploads: [Upload]) -> Window {
+  first_named = match seam.place {
+    :between(earlier, _) => earlier
+    :inside(upload) => upload
+  }
+
+  match seam.kind {
+    :gap => Window { start: seam.start + uploads[first_named].log.interval, end: seam.end }
+    :overlap => Window { start: seam.start, end: seam.end + 1 }
+  }
+}
