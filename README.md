@@ -57,6 +57,29 @@ code. The report's other lines always stay, since a damaged upload could be any 
 A gap's *missing time* begins one sampling interval after its start, going by the first log that its
 line names. It runs up to the gap's end, but excludes that.
 
+## A table to plot
+
+`--every LENGTH` prints the chosen readings as a CSV table instead, with the same report. LENGTH is
+a whole number and then `ms`, `s`, `m`, `h` or `d`, from `1ms` to `366d`.
+
+    $ out/sensorlog examples/site.mbox --every 2m 2> report.txt
+    time,pump-7 [temp],pump-7 [volts],incomplete
+    2027-01-07T08:00:00.000Z,21.5,12,
+    2027-01-07T08:02:00.000Z,23,11,pump-7 [temp]
+    2027-01-07T08:04:00.000Z,,,pump-7 [temp] and pump-7 [volts]
+    2027-01-07T08:30:00.000Z,-4,12,
+
+- Each chosen series has a column, even if it has nothing in the window.
+- Periods are counted from the start of 1970, and each row gives its period's start. Only samples
+  and missing time inside the window count.
+- Rows run from the first period in which a chosen series has a sample to the last. A sample in a
+  conflict counts here. Between those, a run of periods with no sample is one long period, with one
+  row of empty cells, which breaks a plot's line.
+- A cell is the mean of its series' readings in the period, or is empty if there are none. A resent
+  reading counts once, and one in a conflict not at all. The mean is exact, and then rounded to three
+  decimals, halves away from zero.
+- `incomplete` names each series that has a conflict or missing time in the period.
+
 ## Limits
 
 - A log that's outside every attachment, as when it's pasted into text, quoted in a bounce or behind

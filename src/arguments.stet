@@ -1,5 +1,6 @@
 // The command line's values that have forms of their own.
 import time
+import ./periods { Length }
 
 // Milliseconds since 1970 in UTC, which are negative for an earlier time.
 pub data Time { millis: Int }
@@ -21,4 +22,28 @@ pub Time is Shown, FromText {
       none
     }
   }
+}
+
+// The length of the table's periods.
+pub data Every { length: Length }
+
+pub Every is Shown, FromText {
+  misfit = "must be a whole number and then ms, s, m, h or d, from 1ms to 366d"
+
+  fn text(self) -> Text { "{@length}ms" }
+
+  fn read(text: Str) -> Every? {
+    digits = text.bytes.find_where(byte => not byte.is_digit()) else return none
+    count = try text[..digits].to_int()
+    unit = try Unit.from_name(text[digits..])
+    Every { length: try Length.of(try count.checked_mul(unit.millis)) }
+  }
+}
+
+table Unit | millis: Int {
+  ms       | 1
+  s        | 1000
+  m        | 60_000
+  h        | 3_600_000
+  d        | periods.day
 }

@@ -28,3 +28,19 @@ test "no other form is a time" {
 
   expect Time.read(text) is none
 }
+
+test "a length is a whole number and a unit, from 1ms to 366d" {
+  expect Every.read("1ms")?.length == 1
+  expect Every.read("90s")?.length == 90_000
+  expect Every.read("015m")?.length == 900_000
+  expect Every.read("2h")?.length == 7_200_000
+  expect Every.read("366d")?.length == 31_622_400_000
+  expect Every.read("31622400000ms")?.length == 31_622_400_000
+}
+
+test "nothing else is a length" {
+  expect Every.read(each("", "15", "m", "1.5h", "1h30m", "+1s", "-1s", "1 s", "1S", "1w", "1µs"))
+    is none
+  expect Every.read(each("0ms", "367d", "31622400001ms")) is none
+  expect Every.read(each("9223372036854775807d", "18446744073709551617ms")) is none
+}

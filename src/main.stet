@@ -7,7 +7,7 @@ import system
 import time
 import unix { Stderr }
 import extra/mbox
-import ./arguments { Time }
+import ./arguments { Every, Time }
 import ./choice { Choice, NotFound }
 import ./inbox { Inbox, ending_size }
 import ./output
@@ -23,6 +23,7 @@ data Options {
   channels: List<cli.AnyText>,  // keep only the channels that are named
   from: Time?,                  // leave out what's before this time or date, in UTC
   to: Time?,                    // leave out what's at or after this time or date, in UTC
+  every: Every?,                // print a table with a row for each period, such as 15m
 }
   where not (from is some(start) and to is some(end) and start.millis >= end.millis),
     "--from isn't before --to"
@@ -32,7 +33,8 @@ Options is cli.Cli {
   devices as "--device NAME",
   channels as "--channel NAME",
   from as "--from TIME",
-  to as "--to TIME"
+  to as "--to TIME",
+  every as "--every LENGTH"
 }
 
 fn Options.choice(self) -> Choice {
@@ -98,7 +100,13 @@ fn main() -> u8 {
 
   // The report comes first, so that it isn't lost if the CSV's reader stops early.
   is_report_whole = print_report(inbox, chosen, not_found)
-  io.with_stdout(add => output.write_csv(chosen, add)) catch e {
+  io.with_stdout(add => {
+    if options.every is some(period) {
+      output.write_table(chosen, inbox.uploads, period.length, add)
+    } else {
+      output.write_csv(chosen, add)
+    }
+  }) catch e {
     return io.report(exit_output_lost, "sensorlog: the output is incomplete: {e}")
   }
 

@@ -342,6 +342,18 @@ test "the README's example" with scenarios {
   })
 }
 
+test "the README's table" with scenarios {
+  with_mailbox([], () => {
+    expect run_command("- --every 2m", input: example).stdout == lines([
+      "time,pump-7 [temp],pump-7 [volts],incomplete",
+      "2027-01-07T08:00:00.000Z,21.5,12,",
+      "2027-01-07T08:02:00.000Z,23,11,pump-7 [temp]",
+      "2027-01-07T08:04:00.000Z,,,pump-7 [temp] and pump-7 [volts]",
+      "2027-01-07T08:30:00.000Z,-4,12,",
+    ])
+  })
+}
+
 test "an empty mailbox, and input that isn't one" with scenarios {
   with_mailbox([], () => {
     expect run_command("in") == CommandResult { stdout: header }

@@ -1,27 +1,67 @@
-// Words the results: the series as CSV, and the report as lines of text.
+// Words the results: the series as CSV or a table, and the report as lines of text.
 import csv
 import printf
 import time
 import ./choice { NotFound }
+import ./column { Column }
 import ./coverage { Seam }
 import ./inbox { Skipped, Upload }
+import ./periods { Length }
 import ./sensor_log { Millis }
 import ./series { Series }
 import ./stitch { Conflict }
+import ./window { Window }
 
 // Passes the CSV to `add`, a row at a time.
 pub fn write_csv<E>(all_series: [Series], add: fn([u8]) fails E) {
   add("device,channel,time,value\n")
   for series in all_series {
-    names = name_cells(series)
+    names = name_cells([series.device, series.channel])
     for reading in series.readings { add("{names},{timestamp(reading.time)},{reading.value}\n") }
   }
 }
 
+// Passes the table to `add`, a row at a time.
+pub fn write_table<E>(
+  all_series: [Series],
+  uploads: [Upload],
+  length: Length,
+  add: fn([u8]) fails E,
+) {
+  headings = all_series.map(series => "{series.device} [{series.channel}]")
+  add("time,{headings.map(heading => name_cells([heading]) + ",").join("")}incomplete\n")
+
+  columns = all_series.map(series => Column.new(series, uploads))
+  edges = periods.row_edges(all_series, length)
+  for next in 1..edges.size {
+    period = Window { start: edges[next - 1], end: edges[next] }
+    var row = timestamp(period.start) + ",", incomplete = List<Text>()
+    for i, one in columns {
+      if one.cell(period) is some(thousandths) { row.add(decimal(thousandths)) }
+      row.add(",")
+      if one.is_incomplete(period) { incomplete.push(headings[i]) }
+    }
+
+    if not incomplete.is_empty() { row.add(name_cells([incomplete.join(" and ")])) }
+    add(row + "\n")
+  }
+}
+
+// Writes the number with no trailing zeros.
+fn decimal(thousandths: i128) -> Text {
+  (whole, fraction) = (thousandths.abs() / 1000, Int(thousandths.abs() % 1000))
+  sign = if thousandths < 0 { "-" } else { "" }
+  if fraction == 0 { return "{sign}{whole}" }
+
+  var digits = fraction.zero_pad(3)
+  while digits.ends_with("0") { _ = digits.pop() }
+  "{sign}{whole}.{digits}"
+}
+
 // Anyone can send mail, so a name mustn't be able to run as a spreadsheet's formula.
-fn name_cells(series: Series) -> Text {
+fn name_cells(names: [Text]) -> Text {
   var writer = csv.Writer.for_people(',', line_ending: :lf)
-  writer.write_row([series.device, series.channel])
+  writer.write_row(names)
   writer.take_text().trim_suffix("\n")
 }
 

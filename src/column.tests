@@ -1,0 +1,118 @@
+// Runs the real main with --every.
+import csv
+import server/scenarios { CommandResult, run_command }
+import ./main
+import ./monitor { Recording, mailbox }
+
+const minute = 60_000
+const eight_o_clock = 1_799_308_800_000  // on 2027-01-07
+
+// Returns a log of temp. Each sample is its minutes past eight, and its reading.
+fn log_of(device: Str, minutes_apart: Int, samples: [(Int, Int)]) -> Recording {
+  Recording {
+    device,
+    interval: minutes_apart * minute,
+    samples: samples.map(((at, temp)) => (eight_o_clock + at * minute, [temp])),
+  }
+}
+
+// Adds a second channel, whose reading never changes.
+fn Recording.with_volts(self, volts: Int) -> Recording {
+  samples = @samples.map(((at, values)) => (at, values + [volts]))
+  Recording { ..self, channels: ["temp", "volts"], samples }
+}
+
+// Mails the logs as a.slog, b.slog and so on.
+fn run_on(logs: [Recording], options: Str) -> CommandResult {
+  messages = List.filled_by(logs.size, i => logs[i].mailed("abcd"[i..i + 1]))
+  var result = CommandResult {}
+  scenarios.run(main.main, autostart: false, () => {
+    result = run_command("- {options}", input: mailbox(messages))
+  })
+
+  result
+}
+
+test "the ticket's table, which has the same report" with scenarios {
+  logs = [
+    log_of("pump-7", 5, [(0, 20), (5, 21), (10, 23)]).with_volts(120),
+    log_of("pump-7", 5, [(10, 23), (12, 30)]).with_volts(120),
+    log_of("pump-7", 5, [(12, 31)]).with_volts(120),
+    log_of("pump-7", 5, [(60, 24), (65, 25)]).with_volts(121),
+  ]
+
+  expect run_on(logs, "--every 15m") == CommandResult {
+    exit_code: 1,
+    stdout: "time,pump-7 [temp],pump-7 [volts],incomplete\n"
+      + "2027-01-07T08:00:00.000Z,21.333,120,pump-7 [temp]\n"
+      + "2027-01-07T08:15:00.000Z,,,pump-7 [temp] and pump-7 [volts]\n"
+      + "2027-01-07T09:00:00.000Z,24.5,121,\n",
+    stderr: run_on(logs, "").stderr,
+  }
+}
+
+test "a period is whole if the next sample wasn't due in it" with scenarios {
+  logs = [
+    log_of("pump-7", 20, [(0, 10), (20, 11), (40, 12)]),
+    log_of("pump-7", 20, [(120, 13), (140, 14), (160, 19)]),
+    log_of("pump-8", 20, [(5, 1), (25, 2), (45, 2), (65, 4), (105, 7), (125, 8)]),
+  ]
+
+  result = run_on(logs, "--every 1h")
+  expect result.exit_code == 0
+  expect result.stdout.lines() == [
+    "time,pump-7 [temp],pump-8 [temp],incomplete",
+    "2027-01-07T08:00:00.000Z,11,1.667,",
+    "2027-01-07T09:00:00.000Z,,5.5,pump-7 [temp] and pump-8 [temp]",
+    "2027-01-07T10:00:00.000Z,15.333,8,",
+  ]
+}
+
+test "a long period is incomplete even if its first part isn't" with scenarios {
+  expect run_on([log_of("pump", 20, [(0, 1), (60, 2)])], "--every 1m").stdout.lines() == [
+    "time,pump [temp],incomplete",
+    "2027-01-07T08:00:00.000Z,1,",
+    "2027-01-07T08:01:00.000Z,,pump [temp]",
+    "2027-01-07T09:00:00.000Z,2,",
+  ]
+}
+
+test "a mean is exact for any readings, and is never -0" with scenarios {
+  extremes = List.filled_by(16, i => {
+    values: List<Int> = [Int.max_value(), 0, Int.min_value()]
+    first: List<Int> = [Int.max_value() - 1, -1, Int.min_value()]
+    (eight_o_clock + i * minute, if i == 0 { first } else { values })
+  })
+
+  tiny = List.filled_by(2001, i => (eight_o_clock + i, List.filled(1, if i == 0 { -1 } else { 0 })))
+  logs = [
+    Recording { device: "pump-7", interval: minute, channels: ["a", "b", "c"], samples: extremes },
+    Recording { device: "pump-8", interval: 1, channels: ["a"], samples: tiny },
+  ]
+
+  expect run_on(logs, "--every 1h") == CommandResult {
+    stdout: "time,pump-7 [a],pump-7 [b],pump-7 [c],pump-8 [a],incomplete\n"
+      + "2027-01-07T08:00:00.000Z,9223372036854775806.938,-0.063,-9223372036854775808,0,\n",
+  }
+}
+
+test "the header is printed when there are no rows, or no series" with scenarios {
+  expect run_on([], "--every 1h") == CommandResult { stdout: "time,incomplete\n" }
+  expect run_on([log_of("pump", 1, [(0, 1)])], "--every 1h --from 2027-01-08")
+    == CommandResult { stdout: "time,pump [temp],incomplete\n" }
+}
+
+test "headings and incomplete can't break a row or run as a formula" with scenarios {
+  logs = [log_of("=1+1", 1, [(0, -1), (9, -2)]), log_of("a,\"b\";@c", 1, [(0, 1), (9, 1)])]
+  printed = run_on(logs, "--every 1h").stdout
+  expect printed.lines()[1].starts_with("2027-01-07T08:00:00.000Z,-1.5,1,\"")
+  expect csv.rows(printed, ',') == [
+    ["time", "'=1+1 [temp]", "a,\"b\";'@c [temp]", "incomplete"],
+    ["2027-01-07T08:00:00.000Z", "-1.5", "1", "'=1+1 [temp] and a,\"b\";'@c [temp]"],
+  ]
+}
+
+test "a bad length is refused" with scenarios {
+  result = run_on([], "--every {each("0s", "367d", "15")}")
+  expect result.exit_code == 2 and result.stdout == ""
+}
