@@ -78,6 +78,8 @@ a whole number and then `ms`, `s`, `m`, `h` or `d`, from `1ms` to `366d`.
 - A cell is the mean of its series' readings in the period, or is empty if there are none. A resent
   reading counts once, and one in a conflict not at all. The mean is exact, and then rounded to three
   decimals, halves away from zero.
+- `--stat min` or `--stat max` gives the lowest or highest reading instead, so that spikes show. The
+  default is `--stat mean`.
 - `incomplete` names each series that has a conflict or missing time in the period.
 
 ## Limits

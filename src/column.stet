@@ -4,6 +4,8 @@ import ./series { Series }
 import ./stitch { Reading }
 import ./window { Window }
 
+pub type Stat = mean | min | max
+
 // `flaws` cover just the series' conflicts and missing time. Both their starts and their ends are
 // in order, so that they can be searched.
 pub type Column { readings: [Reading], flaws: List<Window> }
@@ -26,7 +28,14 @@ pub fn Column.is_incomplete(self, period: Window) -> Bool {
 }
 
 // Returns the cell in thousandths, or none if the period has no reading.
-pub fn Column.cell(self, period: Window) -> i128? { mean(@readings_in(period)) }
+pub fn Column.cell(self, period: Window, stat: Stat) -> i128? {
+  readings = @readings_in(period)
+  match stat {
+    :mean => mean(readings)
+    :min => readings.min_by(one => one.value).map(one => 1000 * i128(one.value))
+    :max => readings.max_by(one => one.value).map(one => 1000 * i128(one.value))
+  }
+}
 
 fn Column.readings_in(self, period: Window) -> [Reading] {
   rest = @readings[@readings.partition_point(one => one.time < period.start)..]

@@ -96,6 +96,42 @@ test "a mean is exact for any readings, and is never -0" with scenarios {
   }
 }
 
+test "a clock that restarted from 1970 costs one row" with scenarios {
+  late = 15 * 60 + 58  // two minutes before midnight
+  logs = [
+    Recording { device: "pump-7", interval: minute, samples: [(0, [-5]), (minute, [-3])] },
+    log_of("pump-7", 1, [(late, 20), (late + 1, 90), (late + 2, 95)]),
+    log_of("pump-8", 1, [(late + 42, 1)]),
+  ]
+
+  result = run_on(logs, "--every 1d --stat max --to 2027-01-08")
+  expect result.exit_code == 0
+  expect result.stdout.lines() == [
+    "time,pump-7 [temp],pump-8 [temp],incomplete",
+    "1970-01-01T00:00:00.000Z,-3,,pump-7 [temp]",
+    "1970-01-02T00:00:00.000Z,,,pump-7 [temp]",
+    "2027-01-07T00:00:00.000Z,90,,pump-7 [temp]",
+  ]
+}
+
+test "samples and missing time before the window don't count in its first row" with scenarios {
+  log = log_of("pump-7", 1, [(0, 1), (1, 2), (6, 9), (7, 8), (8, 7), (9, 6), (10, 5), (11, 4)])
+  expect run_on([log], "--device pump-7 --from 2027-01-07T08:06:00.000Z --every 10m --stat min")
+    == CommandResult {
+      stdout: "time,pump-7 [temp],incomplete\n"
+        + "2027-01-07T08:00:00.000Z,6,\n"
+        + "2027-01-07T08:10:00.000Z,4,\n",
+    }
+}
+
+test "each stat takes the most extreme readings" with scenarios {
+  (stat, cell) =
+    each(("min", "-9223372036854775808"), ("max", "9223372036854775807"), ("mean", "-0.5"))
+  log = log_of("pump", 1, [(0, Int.max_value()), (1, Int.min_value())])
+  expect run_on([log], "--every 1h --stat {stat}").stdout.lines()[1]
+    == "2027-01-07T08:00:00.000Z,{cell},"
+}
+
 test "the header is printed when there are no rows, or no series" with scenarios {
   expect run_on([], "--every 1h") == CommandResult { stdout: "time,incomplete\n" }
   expect run_on([log_of("pump", 1, [(0, 1)])], "--every 1h --from 2027-01-08")
@@ -112,7 +148,8 @@ test "headings and incomplete can't break a row or run as a formula" with scenar
   ]
 }
 
-test "a bad length is refused" with scenarios {
-  result = run_on([], "--every {each("0s", "367d", "15")}")
+test "a bad length or stat is refused, and so is a stat with no table" with scenarios {
+  options = each("--every 0s", "--every 367d", "--every 15", "--every 1h --stat sum", "--stat mean")
+  result = run_on([], options)
   expect result.exit_code == 2 and result.stdout == ""
 }

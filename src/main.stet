@@ -9,6 +9,7 @@ import unix { Stderr }
 import extra/mbox
 import ./arguments { Every, Time }
 import ./choice { Choice, NotFound }
+import ./column { Stat }
 import ./inbox { Inbox, ending_size }
 import ./output
 import ./series { Series }
@@ -24,9 +25,11 @@ data Options {
   from: Time?,                  // leave out what's before this time or date, in UTC
   to: Time?,                    // leave out what's at or after this time or date, in UTC
   every: Every?,                // print a table with a row for each period, such as 15m
+  stat: Stat?,                  // what the table's cells give, which is the mean by default
 }
   where not (from is some(start) and to is some(end) and start.millis >= end.millis),
-    "--from isn't before --to"
+    "--from isn't before --to",
+    stat is none or every is not none, "--stat needs --every"
 
 Options is cli.Cli {
   mailbox as "MAILBOX",
@@ -34,7 +37,8 @@ Options is cli.Cli {
   channels as "--channel NAME",
   from as "--from TIME",
   to as "--to TIME",
-  every as "--every LENGTH"
+  every as "--every LENGTH",
+  stat as "--stat"
 }
 
 fn Options.choice(self) -> Choice {
@@ -102,7 +106,7 @@ fn main() -> u8 {
   is_report_whole = print_report(inbox, chosen, not_found)
   io.with_stdout(add => {
     if options.every is some(period) {
-      output.write_table(chosen, inbox.uploads, period.length, add)
+      output.write_table(chosen, inbox.uploads, period.length, options.stat else :mean, add)
     } else {
       output.write_csv(chosen, add)
     }

@@ -3,7 +3,7 @@ import csv
 import printf
 import time
 import ./choice { NotFound }
-import ./column { Column }
+import ./column { Column, Stat }
 import ./coverage { Seam }
 import ./inbox { Skipped, Upload }
 import ./periods { Length }
@@ -26,6 +26,7 @@ pub fn write_table<E>(
   all_series: [Series],
   uploads: [Upload],
   length: Length,
+  stat: Stat,
   add: fn([u8]) fails E,
 ) {
   headings = all_series.map(series => "{series.device} [{series.channel}]")
@@ -37,7 +38,7 @@ pub fn write_table<E>(
     period = Window { start: edges[next - 1], end: edges[next] }
     var row = timestamp(period.start) + ",", incomplete = List<Text>()
     for i, one in columns {
-      if one.cell(period) is some(thousandths) { row.add(decimal(thousandths)) }
+      if one.cell(period, stat) is some(thousandths) { row.add(decimal(thousandths)) }
       row.add(",")
       if one.is_incomplete(period) { incomplete.push(headings[i]) }
     }
