@@ -32,6 +32,46 @@ table Damage   | reason: Str {
 // One attachment.
 data Sent { device: Device, layout: Layout, pace: Pace, samples: Samples, damage: Damage? }
 
+// The model counts time in half seconds, and every window, period and interval is made of those.
+const tick = 500
+const all_ticks = 20
+
+type Tick = Int where 0 <= it <= all_ticks
+type Ticks = Int where 1 <= it <= 7
+type Channel = a | b
+type Stat = mean | min | max
+type Devices = List<Device> where it.size <= 3
+type Channels = List<Channel> where it.size <= 3
+
+// The command line's options. `stat` is only given with `every`.
+data Asked {
+  devices: Devices = [],
+  channels: Channels = [],
+  from: Tick? = none,
+  to: Tick? = none,
+  every: Ticks? = none,
+  stat: Stat? = none,
+}
+
+fn Asked.options(self) -> Text {
+  var words = @devices.map(name => "--device {name}") + @channels.map(name => "--channel {name}")
+  if @from is some(at) { words.push("--from {tick_stamp(at)}") }
+  if @to is some(at) { words.push("--to {tick_stamp(at)}") }
+  if @every is some(length) {
+    words.push("--every {length * tick}ms")
+    if @stat is some(stat) { words.push("--stat {stat}") }
+  }
+
+  words.join(" ")
+}
+
+fn Asked.has_series(self, device: Str, channel: Str) -> Bool {
+  (@devices.is_empty() or @devices.any(one => one.name == device))
+    and (@channels.is_empty() or @channels.any(one => one.name == channel))
+}
+
+fn Asked.has_tick(self, at: Int) -> Bool { (@from else 0) <= at < (@to else all_ticks) }
+
 // Which attachment of which message. Both count from 1.
 data Place { message: Int, attachment: Int }
 
@@ -78,18 +118,29 @@ fn Sent.facts(self, place: Place) -> List<Fact> {
 
 fn stamp(second: Int) -> Text { "1970-01-01T00:00:0{second}.000Z" }
 
+fn tick_stamp(at: Int) -> Text { "1970-01-01T00:00:{(at / 2).zero_pad(2)}.{at % 2 * 5}00Z" }
+
 fn label(message: Int) -> Text { "message {message} <m{message}@site>" }
 
 fn source(place: Place) -> Text { "{place.attachment}.slog in {label(place.message)}" }
 
-// A gap or an overlap, and the rest of its line after the channels.
-data Finding { kind: Text, start: Int, is_inside: Bool, rest: Text }
+// A gap or an overlap, and the rest of its line after the channels. `ticks` are the moments that
+// the overlap has, or that the gap is missing.
+data Finding { kind: Text, start: Int, is_inside: Bool, rest: Text, ticks: List<Int> }
+
+fn ticks_where(is_wanted: fn(Int) -> Bool) -> List<Int> {
+  List.filled_by(all_ticks, at => at).filter(at => is_wanted(at))
+}
+
+fn missing(start: Int, end: Int, interval: Int) -> List<Int> {
+  ticks_where(at => 1000 * start + interval <= at * tick < 1000 * end)
+}
 
 fn period(start: Int, end: Int) -> Text { "from {stamp(start)} to {stamp(end)} ({end - start}s)" }
 
-fn finding(kind: Str, start: Int, end: Int, earlier: Place, later: Place) -> Finding {
+fn finding(kind: Str, start: Int, end: Int, earlier: Place, later: Place, ticks: [Int]) -> Finding {
   rest = "{period(start, end)}, between {source(earlier)} and {source(later)}"
-  Finding { kind, start, is_inside: false, rest }
+  Finding { kind, start, is_inside: false, rest, ticks }
 }
 
 // Returns the gaps inside the logs of one series, whose facts are in the mailbox's order.
@@ -105,7 +156,8 @@ fn findings_inside(facts: [Fact]) -> List<Finding> {
     }) else continue
 
     rest = "{period(start, end)}, inside {source(earlier.place)}"
-    found.push(Finding { kind: "gap", start, is_inside: true, rest })
+    ticks = missing(start, end, earlier.interval)
+    found.push(Finding { kind: "gap", start, is_inside: true, rest, ticks })
   }
 
   found
@@ -122,18 +174,74 @@ fn findings(facts: [Fact]) -> List<Finding> {
   for i, (first, later, last, _) in spans {
     (_, earlier, reach, interval) = spans[..i].sorted_by(span => span.2).last() else continue
     if first <= reach {
-      found.push(finding("overlap", first, min(last, reach), earlier, later))
+      shared = ticks_where(at => 2 * first <= at <= 2 * min(last, reach))
+      found.push(finding("overlap", first, min(last, reach), earlier, later, shared))
     }
 
     if F64(first - reach) > 1.5 * F64(interval) / 1000.0 {
-      found.push(finding("gap", reach, first, earlier, later))
+      found.push(finding("gap", reach, first, earlier, later, missing(reach, first, interval)))
     }
   }
 
   found
 }
 
-fn expected_result(messages: Mailbox) -> CommandResult {
+// What a chosen series has at each tick in the window.
+data Track {
+  heading: Text,
+  values: Map<Int, Int> = Map(),
+  conflicts: List<Int> = [],
+  missing: List<Int> = [],
+}
+
+fn Track.cell(self, ticks: [Int], stat: Stat) -> Text {
+  values = ticks.filter(at => @values.has(at)).map(at => @values[at]).sorted()
+  if values.is_empty() { return "" }
+  match stat {
+    :min => "{values[0]}"
+    :max => "{values[values.size - 1]}"
+    // With ten readings at most, no mean is near a half, or rounds to -0.
+    :mean => "{(1000.0 * F64(values.sum()) / F64(values.size)).round() / 1000.0}"
+  }
+}
+
+fn expected_table(tracks: [Track], length: Int, stat: Stat) -> Text {
+  sampled = tracks.flat_map(track => track.values.keys() + track.conflicts).map(at => at / length)
+  var rows = List<List<Int>>()
+  for number in (sampled.min() else 1)..=(sampled.max() else 0) {
+    if sampled.has(number) or sampled.has(number - 1) { rows.push([]) }
+    rows[rows.size - 1].append(ticks_where(at => at / length == number))
+  }
+
+  var text = "time,{tracks.map(track => "{track.heading},").join("")}incomplete\n"
+  for ticks in rows {
+    cells = tracks.map(track => "{track.cell(ticks, stat)},").join("")
+    flawed =
+      tracks.filter(track => ticks.any(at => track.conflicts.has(at) or track.missing.has(at)))
+    text.add("{tick_stamp(ticks[0])},{cells}{flawed.map(track => track.heading).join(" and ")}\n")
+  }
+
+  text
+}
+
+fn not_found_lines(facts: [Fact], asked: Asked) -> List<Text> {
+  var found = List<Text>()
+  for device in asked.devices {
+    if facts.all(fact => fact.device != device.name) {
+      found.push_unique("not found: device {device}\n")
+    }
+  }
+
+  for channel in asked.channels {
+    if facts.all(fact => fact.channel != channel.name) {
+      found.push_unique("not found: channel {channel}\n")
+    }
+  }
+
+  found
+}
+
+fn expected_result(messages: Mailbox, asked: Asked) -> CommandResult {
   var result = CommandResult { stdout: "device,channel,time,value\n" }, facts = List<Fact>()
   for m, logs in messages {
     if logs.is_empty() { result.stderr.add("no attachment: {label(m + 1)}\n") }
@@ -150,25 +258,36 @@ fn expected_result(messages: Mailbox) -> CommandResult {
     }
   }
 
+  var tracks = List<Track>()
   for device in ["fan", "pump"] {
     var seams = Map<Finding, List<Text>>(), conflicts = ""
     for channel in ["a", "b"] {
       own = facts.filter(fact => fact.device == device and fact.channel == channel)
+      if own.is_empty() or not asked.has_series(device, channel) { continue }
+
+      var track = Track { heading: "{device} [{channel}]" }
       for seam in findings(own) + findings_inside(own) {
+        inside = seam.ticks.filter(at => asked.has_tick(at))
+        if inside.is_empty() { continue }
+        if seam.kind == "gap" { track.missing.append(inside) }
         seams.get_or_insert(seam, []).push(channel)
       }
 
       for second in 0..10 {
-        copies = own.filter(fact => fact.second == second)
+        copies = own.filter(fact => fact.second == second and asked.has_tick(2 * second))
         first = copies.first() else continue
         if copies.all(fact => fact.value == first.value) {
           result.stdout.add("{device},{channel},{stamp(second)},{first.value}\n")
+          track.values[2 * second] = first.value
         } else {
           values = copies.map(fact => "{fact.value} from {source(fact.place)}").join("; ")
           conflicts.add("conflict: {device} [{channel}] at {stamp(second)}: {values}\n")
+          track.conflicts.push(2 * second)
           result.exit_code = 1
         }
       }
+
+      tracks.push(track)
     }
 
     in_order = seams.keys().sorted_by(seam => { (seam.start, seam.is_inside, copy seams[seam][0]) })
@@ -180,12 +299,26 @@ fn expected_result(messages: Mailbox) -> CommandResult {
     result.stderr.add(conflicts)
   }
 
+  for line in not_found_lines(facts, asked) {
+    result.stderr.add(line)
+    result.exit_code = 1
+  }
+
+  if asked.every is some(length) {
+    result.stdout = expected_table(tracks, length, asked.stat else :mean)
+  }
+
   result
 }
 
-fn expect_match(messages: Mailbox) {
+fn expect_match(messages: Mailbox, asked: Asked = Asked {}) {
   scenarios.run(main.main, autostart: false, () => {
-    expect run_command("-", input: mbox_of(messages)) == expected_result(messages)
+    result = run_command("- {asked.options()}", input: mbox_of(messages))
+    if asked.from is some(start) and asked.to is some(end) and start >= end {
+      expect result.exit_code == 2 and result.stdout == ""
+    } else {
+      expect result == expected_result(messages, asked)
+    }
   })
 }
 
@@ -194,6 +327,31 @@ test "the CSV, the report and the exit code match the model" (messages: Mailbox)
 }
 
 // Most generated mailboxes have a lot of damage, which leaves few logs to compare.
+fn undamaged(messages: Mailbox) -> Mailbox {
+  messages.map(logs => logs.map(sent => Sent { ..sent, damage: none }))
+}
+
 test "so do those of a mailbox with no damage" (messages: Mailbox) with scenarios {
-  expect_match(messages.map(logs => logs.map(sent => Sent { ..sent, damage: none })))
+  expect_match(undamaged(messages))
+}
+
+test "so do those of any options" (messages: Mailbox, asked: Asked) with scenarios {
+  expect_match(messages, asked)
+}
+
+// Most generated options leave little to compare too.
+test "so does a table of a wide window" (
+  messages: Mailbox,
+  start: Ticks,
+  width: Ticks,
+  length: Ticks,
+  stat: Stat,
+) with scenarios {
+  expect_match(undamaged(messages), Asked { every: length, stat })
+  expect_match(undamaged(messages), Asked {
+    from: start,
+    to: start + 6 + width,
+    every: length,
+    stat,
+  })
 }
