@@ -12,6 +12,7 @@ import subprocess
 import sys
 import time
 import zlib
+from decimal import ROUND_HALF_UP, Decimal
 from email.message import EmailMessage
 
 UPLOADS = int(sys.argv[1]) if len(sys.argv) > 1 else 200
@@ -97,6 +98,32 @@ with open("large.csv") as rows:
     for row, expected in itertools.zip_longest(rows, expected_rows):
         assert row == expected, (row, expected)
 
+# The window cuts into its first and last periods, and every period has a sample.
+PERIOD = 420
+window = range(START + 500, last - 500)
+missing = {
+    second // PERIOD
+    for kind, start, end, _ in seams
+    for second in range(start + 1, end)
+    if kind == "gap" and second in window
+}
+expected_rows = ["time,pump [temp],pump [volts],incomplete"]
+chosen = (second for second in itertools.chain(*unique_spans) if second in window)
+for period, group in itertools.groupby(chosen, lambda second: second // PERIOD):
+    seconds, cells = list(group), [stamp(period * PERIOD)]
+    for channel in range(len(CHANNELS)):
+        mean = Decimal(sum(value(second, channel) for second in seconds)) / len(seconds)
+        cells.append(f"{mean.quantize(Decimal('0.001'), ROUND_HALF_UP).normalize() + 0:f}")
+    cells.append("pump [temp] and pump [volts]" if period in missing else "")
+    expected_rows.append(",".join(cells))
+
+options = f"--device pump --from {stamp(window.start)} --to {stamp(window.stop)} --every {PERIOD}s"
+run = subprocess.run(
+    [os.environ["PROGRAM"], *options.split(), "large.mbox"], capture_output=True, text=True
+)
+assert run.returncode == 0, run.stderr[-1000:]
+assert run.stdout.splitlines() == expected_rows
+
 # This monitor loses power after each upload, and resends its very first sample in every one. So
 # each log covers all the earlier outages, and trying every log for every silence would take minutes.
 restarts = range(START + 10, START + 10 + 10 * RESENDS, 10)
@@ -114,3 +141,20 @@ assert [line for line in run.stderr.splitlines() if not line.startswith("overlap
     f"inside attachment 1 in message {number}"
     for number, second in enumerate(restarts, 1)
 ]
+
+# Nor can the table try every gap for every row.
+run = subprocess.run(
+    [os.environ["PROGRAM"], "resends.mbox", "--channel", "temp", "--every", "1ms"],
+    capture_output=True,
+    text=True,
+    timeout=60,
+)
+assert run.returncode == 0, run.stderr[-1000:]
+assert run.stdout.splitlines()[1:] == [
+    row
+    for second in [START, *restarts]
+    for row in [
+        f"{stamp(second)},{value(second, 0)},",
+        f"{stamp(second).replace('.000Z', '.001Z')},,pump [temp]",
+    ]
+][:-1]

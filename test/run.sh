@@ -30,12 +30,15 @@ with_full_stderr() { "$@" 2> /dev/full; }
 
 expect_exit 3 with_full_stdout "$PROGRAM" in
 expect_text err 'the output is incomplete'
+expect_exit 3 with_full_stdout "$PROGRAM" in --every 1h
+expect_text err 'the output is incomplete'
 
 # The CSV is still written when the report is lost, and an empty report can't be lost.
 expect_exit 3 with_full_stderr "$PROGRAM" in
 diff expected out
 : > empty
 expect_exit 0 with_full_stderr "$PROGRAM" empty
+expect_exit 3 with_full_stderr "$PROGRAM" empty --device pump
 
 # Exit code 1 would say that the CSV and the report were written.
 printf 'From monitor@site Thu Jan  7 08:00:00 2027\nContent-Type: image/png\n\nPNG\n' > damaged
