@@ -37,9 +37,11 @@ pub fn Column.cell(self, period: Window, stat: Stat) -> i128? {
   }
 }
 
+// The end is found by a scan, which is quicker than a search, as those readings are read next
+// anyway.
 fn Column.readings_in(self, period: Window) -> [Reading] {
   rest = @readings[@readings.partition_point(one => one.time < period.start)..]
-  rest[..rest.partition_point(one => one.time < period.end)]
+  rest[..(rest.find_where(one => one.time >= period.end) else rest.size)]
 }
 
 // Returns thousandths, with halves rounded away from zero.
