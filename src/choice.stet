@@ -48,6 +48,10 @@ pub fn Choice.apply(self, take all_series: List<Series>, uploads: [Upload]) -> L
     any whole in old all_series { is_part_of(kept, whole) }
   }
 
+  claim if (old all_series).all(one => one.is_well_formed(uploads)) {
+    every kept in result { kept.is_well_formed(uploads) }
+  }
+
   all_series.retain(one => allows(@devices, one.device) and allows(@channels, one.channel))
   for edit one in all_series { narrow(edit one, @window, uploads) }
   all_series
@@ -55,6 +59,7 @@ pub fn Choice.apply(self, take all_series: List<Series>, uploads: [Upload]) -> L
 
 fn narrow(edit series: Series, to: Window, uploads: [Upload]) {
   claim is_narrowed(series, old series, to, uploads)
+  claim if (old series).is_well_formed(uploads) { series.is_well_formed(uploads) }
 
   series.readings.retain(reading => to.has(reading.time))
   series.conflicts.retain(conflict => to.has(conflict.time))

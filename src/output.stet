@@ -29,6 +29,8 @@ pub fn write_table<E>(
   stat: Stat,
   add: fn([u8]) fails E,
 ) {
+  proved require every series in all_series { series.is_well_formed(uploads) }
+
   headings = all_series.map(series => "{series.device} [{series.channel}]")
   add("time,{headings.map(heading => name_cells([heading]) + ",").join("")}incomplete\n")
 

@@ -5,6 +5,7 @@ import ./coverage { Seam, Span }
 import ./inbox { Upload }
 import ./sensor_log { Millis, SensorLog }
 import ./stitch { Conflict, Reading, Received, Stitched }
+import ./window
 
 pub data Series {
   device: Text,
@@ -43,6 +44,9 @@ pub fn assemble(uploads: [Upload]) -> List<Series> {
   // No log has an outage in it that isn't listed.
   claim every series in result { lists_every_gap_inside(series, uploads) }
 
+  // The table relies on this.
+  claim every series in result { series.is_well_formed(uploads) }
+
   columns = columns_by_name(uploads)
   columns.keys().sorted().map(((device, channel)) => {
     series_of(uploads, device, channel, columns[(device, channel)])
@@ -57,6 +61,7 @@ fn series_of(uploads: [Upload], device: Str, channel: Str, columns: [Column]) ->
   claim has_right_readings(result, uploads)
   claim has_right_seams(result, uploads)
   claim lists_every_gap_inside(result, uploads)
+  claim result.is_well_formed(uploads)
 
   copies = received(uploads, columns)
   Stitched { readings, conflicts } = stitch.stitch(copies)
@@ -179,6 +184,14 @@ fn spans_of(uploads: [Upload], columns: [Column]) -> List<Span> {
   // Of two that cover the same time, the later one decides on a gap, so that's the stricter one.
   spans.sort_by(span => (span.first, -span.interval))
   spans
+}
+
+// The readings are in order, and each gap has some missing time.
+pub spec fn Series.is_well_formed(self, uploads: [Upload]) -> Bool {
+  opaque
+  stitch.is_rising(@readings) and every seam in @seams {
+    if seam.kind == :gap { window.is_missing(seam.end - 1, seam, uploads) }
+  }
 }
 
 spec fn has_samples(log: SensorLog, device: Str, channel: Str) -> Bool {
