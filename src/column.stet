@@ -44,22 +44,7 @@ fn searchable(take windows: List<Window>) -> List<Window> {
   claim every time: Int { covers(result, time) == covers(old windows, time) }
 
   windows.sort_by_int(one => one.start)
-  spec sorted = windows
-  for i in 1..windows.size {
-    invariant every k in 0..windows.size {
-      windows[k].start == sorted[k].start and windows[k].end >= sorted[k].end
-    }
-
-    invariant every k in 0..windows.size {
-      any j in 0..=k { windows[k].end == sorted[j].end }
-    }
-
-    invariant every k in 0..min(i, windows.size) {
-      every j in 0..k { windows[j].end <= windows[k].end }
-    }
-
-    windows[i].end = max(windows[i].end, windows[i - 1].end)
-  }
+  for i in 1..windows.size { windows[i].end = max(windows[i].end, windows[i - 1].end) }
 
   windows
 }

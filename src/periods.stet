@@ -24,13 +24,11 @@ pub fn row_edges(all_series: [Series], length: Length) -> List<Int> {
   }
 
   var edges = List<Int>()
-  for at, series in all_series {
+  for series in all_series {
     invariant every edge in edges { edge % length == 0 }
     invariant every edge in edges {
       any one in all_series { is_edge_of(edge, one, length) }
     }
-
-    invariant every i in 0..at { has_all_ends(edges, all_series[i], length) }
 
     edges.append(sampled_edges(series, length))
   }

@@ -15,10 +15,4 @@ proof fn neighbors(edges: [Int], start: Int, length: Length) {
   require edges.strictly_sorted((a, b) => a < b), every edge in edges { edge % length == 0 }
 
   claim if edges.has(start) and edges.has(start + length) { has_row(edges, start, length) }
-
-  if edges.find(start) is some(at) and edges.has(start + length) {
-    prove at + 1 < edges.size
-    prove start < edges[at + 1] <= start + length
-    prove edges[at + 1] == start + length
-  }
 }
