@@ -38,6 +38,7 @@ share a file name get their places too, as in `log.slog (attachment 3) in messag
 | 141 | The CSV's reader stopped early, as `head` does. |
 
 Readings are held in memory. 40 million of them, in a 220 MB mailbox, took 8 seconds and 1.6 GB.
+A table of them with a row for every sample takes two or three times as long, and 2.3 GB.
 
 ## Choosing readings
 
@@ -80,7 +81,9 @@ a whole number and then `ms`, `s`, `m`, `h` or `d`, from `1ms` to `366d`.
   decimals, halves away from zero.
 - `--stat min` or `--stat max` gives the lowest or highest reading instead, so that spikes show. The
   default is `--stat mean`.
-- `incomplete` names each series that has a conflict or missing time in the period.
+- `incomplete` names each series that has a conflict or missing time in the period. The time before a
+  series' first sample or after its last isn't a gap, and nor is the part of a period that the window
+  cuts off, so neither makes it incomplete.
 
 ## Limits
 
@@ -140,6 +143,19 @@ These hold for any list of decoded logs. They stop at the series in memory, befo
 - All the time that two uploads of a series share is inside an overlap. A gap is listed wherever an
   upload begins after all that began earlier have ended, and those that ended last are overdue.
 
+These hold for any choice of those series, and also stop before anything is printed.
+
+- Choosing keeps exactly the series that are named, in order. Of each, it keeps exactly the readings
+  and conflicts in the window, the overlaps that share a moment with it, and the gaps whose missing
+  time does. It changes none of them, and adds none.
+- A name counts as not found, once, exactly if it was asked for and no series has it.
+- The table's rows don't overlap. The period of each chosen sample is a row, and every row begins
+  and ends where such a period does, so a run of empty ones is one row.
+- A series' cell for a period comes from just its readings in that period, each counted once, and is
+  empty only if there are none. It's their lowest, their highest, or their exact mean rounded to
+  three decimals, halves away from zero. Working out a mean can't overflow.
+- A series counts as incomplete in a period exactly if it has a conflict or missing time there.
+
 One rule is proved of the command itself: if it's told that a write of the CSV or of a line of the
 report failed, it returns the exit code 3.
 
@@ -156,6 +172,9 @@ report failed, it returns the exit code 3.
 - Between uploads: which ones a gap or an overlap names when several could be, the interval that
   counts when several end together, that no overlap is listed twice, and that the mailbox's order
   doesn't change the spans.
-- Printing the CSV and the report, and the exit codes 0 to 2. These are compared with a slow model
-  on generated mailboxes, which mix sampling intervals, several logs in a message and damaged logs.
+- Reading the options, and putting the table together: that each row and heading gets its own cells
+  and its `incomplete`, and how numbers and names are written.
+- Printing the CSV, the table and the report, and the exit codes 0 to 2. These are compared with a
+  slow model on generated options and mailboxes, which mix sampling intervals, several logs in a
+  message and damaged logs.
   The built program is also run on large mailboxes that Python writes, and on a full disk.
