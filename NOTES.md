@@ -1,7 +1,9 @@
 # Notes
 
 ## Open questions
-None.
+- The ticket for `--plain-times` shows only whole seconds. Is `2027-01-07 08:00:00.250` right for a
+  time between them? It's written that way for now. Without the fraction, a reading would move to a
+  time when it wasn't taken, and two in one second would look like one reading twice (rules 4 and 5).
 
 ## Rules that must always hold
 Rules 3 and 5 to 8 hold for whatever is chosen. In a table, rule 13 takes the place of rule 5.
@@ -26,6 +28,8 @@ Rules 3 and 5 to 8 hold for whatever is chosen. In a table, rule 13 takes the pl
     in it.
 15. Choosing only leaves things out. It never makes up or changes a reading, a gap, an overlap or a
     conflict.
+16. `--plain-times` changes nothing but how the `time` column is written. Each row still gives the
+    same moment, and the report keeps its own form of time.
 
 ## Other rules
 - A reading is identified by its device, channel and millisecond. Two in one log at the same time
@@ -70,7 +74,10 @@ Rules 3 and 5 to 8 hold for whatever is chosen. In a table, rule 13 takes the pl
   channel that both exist, but not together, choose nothing and aren't `not found`. A name that's
   only in logs with no samples, or in damaged ones, is `not found`.
 - A line that channels share lists just the chosen ones, and is put in order by those.
-- A TIME has to be in one of its three forms exactly, so an offset, a small `z` or a leap second is
-  refused. It may be before 1970.
+- With `--plain-times`, a time that isn't a whole second has three decimals, and any other has none.
+  So one column can have both.
+- A TIME has to be in one of its forms exactly, so an offset, a small `z` or a leap second is
+  refused. So is a `T` with no `Z`, or a space with one. It may be before 1970.
+- A TIME with a space may have three decimals, even `.000`, so any time in the column can be pasted.
 - If `--from`, `--to`, `--every` or `--stat` is given twice, the last one counts.
 - A table's first row can begin before the window does, since periods are counted from 1970.
