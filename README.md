@@ -85,6 +85,20 @@ a whole number and then `ms`, `s`, `m`, `h` or `d`, from `1ms` to `366d`.
   series' first sample or after its last isn't a gap, and nor is the part of a period that the window
   cuts off, so neither makes it incomplete.
 
+## Times for a spreadsheet
+
+A spreadsheet takes `2027-01-07T08:00:00.000Z` for text. `--plain-times` writes the `time` column
+like `2027-01-07 08:00:00` instead, both in the CSV and in the table.
+
+    $ out/sensorlog examples/site.mbox --plain-times 2> report.txt | head -3
+    device,channel,time,value
+    pump-7,temp,2027-01-07 08:00:00,21
+    pump-7,temp,2027-01-07 08:01:00,22
+
+The times are still in UTC. One that isn't a whole second keeps its milliseconds, as in
+`2027-01-07 08:00:00.250`, so that different times never look the same. Nothing else changes, and the
+report keeps its usual times.
+
 ## Limits
 
 - A log that's outside every attachment, as when it's pasted into text, quoted in a bounce or behind

@@ -13,6 +13,7 @@ import ./column { Stat }
 import ./inbox { Inbox, ending_size }
 import ./output
 import ./series { Series }
+import ./time_form { TimeForm }
 import ./window { Window }
 
 // Decodes the sensor logs that are attached to a mailbox's messages, and prints one series for each
@@ -26,6 +27,7 @@ data Options {
   to: Time?,                    // leave out what's at or after this time or date, in UTC
   every: Every?,                // print a table with a row for each period, such as 15m
   stat: Stat?,                  // what the table's cells give, which is the mean by default
+  plain_times: Bool,            // write the time column like 2027-01-07 08:00:00, for a spreadsheet
 }
   where not (from is some(start) and to is some(end) and start.millis >= end.millis),
     "--from isn't before --to",
@@ -104,11 +106,12 @@ fn main() -> u8 {
 
   // The report comes first, so that it isn't lost if the CSV's reader stops early.
   is_report_whole = print_report(inbox, chosen, not_found)
+  times: TimeForm = if options.plain_times { :plain } else { :rfc3339 }
   io.with_stdout(add => {
     if options.every is some(period) {
-      output.write_table(chosen, inbox.uploads, period.length, options.stat else :mean, add)
+      output.write_table(chosen, inbox.uploads, period.length, options.stat else :mean, times, add)
     } else {
-      output.write_csv(chosen, add)
+      output.write_csv(chosen, times, add)
     }
   }) catch e {
     return io.report(exit_output_lost, "sensorlog: the output is incomplete: {e}")

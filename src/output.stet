@@ -10,14 +10,15 @@ import ./periods { Length }
 import ./sensor_log { Millis }
 import ./series { Series }
 import ./stitch { Conflict }
+import ./time_form { TimeForm }
 import ./window { Window }
 
 // Passes the CSV to `add`, a row at a time.
-pub fn write_csv<E>(all_series: [Series], add: fn([u8]) fails E) {
+pub fn write_csv<E>(all_series: [Series], times: TimeForm, add: fn([u8]) fails E) {
   add("device,channel,time,value\n")
   for series in all_series {
     names = name_cells([series.device, series.channel])
-    for reading in series.readings { add("{names},{timestamp(reading.time)},{reading.value}\n") }
+    for reading in series.readings { add("{names},{times.write(reading.time)},{reading.value}\n") }
   }
 }
 
@@ -27,6 +28,7 @@ pub fn write_table<E>(
   uploads: [Upload],
   length: Length,
   stat: Stat,
+  times: TimeForm,
   add: fn([u8]) fails E,
 ) {
   proved require every series in all_series { series.is_well_formed(uploads) }
@@ -38,7 +40,7 @@ pub fn write_table<E>(
   edges = periods.row_edges(all_series, length)
   for next in 1..edges.size {
     period = Window { start: edges[next - 1], end: edges[next] }
-    var row = timestamp(period.start) + ",", incomplete = List<Text>()
+    var row = times.write(period.start) + ",", incomplete = List<Text>()
     for i, one in columns {
       if one.cell(period, stat) is some(thousandths) { row.add(decimal(thousandths)) }
       row.add(",")
@@ -135,4 +137,5 @@ fn not_found_line(not_found: NotFound) -> Text {
   })
 }
 
-fn timestamp(millis: Millis) -> Text { time.format_ms(Moment.from_ms(millis)) }
+// Scripts read the report, so its times have one form whatever the options.
+fn timestamp(millis: Millis) -> Text { TimeForm.rfc3339.write(millis) }
