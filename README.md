@@ -48,7 +48,9 @@ repeated. If no series in the mailbox has a name, the report ends with `not foun
 
 `--from TIME` and `--to TIME`, together or alone, set a window that includes its start but not its
 end. TIME is like `2027-01-07T08:00:00.000Z` or `2027-01-07T08:00:00Z`, or `2027-01-07` for that
-day's midnight in UTC.
+day's midnight in UTC. It can also be pasted from a spreadsheet, with or without `--plain-times`, as
+in `--from "2027-01-07 08:00:00"` or `--to "2027-01-07 08:00:00.250"`. That's in UTC too, and has one
+space, so it needs quotes in a shell. The two ends needn't have the same form.
 
 Gaps, overlaps and conflicts are still found from the whole mailbox. For the chosen series, the
 report keeps the conflicts in the window, the overlaps that share a moment with it, and the gaps

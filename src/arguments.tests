@@ -1,4 +1,4 @@
-test "a time has three forms" {
+test "a time can be a date, or have a T and a Z" {
   expect Time.read("2027-01-07T08:00:00.250Z")?.millis == 1_799_308_800_250
   expect Time.read("2027-01-07T08:00:00.000Z")?.millis == 1_799_308_800_000
   expect Time.read("2027-01-07T08:00:00Z")?.millis == 1_799_308_800_000
@@ -6,6 +6,38 @@ test "a time has three forms" {
   expect Time.read("1969-12-31T23:59:59.999Z")?.millis == -1
   expect Time.read("0000-01-01")?.millis == time.min_millis
   expect Time.read("9999-12-31T23:59:59.999Z")?.millis == time.max_millis
+}
+
+test "a time can be plain" {
+  expect Time.read("2027-01-07 08:00:00")?.millis == 1_799_308_800_000
+  expect Time.read("2027-01-07 08:00:00.000")?.millis == 1_799_308_800_000
+  expect Time.read("2027-01-07 08:00:00.250")?.millis == 1_799_308_800_250
+  expect Time.read("1969-12-31 23:59:59")?.millis == -1000
+  expect Time.read("0000-01-01 00:00:00")?.millis == time.min_millis
+  expect Time.read("9999-12-31 23:59:59.999")?.millis == time.max_millis
+}
+
+test "a plain time has to exist, and be in just that form" {
+  text = each(
+    "2027-02-30 08:00:00",
+    "2027-01-07 24:00:00",
+    "2027-01-07 08:60:00",
+    "2016-12-31 23:59:60",
+    "2027-01-07  08:00:00",
+    "2027-01-07\t08:00:00",
+    "2027-01-07 08:00:00 ",
+    "2027-01-07 ",
+    "2027-01-07 8:00:00",
+    "2027-01-07 08:00",
+    "2027-01-07 08:00:00.",
+    "2027-01-07 08:00:00.5",
+    "2027-01-07 08:00:00.0001",
+    "2027-01-07 08:00:00.000Z",
+    "2027-01-07 08:00:00+00:00",
+    "2027-01-07T08:00:00.000",
+  )
+
+  expect Time.read(text) is none
 }
 
 test "no other form is a time" {

@@ -19,6 +19,9 @@ import ./window { Window }
 // Decodes the sensor logs that are attached to a mailbox's messages, and prints one series for each
 // device and channel as CSV. Gaps, overlaps, conflicts and attachments that can't be decoded are
 // reported on standard error.
+//
+// TIME is like 2027-01-07T08:00:00.000Z, 2027-01-07T08:00:00Z, "2027-01-07 08:00:00",
+// "2027-01-07 08:00:00.250" or 2027-01-07.
 data Options {
   mailbox: cli.FileOrDash,      // an mbox file, or - for standard input
   devices: List<cli.AnyText>,   // keep only the devices that are named

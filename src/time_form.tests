@@ -1,5 +1,6 @@
 // Tests plain times, mostly by running the real main.
 import server/scenarios { CommandResult, run_command }
+import ./arguments { Time }
 import ./main
 import ./monitor { Recording, mailbox }
 
@@ -137,4 +138,38 @@ test "a name that looks like a time isn't rewritten" with scenarios {
 test "--plain-times takes no value" with scenarios {
   result = run_on([fan_at_midnight()], each("--plain-times=true", "--plain-times true"))
   expect result.exit_code == 2 and result.stdout == ""
+}
+
+test "any time that's written can be pasted back" (millis: Millis, form: TimeForm) {
+  for at in [millis, millis - millis % 1000] { expect Time.read(form.write(at))?.millis == at }
+}
+
+test "a window can have plain times without the option" with scenarios {
+  expect run_on(pump_logs(), "--from '2027-01-07 08:03:00' --to '2027-01-07 08:31:00'")
+    == CommandResult {
+      stdout: header + lines([
+        "pump-7,temp,2027-01-07T08:03:00.000Z,23",
+        "pump-7,temp,2027-01-07T08:30:00.000Z,-4",
+        "pump-7,volts,2027-01-07T08:03:00.000Z,121",
+        "pump-7,volts,2027-01-07T08:30:00.000Z,120",
+      ]),
+      stderr: "gap: pump-7 [temp, volts] from 2027-01-07T08:03:00.000Z to 2027-01-07T08:30:00.000Z "
+        + "(27m0s), between b.slog in message 2 <b@site> and c.slog in message 3 <c@site>\n",
+    }
+}
+
+test "a window's ends needn't have the same form" with scenarios {
+  expect run_on([fan_at_midnight()], "--plain-times --from '2027-01-07 23:59:55' --to 2027-01-08")
+    == CommandResult { stdout: header + "fan,rpm,2027-01-07 23:59:55,905\n" }
+}
+
+test "a plain time that doesn't exist gives no CSV" with scenarios {
+  option = each("--from", "--to")
+  result = run_on([fan_at_midnight()], "--plain-times {option} '2027-02-30 08:00:00'")
+  expect result.exit_code == 2 and result.stdout == "" and result.stderr.contains(option)
+}
+
+test "the help describes the option and the form" with scenarios {
+  help = run_on([], "--help").stdout
+  expect help.contains("--plain-times") and help.contains("\"2027-01-07 08:00:00\"")
 }
