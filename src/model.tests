@@ -43,6 +43,8 @@ type Stat = mean | min | max
 type Devices = List<Device> where it.size <= 3
 type Channels = List<Channel> where it.size <= 3
 
+type Form = usual | plain
+
 // The command line's options. `stat` is only given with `every`.
 data Asked {
   devices: Devices = [],
@@ -51,12 +53,16 @@ data Asked {
   to: Tick? = none,
   every: Ticks? = none,
   stat: Stat? = none,
+  from_form: Form = :usual,
+  to_form: Form = :usual,
+  column_form: Form = :usual,
 }
 
 fn Asked.options(self) -> Text {
   var words = @devices.map(name => "--device {name}") + @channels.map(name => "--channel {name}")
-  if @from is some(at) { words.push("--from {tick_stamp(at)}") }
-  if @to is some(at) { words.push("--to {tick_stamp(at)}") }
+  if @from is some(at) { words.push("--from '{tick_stamp(at, @from_form)}'") }
+  if @to is some(at) { words.push("--to '{tick_stamp(at, @to_form)}'") }
+  if @column_form is :plain { words.push("--plain-times") }
   if @every is some(length) {
     words.push("--every {length * tick}ms")
     if @stat is some(stat) { words.push("--stat {stat}") }
@@ -118,7 +124,14 @@ fn Sent.facts(self, place: Place) -> List<Fact> {
 
 fn stamp(second: Int) -> Text { "1970-01-01T00:00:0{second}.000Z" }
 
-fn tick_stamp(at: Int) -> Text { "1970-01-01T00:00:{(at / 2).zero_pad(2)}.{at % 2 * 5}00Z" }
+fn tick_stamp(at: Int, form: Form) -> Text {
+  second = (at / 2).zero_pad(2)
+  match form {
+    :usual => "1970-01-01T00:00:{second}.{at % 2 * 5}00Z"
+    :plain if at % 2 == 0 => "1970-01-01 00:00:{second}"
+    :plain => "1970-01-01 00:00:{second}.500"
+  }
+}
 
 fn label(message: Int) -> Text { "message {message} <m{message}@site>" }
 
@@ -205,7 +218,7 @@ fn Track.cell(self, ticks: [Int], stat: Stat) -> Text {
   }
 }
 
-fn expected_table(tracks: [Track], length: Int, stat: Stat) -> Text {
+fn expected_table(tracks: [Track], length: Int, stat: Stat, form: Form) -> Text {
   sampled = tracks.flat_map(track => track.values.keys() + track.conflicts).map(at => at / length)
   var rows = List<List<Int>>()
   for number in (sampled.min() else 1)..=(sampled.max() else 0) {
@@ -218,7 +231,8 @@ fn expected_table(tracks: [Track], length: Int, stat: Stat) -> Text {
     cells = tracks.map(track => "{track.cell(ticks, stat)},").join("")
     flawed =
       tracks.filter(track => ticks.any(at => track.conflicts.has(at) or track.missing.has(at)))
-    text.add("{tick_stamp(ticks[0])},{cells}{flawed.map(track => track.heading).join(" and ")}\n")
+    time = tick_stamp(ticks[0], form)
+    text.add("{time},{cells}{flawed.map(track => track.heading).join(" and ")}\n")
   }
 
   text
@@ -277,7 +291,8 @@ fn expected_result(messages: Mailbox, asked: Asked) -> CommandResult {
         copies = own.filter(fact => fact.second == second and asked.has_tick(2 * second))
         first = copies.first() else continue
         if copies.all(fact => fact.value == first.value) {
-          result.stdout.add("{device},{channel},{stamp(second)},{first.value}\n")
+          time = tick_stamp(2 * second, asked.column_form)
+          result.stdout.add("{device},{channel},{time},{first.value}\n")
           track.values[2 * second] = first.value
         } else {
           values = copies.map(fact => "{fact.value} from {source(fact.place)}").join("; ")
@@ -305,7 +320,7 @@ fn expected_result(messages: Mailbox, asked: Asked) -> CommandResult {
   }
 
   if asked.every is some(length) {
-    result.stdout = expected_table(tracks, length, asked.stat else :mean)
+    result.stdout = expected_table(tracks, length, asked.stat else :mean, asked.column_form)
   }
 
   result
@@ -333,6 +348,7 @@ fn undamaged(messages: Mailbox) -> Mailbox {
 
 test "so do those of a mailbox with no damage" (messages: Mailbox) with scenarios {
   expect_match(undamaged(messages))
+  expect_match(undamaged(messages), Asked { column_form: :plain })
 }
 
 test "so do those of any options" (messages: Mailbox, asked: Asked) with scenarios {
@@ -346,6 +362,7 @@ test "so does a table of a wide window" (
   width: Ticks,
   length: Ticks,
   stat: Stat,
+  form: Form,
 ) with scenarios {
   expect_match(undamaged(messages), Asked { every: length, stat })
   expect_match(undamaged(messages), Asked {
@@ -353,5 +370,7 @@ test "so does a table of a wide window" (
     to: start + 6 + width,
     every: length,
     stat,
+    from_form: form,
+    column_form: form,
   })
 }

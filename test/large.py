@@ -54,6 +54,10 @@ def stamp(second):
     return time.strftime("%Y-%m-%dT%H:%M:%S.000Z", time.gmtime(second))
 
 
+def plain_stamp(second):
+    return time.strftime("%Y-%m-%d %H:%M:%S", time.gmtime(second))
+
+
 # Of every ten uploads, one resends 100 samples, and one comes after a minute without power.
 spans, seams, unique_spans, last = [], [], [], START
 for upload in range(UPLOADS):
@@ -87,16 +91,22 @@ assert [line.split(", between ")[0] for line in run.stderr.splitlines()] == [
     for kind, start, end, length in seams
 ]
 
-expected_rows = (
-    f"{device},{channel},{stamp(second)},{value(second, index)}\n"
-    for device in DEVICES
-    for index, channel in enumerate(CHANNELS)
-    for second in itertools.chain(*unique_spans)
-)
-with open("large.csv") as rows:
-    assert next(rows) == "device,channel,time,value\n"
-    for row, expected in itertools.zip_longest(rows, expected_rows):
-        assert row == expected, (row, expected)
+with open("plain.csv", "w") as out:
+    command = [os.environ["PROGRAM"], "large.mbox", "--plain-times"]
+    plain_run = subprocess.run(command, stdout=out, stderr=subprocess.PIPE, text=True)
+assert (plain_run.returncode, plain_run.stderr) == (0, run.stderr), plain_run.stderr[-1000:]
+
+for path, write_time in [("large.csv", stamp), ("plain.csv", plain_stamp)]:
+    expected_rows = (
+        f"{device},{channel},{write_time(second)},{value(second, index)}\n"
+        for device in DEVICES
+        for index, channel in enumerate(CHANNELS)
+        for second in itertools.chain(*unique_spans)
+    )
+    with open(path) as rows:
+        assert next(rows) == "device,channel,time,value\n"
+        for row, expected in itertools.zip_longest(rows, expected_rows):
+            assert row == expected, (row, expected)
 
 # The window cuts into its first and last periods, and every period has a sample.
 PERIOD = 420
