@@ -172,6 +172,9 @@ These hold for any choice of those series, and also stop before anything is prin
   three decimals, halves away from zero. Working out a mean can't overflow.
 - A series counts as incomplete in a period exactly if it has a conflict or missing time there.
 
+A plain time, read as UTC, is the very millisecond that it was written for. In neither form do two
+different times look the same.
+
 One rule is proved of the command itself: if it's told that a write of the CSV or of a line of the
 report failed, it returns the exit code 3.
 
@@ -190,6 +193,9 @@ report failed, it returns the exit code 3.
   doesn't change the spans.
 - Reading the options, and putting the table together: that each row and heading gets its own cells
   and its `incomplete`, and how numbers and names are written.
+- That a plain time has just the form shown, that `--from` and `--to` read back any time that's
+  written, and that `--plain-times` changes the `time` column and nothing else. No test opens a
+  real spreadsheet.
 - Printing the CSV, the table and the report, and the exit codes 0 to 2. These are compared with a
   slow model on generated options and mailboxes, which mix sampling intervals, several logs in a
   message and damaged logs.
