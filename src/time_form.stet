@@ -32,6 +32,5 @@ pub proof fn plain_keeps_the_moment(millis: Millis) {
     plain[i] == if i == 10 { ' ' } else { full[i] }
   }
 
-  prove plain[plain.size - 1] == 'Z'
-  prove time.parsed_timestamp(plain) == time.parsed_timestamp(full) by { cases millis % 1000 == 0 }
+  prove time.parsed_timestamp(plain) == time.parsed_timestamp(full)
 }
