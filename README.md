@@ -136,61 +136,70 @@ written as 0, 1, 2 and 3.
 
 ## What's proved
 
+The proofs cover decoding a log, and the work on the logs that were decoded. Finding those logs in
+the mail, reading the options and printing the results are only tested. So it isn't proved that a
+lost upload is reported, and REVIEWS.md has cases where one isn't.
+
+Decoding:
+
 - A decoded varint takes one to ten bytes, and encoding its value gives back those bytes. Every
   valid varint is accepted. One is called truncated exactly when the input ends inside it, short of
   ten bytes.
 - No bytes can crash the log decoder. A decoded log's timestamps never decrease, its channels' names
   differ, and its checksum matches.
 
-These hold for any list of decoded logs. They stop at the series in memory, before any is printed.
+Stitching the decoded logs into series:
 
 - There's exactly one series for each device and channel that has a sample, in order of their names.
-- A series is in order of time, and has no reading twice. Each of its readings is in a log of its
-  own device and channel, and matches every copy there.
-- Every reading of every log is in its series or in a conflict. A conflict's copies are in the logs
-  that it names, and really differ.
+- A series is in order of time, and has no reading twice. Each of its readings comes from a log of
+  its own device and channel, and matches every copy in those logs.
+- Every reading of every log is in its series or in a conflict. A conflict's values come from the
+  logs that it names, and aren't all the same.
 - No gap is in a series twice, and no upload of that series has a sample inside one.
 - Each overlap, and each gap between uploads, names two different uploads of its series, and has the
   start and end that their samples give. Such a gap is longer than one and a half of the earlier
   log's own intervals.
-- The gaps inside logs are exactly the silences between neighboring samples of a series, conflicts
-  included, that one of its logs covers and that are longer than one and a half of that log's
-  intervals. Each names the first such log in the list.
-- All the time that two uploads of a series share is inside an overlap. A gap is listed wherever an
-  upload begins after all that began earlier have ended, and those that ended last are overdue.
+- A gap is found before any upload that begins over one and a half intervals after all the earlier
+  ones have ended. The interval is that of the upload that ended last. If several did, this is only
+  proved for the longest of their intervals.
+- A gap is found inside a log exactly where its series has no sample, from any upload, for over one
+  and a half of that log's intervals. A sample in a conflict counts. If several logs qualify, the gap
+  names the first.
+- All the time that two uploads of a series share is inside an overlap.
 
-These hold for any choice of those series, and also stop before anything is printed.
+Choosing readings, and the table:
 
 - Choosing keeps exactly the series that are named, in order. Of each, it keeps exactly the readings
   and conflicts in the window, the overlaps that share a moment with it, and the gaps whose missing
   time does. It changes none of them, and adds none.
 - A name counts as not found, once, exactly if it was asked for and no series has it.
-- The table's rows don't overlap. The period of each chosen sample is a row, and every row begins
-  and ends where such a period does, so a run of empty ones is one row.
+- The table's rows don't overlap. Each period with a chosen sample is a row, each run of empty
+  periods between those is one row, and there are no others.
 - A series' cell for a period comes from just its readings in that period, each counted once, and is
   empty only if there are none. It's their lowest, their highest, or their exact mean rounded to
   three decimals, halves away from zero. Working out a mean can't overflow.
 - A series counts as incomplete in a period exactly if it has a conflict or missing time there.
 
-A plain time, read as UTC, is the very millisecond that it was written for. In neither form do two
-different times look the same.
+Times and the exit code:
 
-One rule is proved of the command itself: if it's told that a write of the CSV or of a line of the
-report failed, it returns the exit code 3.
+- A time that's written for `--plain-times`, read as UTC, is the very millisecond that it was written
+  for. Two different times never look the same, with or without that option.
+- If the command is told that a write of the CSV or of the report failed, its exit code is 3. A
+  reader that stops early ends it with 141 instead.
 
 ## What's only tested
 
 - Reading the mailbox, finding its attachments, telling them from text, and naming those that can't
-  be decoded. So it's only tested that every good log reaches the list that the proofs begin with.
+  be decoded. So it's only tested that every good log gets as far as stitching.
 - The names that the report gives attachments. They're checked on generated mail, which nests
   forwards and repeats file names.
-- Noticing a mailbox that's cut short, or a log that's outside any attachment. The tests cut a
-  message at every byte, and damage each line around a log, one at a time.
+- Noticing a mailbox that's cut short, or a log that's outside any attachment. The tests cut the
+  mailbox's last message at every byte, and damage each line around a log, one at a time.
 - That a log's fields are read as the table says, that valid logs are accepted, and that each kind
   of damage is refused and named.
-- Between uploads: which ones a gap or an overlap names when several could be, the interval that
-  counts when several end together, that no overlap is listed twice, and that the mailbox's order
-  doesn't change the spans.
+- Between uploads: which ones a gap or an overlap names when several could be, whether a shorter
+  interval counts when several end together, that no overlap is listed twice, and that the mailbox's
+  order doesn't change the spans.
 - Reading the options, and putting the table together: that each row and heading gets its own cells
   and its `incomplete`, and how numbers and names are written.
 - That a plain time has just the form shown, that `--from` and `--to` read back any time that's
