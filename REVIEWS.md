@@ -69,3 +69,93 @@ I tried each of these. They follow the written rules, but could hurt a user.
    A text message with two uuencoded logs, cut after the second `begin` line, gives no line at all.
 6. **Should odd names be printed more faithfully?** The channel `psu,-12V` is written as `psu,'-12V`,
    with the mark inside it. Device `a [b` with channel `c` has the same heading as `a` with `b [c`.
+
+## 2027-01-07, at dad4fc1
+A second look, where the review above didn't go. Two more bugs. Both make the report wrong, and
+neither loses a reading. The code hasn't changed since that review, so its findings are still open.
+
+**What I tried**, on built programs, including the release:
+- 1,500 mailboxes from Python's mail library, with nested forwards, several charsets and encodings,
+  and LF or CR LF. Every reading and every chain of Message-IDs was right. 100 of them were also fed
+  in a few bytes at a time, with the same results.
+- About 100 handmade messages: each kind of multipart, odd Base64 and uuencode, forwards that share
+  a boundary, detached attachments and swallowed messages. Clocks that jump back or forward.
+- Readers and writers that stall for over a minute, non-blocking pipes, signals, a limit on file
+  size, and options before the mailbox. No output was lost without the exit code saying so.
+- 16,000 names made of quotes, separators and formula signs. None broke a row or merged with another.
+- Wrong Content-Length lines, huge headers and lines, a large log in 45 forwards, a million gaps and
+  20,000 conflicting resends. The slowest run took 3 seconds.
+
+There's no spreadsheet on this machine, so I didn't try one either. Run the commands below from the
+project's top, after `stet build`. The numbers go on from those above.
+
+### Bug 3. One sample from a wrong clock hides the real overlaps, and makes up others
+After a power cut, a monitor takes one sample with its clock at 1970. The clock is then set, and it
+takes another at 08:40. That log is mailed after the example's first three uploads:
+
+    {
+      head -57 examples/site.mbox
+      printf 'From m@s Thu Jan  7 08:41:00 2027\nContent-Transfer-Encoding: base64\n\n'
+      printf 'U0xPRwEGcHVtcC034NQDAAIEdGVtcAV2b2x0cwIAKBiAnrj6rjQqGJD/vXY=\n\n'
+    } | tmp/main - 2>&1 | grep ^overlap
+
+- **Right:** the overlap from 08:01 to 08:02 between a.slog and b.slog, as without the new log. Those
+  two are consecutive by the mailbox's order and by their first samples. SPEC.md and rule 6 of
+  NOTES.md say that each such overlap is listed with its span.
+- **It did:** left that overlap out. It listed three others, 08:00 to 08:02, 08:01 to 08:03 and 08:30
+  to 08:30, each with the new log, which has no sample in any of them. The same report calls that
+  log silent, with a gap inside it from 08:03 to 08:30.
+
+In a month of hourly uploads with three resends, one such log turned 3 overlap lines into 720, and
+none had a resend's span. A sample far in the future does the same to every later upload.
+
+This does follow NOTES.md's rule that an upload is compared with the one that reaches furthest, and
+the claims permit it, since they ask only that shared time is inside some overlap. I count it because
+that rule breaks rule 6 here, and the owner's ticket for the table expects clocks to restart from 1970.
+
+### Bug 4. A swallowed upload in uuencode is used, and named with the wrong message
+Two plain text uploads each have a uuencoded log. The second's From line is in an unknown form:
+
+    tmp/main - <<'END'
+    From m@s Thu Jan  7 08:00:00 2027
+    Message-ID: <1@s>
+
+    begin 644 a.slog
+    :4TQ/1P$!<.#4`X#@I?FN-`$!=`$```*5^`8`
+    `
+    end
+
+    From root
+    Message-ID: <2@s>
+
+    begin 644 b.slog
+    :4TQ/1P$!<.#4`X#@I?FN-`$!=`$`$DKD0?4`
+    `
+    end
+
+    END
+
+- **Right:** a `malformed:` line for message 1, with b.slog unused, as README.md's first limit says.
+  Or else b.slog is named with `<2@s>`, by rule 10.
+- **It did:** printed no `malformed:` line, and a conflict with `9 from b.slog in message 1 <1@s>`.
+  If the two logs don't conflict, the exit code is 0.
+
+A wrong Content-Length line that covers the second upload does the same.
+
+### One more case of bug 1
+A forward in Base64 goes unreported too, if it's empty or stops at the end of a header line before
+its Content-Type. Beside a good log, an empty `a.eml` of type message/rfc822 gives no line, and exit
+code 0.
+
+### For the owner to decide
+I tried each of these too.
+
+7. **Should readings from before a clock is set be kept apart?** Two restarts from 1970, with readings
+   of 10 and of 90 half a minute apart, are stitched as one stretch of time and listed as an overlap.
+   `--every 1m` gives a mean of 50, with no `incomplete` and exit code 0.
+8. **Should a blank log that's labeled as text be named?** With no file name, one that's empty, or
+   all 0xFF as erased flash is, passes for text. The exit code is 0, and beside a good log there's no
+   line at all.
+9. **Should names be made safer for a spreadsheet?** `007`, `1-2`, `1e3` and `TRUE` are written as
+   they are, and `°C` with no byte-order mark. The CSV library's notes warn that a spreadsheet changes
+   or garbles such names. A name with a space before its `=` gets no `'`.
