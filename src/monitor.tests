@@ -11,6 +11,19 @@ pub data Recording {
   samples: List<(Int, List<Int>)>,
 }
 
+pub const minute = 60_000
+pub const eight_o_clock = 1_799_308_800_000  // on 2027-01-07
+
+// Returns a log with samples at these minutes past eight. Each reading is 20 more than its minute.
+pub fn log_at(
+  minutes: [Int],
+  channels: List<Text> = ["temp"],
+  interval: Int = minute,
+) -> Recording {
+  samples = minutes.map(m => (eight_o_clock + m * minute, channels.map(_ => 20 + m)))
+  Recording { device: "pump-7", interval, channels, samples }
+}
+
 pub fn Recording.encode(self) -> List<u8> {
   var out = concat(["SLOG", [1]]), previous = @samples.first()?.0 else 0
   put_name(edit out, @device)

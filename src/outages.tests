@@ -1,16 +1,7 @@
 // Runs the real main on logs that have silences inside them.
 import server/scenarios { CommandResult, run_command }
 import ./main
-import ./monitor { Recording, mailbox }
-
-const minute = 60_000
-const eight_o_clock = 1_799_308_800_000  // on 2027-01-07
-
-// Returns a log with samples at these minutes past eight. Each reading is 20 more than its minute.
-fn log_at(minutes: [Int], channels: List<Text> = ["temp"], interval: Int = minute) -> Recording {
-  samples = minutes.map(m => (eight_o_clock + m * minute, channels.map(_ => 20 + m)))
-  Recording { device: "pump-7", interval, channels, samples }
-}
+import ./monitor { Recording, eight_o_clock, log_at, mailbox, minute }
 
 // Mails the logs as a.slog, b.slog and so on, and checks the exit code and the lines for gaps.
 fn expect_gaps(logs: [Recording], gaps: [Text], exit_code: Int = 0) {
