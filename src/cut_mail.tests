@@ -1,0 +1,83 @@
+// Cuts an upload at every byte, and checks that the cut is reported and its whole logs are used.
+import codec
+import extra/mbox
+import ./inbox { Inbox }
+import ./monitor { Recording, attachment, email, forward, mailbox }
+
+table Ending | text: Str {
+  lf         | "\n"
+  cr_lf      | "\r\n"
+}
+
+fn Ending.apply(self, text: Str) -> Text { text.replace("\r\n", "\n").replace("\n", @text) }
+
+// A log's device is its file's name, too. With five letters, its Base64 has no padding.
+fn log_of(device: Str) -> List<u8> { Recording { device, samples: [(0, [7])] }.encode() }
+
+fn log_part(device: Str) -> Text { attachment(device, log_of(device)) }
+
+// The upload that's cut. Its last line has no ending, so every shorter piece of it lacks something.
+fn victim() -> Text {
+  "Received: from <pump@site>\n by site\n"
+    + email("cut", [log_part("first"), log_part("other")]).trim_end()
+}
+
+fn whole_logs(piece: Str) -> List<Text> {
+  devices: List<Text> = ["first", "other"]
+  devices.filter(device => piece.contains(codec.base64(log_of(device))))
+}
+
+fn inbox_of(file: [u8]) -> Inbox {
+  var inbox = Inbox.new()
+  for message in mbox.parse(file) { inbox.add(message) }
+  inbox
+}
+
+fn Inbox.devices(self) -> List<Text> { @uploads.map(upload => upload.log.device) }
+
+// The messages that are called malformed, once each.
+fn Inbox.malformed(self) -> List<Text> {
+  Set.of(@skipped.filter_map(one => if one is :malformed(label, _) { copy label } else { none }))
+    .keys()
+}
+
+type Forward = attached | in_base64 | in_digest
+type Forwards = List<Forward> where it.size <= 2
+
+// Returns a part that holds `message`. The last line ending belongs to the next boundary.
+fn Forward.part(self, message: Str, id: Str) -> Text {
+  match self {
+    :attached => forward("{message}\n")
+    :in_base64 => "Content-Transfer-Encoding: base64\n" + forward("{codec.base64(message)}\n")
+    :in_digest =>
+      "Content-Type: multipart/digest; boundary=d{id}\n\n--d{id}\n\n{message}\n--d{id}--\n"
+  }
+}
+
+test "a forward that's cut anywhere, at any depth, makes the outer message malformed" (
+  innermost: Forward,
+  others: Forwards,
+  ending: Ending,
+) {
+  whole = ending.apply(victim())
+  for size in 0..=whole.size {
+    var message = copy whole[..size]
+    for depth, way in [innermost] + others {
+      id = if depth == others.size { "outer" } else { "{depth}" }
+      message = ending.apply(email(id, [way.part(message, id), log_part("after")]))
+    }
+
+    inbox = inbox_of(mailbox([message]))
+    expect inbox.malformed() == if size < whole.size { ["message 1 <outer@site>"] } else { [] }
+    expect inbox.devices() == whole_logs(whole[..size]) + List.filled(others.size + 1, "after")
+  }
+}
+
+test "so does an upload that's cut short and then wrapped, as a mailing list does" {
+  (header, some(body)) = victim().cut_text("\n\n") else panic("it has a body")
+  for size in 0..body.size {
+    inbox = inbox_of(mailbox([email("outer", ["{header}\n\n{body[..size]}\n", "\nFooter\n"])]))
+    expect inbox.malformed() == ["message 1 <outer@site>"]
+    expect inbox.devices() == whole_logs(body[..size])
+  }
+}
