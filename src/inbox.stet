@@ -4,6 +4,7 @@ import system
 import extra/mbox
 import extra/mime
 import ./attachments
+import ./cuts
 import ./sensor_log { SensorLog }
 
 // A decoded log. `source` names its attachment, and each message around it.
@@ -77,12 +78,19 @@ pub fn Inbox.finish(edit self, ending: [u8]) {
 
 // The logs in a malformed message are still tried, since each has its own checksum.
 fn Inbox.add_message(edit self, bytes: [u8], origin: Origin) {
-  (root, problems) = mime.parse(bytes, limits)
+  var (root, problems) = mime.parse(bytes, limits)
   for problem in problems { @skipped.push(:malformed(origin.outer, "{problem}")) }
+
+  is_cut_forward = origin.depth > 0 and cuts.stops_in_header(root)
+  if problems.is_empty() and (is_cut_forward or cuts.has_cut_part(root)) {
+    @skipped.push(:malformed(origin.outer, "something that's attached to it is cut short"))
+  }
+
   if runs_on(root, bytes) {
     @skipped.push(:malformed(origin.outer, "another message seems to be in it"))
   }
 
+  cuts.drop_cut_boundaries(edit root)
   @add_attachments(root, origin)
 }
 

@@ -1,0 +1,37 @@
+// Notices mail that's cut short in ways that the MIME parser lets pass.
+import extra/mime
+
+// Whether a forward or a group of parts in `message` stops early, at any depth. The parser only
+// minds if the outermost message does.
+pub fn has_cut_part(message: mime.Part) -> Bool {
+  message.parts.any(part => {
+    is_forward = not message.is_multipart
+    is_forward and stops_in_header(part) or is_unclosed(part) or has_cut_part(part)
+  })
+}
+
+// Whether the message is blank, or lacks the empty line that ends a header.
+pub fn stops_in_header(message: mime.Part) -> Bool {
+  message.body.trim().is_empty() and not ends_with_empty_line(message.headers.raw)
+}
+
+fn ends_with_empty_line(bytes: [u8]) -> Bool {
+  bytes.ends_with("\n\n") or bytes.ends_with("\n\r\n")
+}
+
+// With no closing boundary, a group's last part runs to its very end, or it has no parts yet.
+fn is_unclosed(group: mime.Part) -> Bool {
+  group.is_multipart and (group.parts.last()?.end else group.end) >= group.end
+}
+
+// A cut in a boundary leaves its start in the part before it, where it would spoil a whole log.
+pub fn drop_cut_boundaries(edit message: mime.Part) {
+  for edit part in message.parts { drop_cut_boundaries(edit part) }
+  if not is_unclosed(message) { return }
+
+  edit last = message.parts.last() else return
+  (before, last_line) = last.body.trim_end().cut_last('\n')
+  if last.parts.is_empty() and last_line is some(line) and line.starts_with("-") {
+    last.body = before.strip_suffix("\r") else before
+  }
+}
