@@ -1,8 +1,7 @@
 // Cuts an upload at every byte, and checks that the cut is reported and its whole logs are used.
 import codec
-import extra/mbox
 import ./inbox { Inbox }
-import ./monitor { Recording, attachment, email, forward, mailbox }
+import ./monitor { Recording, attachment, email, forward, mailbox, read_inbox }
 
 table Ending | text: Str {
   lf         | "\n"
@@ -25,12 +24,6 @@ fn victim() -> Text {
 fn whole_logs(piece: Str) -> List<Text> {
   devices: List<Text> = ["first", "other"]
   devices.filter(device => piece.contains(codec.base64(log_of(device))))
-}
-
-fn inbox_of(file: [u8]) -> Inbox {
-  var inbox = Inbox.new()
-  for message in mbox.parse(file) { inbox.add(message) }
-  inbox
 }
 
 fn Inbox.devices(self) -> List<Text> { @uploads.map(upload => upload.log.device) }
@@ -67,7 +60,7 @@ test "a forward that's cut anywhere, at any depth, makes the outer message malfo
       message = ending.apply(email(id, [way.part(message, id), log_part("after")]))
     }
 
-    inbox = inbox_of(mailbox([message]))
+    inbox = read_inbox(mailbox([message]))
     expect inbox.malformed() == if size < whole.size { ["message 1 <outer@site>"] } else { [] }
     expect inbox.devices() == whole_logs(whole[..size]) + List.filled(others.size + 1, "after")
   }
@@ -76,7 +69,7 @@ test "a forward that's cut anywhere, at any depth, makes the outer message malfo
 test "so does an upload that's cut short and then wrapped, as a mailing list does" {
   (header, some(body)) = victim().cut_text("\n\n") else panic("it has a body")
   for size in 0..body.size {
-    inbox = inbox_of(mailbox([email("outer", ["{header}\n\n{body[..size]}\n", "\nFooter\n"])]))
+    inbox = read_inbox(mailbox([email("outer", ["{header}\n\n{body[..size]}\n", "\nFooter\n"])]))
     expect inbox.malformed() == ["message 1 <outer@site>"]
     expect inbox.devices() == whole_logs(body[..size])
   }

@@ -1,5 +1,14 @@
 // Notices mail that's cut short in ways that the MIME parser lets pass.
 import extra/mime
+import ./mail_file { Entry }
+
+// Whether the entry stops at the end of a line, and not in its header. Nothing else would show a
+// cut in a From line or a header, since a message needn't have a body.
+pub fn ends_cleanly(entry: Entry) -> Bool {
+  if ends_with_empty_line(entry.stored) { return true }
+  bytes = entry.message.bytes
+  entry.stored.ends_with("\n") and mime.Headers.parse(bytes).raw.size < bytes.size
+}
 
 // Whether a forward or a group of parts in `message` stops early, at any depth. The parser only
 // minds if the outermost message does.

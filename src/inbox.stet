@@ -1,10 +1,10 @@
 // Finds and decodes the logs in a mailbox's messages, and keeps track of what couldn't be used.
 import printf
 import system
-import extra/mbox
 import extra/mime
 import ./attachments
 import ./cuts
+import ./mail_file
 import ./sensor_log { SensorLog }
 
 // A decoded log. `source` names its attachment, and each message around it.
@@ -28,7 +28,6 @@ pub fn Skipped.is_damage(self) -> Bool {
 // Both lists are in the mailbox's order.
 pub type Inbox {
   message_count: Int = 0,
-  last_lacks_body: Bool = false,
   pub readonly uploads: List<Upload> = [],
   pub readonly skipped: List<Skipped> = [],
 }
@@ -46,13 +45,20 @@ fn Origin.forward(self, place: Int, headers: mime.Headers) -> Origin {
 const limits = mime.Limits { max_parts: system.no_limit }
 const max_forwards = 100  // This is the MIME parser's limit too.
 
-pub fn Inbox.new() -> Inbox { Inbox {} }
+// Reads a whole mbox file, which `source` gives a chunk at a time.
+pub fn Inbox.read<E>(source: fn() -> List<u8>? fails E) -> Inbox {
+  var inbox = Inbox {}
+  mail_file.each_entry(source, entry => {
+    inbox.add(entry)
+    if entry.is_last and not cuts.ends_cleanly(entry) { inbox.skipped.push(:cut_short) }
+  })
 
-// Adds the mailbox's next message.
-pub fn Inbox.add(edit self, message: mbox.Message) {
+  inbox
+}
+
+fn Inbox.add(edit self, entry: mail_file.Entry) {
+  message = entry.message
   headers = mime.Headers.parse(message.bytes)
-  @last_lacks_body = headers.raw.size == message.bytes.size
-
   label = message_label("message {@message_count + 1}", headers)
   entries_before = @uploads.size + @skipped.size
   @add_message(message.bytes, Origin { label, outer: label, depth: 0 })
@@ -64,16 +70,6 @@ pub fn Inbox.add(edit self, message: mbox.Message) {
   }
 
   @message_count += 1
-}
-
-// How many of the mailbox's last bytes `finish` needs.
-pub const ending_size = 3
-
-// Notes whether the mailbox stops partway through a message. Nothing else would show a cut in a
-// From line or a header, since a message needn't have a body.
-pub fn Inbox.finish(edit self, ending: [u8]) {
-  if ending.is_empty() or ending.ends_with("\n\n") or ending.ends_with("\n\r\n") { return }
-  if @last_lacks_body or not ending.ends_with("\n") { @skipped.push(:cut_short) }
 }
 
 // The logs in a malformed message are still tried, since each has its own checksum.

@@ -1,13 +1,8 @@
 import codec
-import extra/mbox
 import extra/mime
-import ./monitor { Recording, attachment, email, forward }
+import ./monitor { Recording, attachment, email, forward, mailbox, read_inbox }
 
-fn inbox_of(messages: [Text]) -> Inbox {
-  var inbox = Inbox.new()
-  for text in messages { inbox.add(mbox.Message { bytes: text.bytes }) }
-  inbox
-}
+fn inbox_of(messages: [Text]) -> Inbox { read_inbox(mailbox(messages)) }
 
 fn Inbox.sources(self) -> List<Text> { @uploads.map(upload => upload.source) }
 

@@ -6,11 +6,10 @@ import io
 import system
 import time
 import unix { Stderr }
-import extra/mbox
 import ./arguments { Every, Time }
 import ./choice { Choice, NotFound }
 import ./column { Stat }
-import ./inbox { Inbox, ending_size }
+import ./inbox { Inbox }
 import ./output
 import ./series { Series }
 import ./time_form { TimeForm }
@@ -62,22 +61,8 @@ const exit_unreadable: u8 = 2
 const exit_output_lost: u8 = 3
 
 fn read_mailbox(path: Path?) -> Inbox {
-  var file = io.reader_or_stdin(path), messages = mbox.Reader.new(), inbox = Inbox.new()
-  messages.max_message_bytes = system.no_limit
-  var ending = List<u8>()
-  while messages.next(() => next_chunk(edit file, edit ending)) is some(message) {
-    inbox.add(message)
-  }
-
-  inbox.finish(ending)
-  inbox
-}
-
-// Reads more of the file, and keeps the last bytes that have been read in `ending`.
-fn next_chunk(edit file: io.Reader, edit ending: List<u8>) -> List<u8>? {
-  chunk = try file.next()
-  ending = copy concat([ending, chunk.last_items(ending_size)]).last_items(ending_size)
-  chunk
+  var file = io.reader_or_stdin(path)
+  Inbox.read(() => file.next())
 }
 
 // Returns whether every line was written. `io.print_error` wouldn't say.

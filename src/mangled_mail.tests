@@ -1,8 +1,6 @@
 // Damages the mail around logs, and checks that no log is lost without a word.
 import codec
-import extra/mbox
-import ./inbox { Inbox }
-import ./monitor { Recording, attachment, email, mailbox }
+import ./monitor { Recording, attachment, email, mailbox, read_inbox }
 
 type Encoding = base64 | quoted_printable | uuencode | binary
 type Wrapper = multipart | forwarded
@@ -69,14 +67,8 @@ fn with_logs(text: Str, a: Encoding, b: Encoding) -> List<u8> {
   text.bytes.replace("{placeholder} a", a.line()).replace("{placeholder} b", b.line())
 }
 
-fn inbox_of(file: [u8]) -> Inbox {
-  var inbox = Inbox.new()
-  for message in mbox.parse(file) { inbox.add(message) }
-  inbox
-}
-
 fn expect_used_or_reported(file: [u8], log_count: Int) {
-  inbox = inbox_of(file)
+  inbox = read_inbox(file)
   expect inbox.uploads.size == log_count or inbox.skipped.any(one => one.is_damage())
 }
 
@@ -84,7 +76,7 @@ test "with no slip, an attached log is used" (encoding: Encoding, outer: Wrapper
   attached = Packing { encoding, is_pasted: false, wrappers: [:multipart, outer] }
   pasted = Packing { encoding: :uuencode, is_pasted: true, wrappers: [outer] }
   text = mailbox([attached.message("a"), pasted.message("b")])
-  inbox = inbox_of(with_logs(text, encoding, :uuencode))
+  inbox = read_inbox(with_logs(text, encoding, :uuencode))
   expect inbox.uploads.size == 2 and inbox.skipped == []
 }
 

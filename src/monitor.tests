@@ -2,6 +2,7 @@
 import codec
 import crc
 import leb128
+import ./inbox { Inbox }
 
 // What a monitor recorded. Each sample is its time in milliseconds, and a value for each channel.
 pub data Recording {
@@ -71,4 +72,9 @@ pub fn Recording.mailed(self, id: Str) -> Text { email(id, [attachment("{id}.slo
 // Returns an mbox file of these messages.
 pub fn mailbox(messages: [Text]) -> Text {
   messages.map(text => "From monitor@site Thu Jan  7 08:00:00 2027\n{text}\n").join("")
+}
+
+pub fn read_inbox(file: [u8]) -> Inbox {
+  var unread: List<u8>? = copy file
+  Inbox.read(() => unread.take())
 }

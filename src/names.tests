@@ -1,8 +1,7 @@
 // Checks the names of attachments in generated mail, which nests forwards and repeats file names.
 import codec
-import extra/mbox
 import ./inbox { Inbox }
-import ./monitor { Recording, attachment, email, forward }
+import ./monitor { Recording, attachment, email, forward, read_inbox }
 
 type FileName = a | b
 type Title = id | subject | id_and_subject | untitled
@@ -74,9 +73,7 @@ fn Mail.names(self, path: Str, place: Str, outside: Str) -> List<Named> {
 }
 
 fn inbox_of(mailbox: Mailbox) -> Inbox {
-  var inbox = Inbox.new()
-  for i, mail in mailbox { inbox.add(mbox.Message { bytes: mail.write("{i}").bytes }) }
-  inbox
+  read_inbox(monitor.mailbox(List.filled_by(mailbox.size, i => mailbox[i].write("{i}"))))
 }
 
 fn undecodable(inbox: Inbox) -> List<Text> {
