@@ -16,7 +16,13 @@ fn upload(id: Str, name: Str, minutes: [Int]) -> Text {
   opening(id) + log_part(name, minutes) + "--b--\n"
 }
 
-// Checks the exit code, that the CSV has just these minutes, and how the report's lines begin.
+// Returns a line's kind, and for a line about a message, that message.
+fn heading(line: Str) -> Text {
+  (kind, some(rest)) = line.cut(':') else panic("each line has a kind")
+  if kind == "gap" { kind } else { "{kind}:{rest.cut(':').0}" }
+}
+
+// Checks the exit code, that the CSV has just these minutes, and the report's headings.
 fn expect_run(input: Str, exit_code: Int, minutes: [Int], report: [Text]) {
   rows = minutes.map(m => "pump-7,temp,2027-01-07T08:{m.zero_pad(2)}:00.000Z,{20 + m}\n")
   scenarios.run(main.main, autostart: false, () => {
@@ -24,8 +30,7 @@ fn expect_run(input: Str, exit_code: Int, minutes: [Int], report: [Text]) {
     expect result.exit_code == exit_code
     expect result.stdout == "device,channel,time,value\n" + rows.join("")
 
-    var lines =
-      result.stderr.lines().map(line => line.split_text(": ").list().first_items(2).join(": "))
+    var lines = result.stderr.lines().map(line => heading(line))
     lines.dedup()
     expect lines == report
   })
@@ -42,4 +47,21 @@ test "so is an empty forward in Base64" with scenarios {
     + "Content-Transfer-Encoding: base64\n\n\n"
   message = opening("1") + log_part("a", [0, 1, 2]) + empty + "--b--\n"
   expect_run(mailbox([message]), 1, [0, 1, 2], ["malformed: message 1 <1@s>"])
+}
+
+test "an upload that stops in mid-line swallows the next, and is reported" with scenarios {
+  (cut, minutes) = each(
+    (opening("2") + log_part("b", [3, 4]) + "--b\n\nOne more log fol", List.filled_by(5, m => m)),
+    ("Subject: Upload 2\nMessage-ID: <2@s>", List.filled_by(3, m => m)),
+  )
+
+  input = mailbox([upload("1", "a", [0, 1, 2]), cut]).trim_end()
+    + mailbox([upload("3", "c", [30, 31]), upload("4", "d", [40])])
+  expect_run(input, 1, minutes + [40], ["malformed: message 2 <2@s>", "gap"])
+}
+
+test "one that stops after a line of its header is reported, and the next is used" with scenarios {
+  input = mailbox([upload("1", "a", [0, 1, 2]), "Subject: Upload 2\nMessage-ID: <2@s>"])
+    + mailbox([upload("3", "c", [30, 31])])
+  expect_run(input, 1, [0, 1, 2, 30, 31], ["malformed: message 2 <2@s>", "gap"])
 }
