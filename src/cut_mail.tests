@@ -74,3 +74,45 @@ test "so does an upload that's cut short and then wrapped, as a mailing list doe
     expect inbox.devices() == whole_logs(body[..size])
   }
 }
+
+table FromLine | text: Str {
+  usual        | "From monitor@site Thu Jan  7 08:00:00 2027\n"
+  thunderbird  | "From - Thu Jan 07 08:00:00 2027\n"
+  gmail        | "From 1853@xxx Thu Jan 07 08:00:00 +0000 2027\n"
+}
+
+// Returns a whole upload as a mailbox stores it. Its log and its Message-ID are both called `id`.
+fn FromLine.upload(self, id: Str, boundary: Str) -> Text {
+  "{@text}{email(id, [log_part(id)]).replace("={id}=", "={boundary}=")}\n"
+}
+
+test "an upload that's cut anywhere, with mail after it, is malformed and names no other's log" (
+  from: FromLine,
+  shares_boundary: Bool,
+  ending: Ending,
+) {
+  before = ending.apply(from.upload("one", "one"))
+  whole = ending.apply(from.text + victim())
+  after = ending.apply(
+    from.upload("next", if shares_boundary { "cut" } else { "next" }) + from.upload("last", "last")
+  )
+
+  for size in 1..=whole.size {
+    piece = whole[..size]
+    inbox = read_inbox(before + piece + after)
+
+    // Until its From line has begun, a message is just more of the one before it.
+    position = if size < "From ".size { 1 } else { 2 }
+    expect inbox.malformed() is [label] and label.starts_with("message {position}")
+
+    var sources: List<Text> = ["one in message 1 <one@site>"]
+    sources.append(whole_logs(piece).map(name => "{name} in message 2 <cut@site>"))
+    unswallowed: List<Text> = if piece.ends_with("\n") { ["next", "last"] } else { ["last"] }
+    for i, id in unswallowed {
+      sources.push("{id} in message {position + 1 + i} <{id}@site>")
+    }
+
+    expect inbox.uploads.map(upload => upload.source) == sources
+    expect not inbox.skipped.any(one => one is :no_attachment(_) or "{one}".contains("next"))
+  }
+}
