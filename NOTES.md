@@ -20,8 +20,10 @@ Rules 3 and 5 to 8 hold for whatever is chosen. In a table, rule 13 takes the pl
    whatever the mailbox's order.
 8. No upload of a series has a sample inside one of that series' gaps.
 9. An attachment that can't be decoded is named with its message, and none of it gets into a series.
-10. A line that names an attachment leads me to the message that it came in.
-11. A log isn't lost silently because the mail around it is damaged or cut short.
+10. A line that names an attachment leads me to the message that it came in. Within README.md's
+    limits, the Message-ID of an upload that's cut short is never given to another's log.
+11. A log isn't lost silently because the mail around it is damaged or cut short. Within README.md's
+    limits, an upload that's cut short is never lost with exit code 0.
 12. If the CSV or the report is cut short, the exit code says so.
 13. Each chosen reading counts in exactly one cell of the table, and nothing else counts in any.
 14. The table never passes off a period as whole for a series that has a conflict or missing time
@@ -64,8 +66,10 @@ Rules 3 and 5 to 8 hold for whatever is chosen. In a table, rule 13 takes the pl
   any group of parts in it lacks its closing boundary.
 - A message is malformed too if a From line and a Content- header follow its parts, or are in its
   only part, since it may have swallowed the next message.
-- A mailbox is reported as cut short if its last line has no ending, or it stops in a header. A cut
-  between two messages, or after a line of a plain text message, can't be seen.
+- A mailbox is reported as cut short if its last line has no ending, or it stops in a header. Any
+  earlier message that stops in its header is malformed.
+- A swallowed message isn't counted, so later ones' positions are one lower. A message that's cut in
+  the word `From` counts as more of the one before it, so that one is called malformed.
 - A message with no attachment is listed, and doesn't change the exit code.
 - A message is named by its position from 1, and its Message-ID or else its subject. A mail
   server's own first message isn't counted or listed, unless it's malformed or has an attachment.

@@ -101,12 +101,30 @@ The times are still in UTC. One that isn't a whole second keeps its milliseconds
 `2027-01-07 08:00:00.250`, so that different times never look the same. Nothing else changes, and the
 report keeps its usual times.
 
+## Mail that's cut short or swallowed
+
+A message is `malformed:` if it, or a forward in it at any depth, is empty, stops in its header or
+lacks a closing boundary. Its whole logs are still used.
+
+It's also `malformed:` if it has *swallowed* the next message, whose logs are then neither used nor
+named. That's a guess. It takes a From line with a header line straight after it, and in mid-line
+the From line has to have a sender and a date, as in `From m@site Thu Jan  7 08:00:00 2027`. One
+that's quoted, with just `>` before it, never counts.
+
+**To get a swallowed upload back,** find its From line in the message that's reported, and put it
+at the start of a line. Remove any wrong Content-Length line from the reported message.
+
+**These can't be seen,** and may give exit code 0:
+
+- A cut between two messages, or one in a plain text message's body that's at the end of a line or
+  at the end of a forward. A uuencoded log that has begun by then is still reported.
+- A cut in mid-line if the next From line has another form, or if the line so far is just `>`. The
+  next upload's log may then be named with the cut message's Message-ID.
+
 ## Limits
 
 - A log that's outside every attachment, as when it's pasted into text, quoted in a bounce or behind
-  a damaged boundary, isn't used. Nor is one in a message that the one before it has swallowed. The
-  message that holds it is reported as malformed. If a wrong Content-Length line is the cause,
-  removing that line brings back the messages that it swallowed.
+  a damaged boundary, isn't used. The message that holds it is reported as malformed.
 - Every attachment is tried as a log, whatever its name or type. Any that can't be decoded gives
   exit code 1, even a logo.
 - A log needs a transfer encoding, such as Base64, to be sure of arriving whole. Without one, it may

@@ -75,7 +75,8 @@ fn around(message: mime.Part, parts: [mime.Part]) -> List<[u8]> {
   pieces
 }
 
-fn shows_log(bytes: [u8]) -> Bool {
+// Whether a log begins somewhere in `bytes`, in any encoding.
+pub fn shows_log(bytes: [u8]) -> Bool {
   contains_any(bytes, mime_signatures) or contains_any(bytes, uuencoded_signatures)
 }
 

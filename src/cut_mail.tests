@@ -101,8 +101,8 @@ test "an upload that's cut anywhere, with mail after it, is malformed and names 
     piece = whole[..size]
     inbox = read_inbox(before + piece + after)
 
-    // Until its From line has begun, a message is just more of the one before it.
-    position = if size < "From ".size { 1 } else { 2 }
+    // A line that doesn't begin with "From ", or has a lone CR, is more of the message before it.
+    position = if size < "From ".size or piece == from.text.replace("\n", "\r") { 1 } else { 2 }
     expect inbox.malformed() is [label] and label.starts_with("message {position}")
 
     var sources: List<Text> = ["one in message 1 <one@site>"]
@@ -115,4 +115,26 @@ test "an upload that's cut anywhere, with mail after it, is malformed and names 
     expect inbox.uploads.map(upload => upload.source) == sources
     expect not inbox.skipped.any(one => one is :no_attachment(_) or "{one}".contains("next"))
   }
+}
+
+test "a message in a Base64 forward can have swallowed another, too" {
+  piece = victim().trim_suffix("=cut=--")
+  part = Forward.in_base64.part(piece + FromLine.usual.upload("next", "cut"), "outer")
+  inbox = read_inbox(mailbox([email("outer", [part, log_part("after")])]))
+  expect inbox.malformed() == ["message 1 <outer@site>"]
+  expect inbox.devices() == ["first", "other", "after"]
+}
+
+test "a whole forward may begin with its own From line" {
+  way = each(Forward.all)
+  part = way.part(FromLine.usual.upload("first", "in"), "outer").replace("\nFrom ", "\n>From ")
+  inbox = read_inbox(mailbox([email("outer", [part])]))
+  expect inbox.skipped == [] and inbox.devices() == ["first"]
+}
+
+test "a header that only mentions a From line isn't a cut" {
+  subject =
+    each("From pump-7", "From m@site", "From Thu Jan  7 08:00:00 2027", "From us Mon to Fri")
+  inbox = read_inbox(mailbox(["Subject: Logs {subject}\n{email("a", [log_part("first")])}"]))
+  expect inbox.skipped == [] and inbox.devices() == ["first"]
 }

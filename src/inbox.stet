@@ -6,6 +6,7 @@ import ./attachments
 import ./cuts
 import ./mail_file
 import ./sensor_log { SensorLog }
+import ./swallowed
 
 // A decoded log. `source` names its attachment, and each message around it.
 pub data Upload { source: Text, log: SensorLog }
@@ -44,6 +45,7 @@ fn Origin.forward(self, place: Int, headers: mime.Headers) -> Origin {
 
 const limits = mime.Limits { max_parts: system.no_limit }
 const max_forwards = 100  // This is the MIME parser's limit too.
+const stray_log = "it has a log that isn't in an attachment"
 
 // Reads a whole mbox file, which `source` gives a chunk at a time.
 pub fn Inbox.read<E>(source: fn() -> List<u8>? fails E) -> Inbox {
@@ -57,19 +59,33 @@ pub fn Inbox.read<E>(source: fn() -> List<u8>? fails E) -> Inbox {
 }
 
 fn Inbox.add(edit self, entry: mail_file.Entry) {
-  message = entry.message
-  headers = mime.Headers.parse(message.bytes)
-  label = message_label("message {@message_count + 1}", headers)
+  (own, others) = swallowed.split(entry.stored)
+  bytes = if others.is_empty() { entry.message.bytes } else { mail_file.unpack(own) }
+  label = message_label("message {@message_count + 1}", mime.Headers.parse(bytes))
+  origin = Origin { label, outer: label, depth: 0 }
+
   entries_before = @uploads.size + @skipped.size
-  @add_message(message.bytes, Origin { label, outer: label, depth: 0 })
+  if not entry.is_last and not cuts.ends_cleanly(entry) {
+    @skipped.push(:malformed(label, "it stops in its header"))
+  }
+
+  @add_swallowed(others, origin)
+  @add_message(bytes, origin)
 
   if @uploads.size + @skipped.size == entries_before {
     // A real upload can have the header that marks a server's own message, so this comes last.
-    if @message_count == 0 and message.is_folder_data() { return }
+    if @message_count == 0 and entry.message.is_folder_data() { return }
     @skipped.push(:no_attachment(label))
   }
 
   @message_count += 1
+}
+
+// Reports any messages that this one has swallowed. Their logs would get its name, so aren't used.
+fn Inbox.add_swallowed(edit self, others: [u8], origin: Origin) {
+  if others.is_empty() { return }
+  @skipped.push(:malformed(origin.outer, "another message seems to be in it"))
+  if attachments.shows_log(others) { @skipped.push(:malformed(origin.outer, stray_log)) }
 }
 
 // The logs in a malformed message are still tried, since each has its own checksum.
@@ -106,7 +122,7 @@ fn Inbox.add_attachments(edit self, message: mime.Part, origin: Origin) {
 
   found = attachments.find(message)
   if attachments.has_stray_log(message, found) {
-    @skipped.push(:malformed(origin.outer, "it has a log that isn't in an attachment"))
+    @skipped.push(:malformed(origin.outer, stray_log))
   }
 
   names = attachment_names(found)
@@ -124,7 +140,9 @@ fn Inbox.add_attachments(edit self, message: mime.Part, origin: Origin) {
 
     // The parser doesn't open a forwarded message that has a transfer encoding.
     if part.headers.content_type() is "message/rfc822" | "message/global" {
-      @add_message(bytes, origin.forward(index + 1, mime.Headers.parse(bytes)))
+      (own, others) = swallowed.split(bytes)
+      @add_swallowed(others, origin)
+      @add_message(own, origin.forward(index + 1, mime.Headers.parse(own)))
     } else {
       @add_log(bytes, source)
     }

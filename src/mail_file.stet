@@ -6,6 +6,12 @@ import extra/mbox
 // lines, and any empty line after it. Those show whether it was cut short.
 pub data Entry { message: read mbox.Message, stored: [u8], is_last: Bool }
 
+// Returns the message that the start of an entry holds. One that's cut in its From line is empty.
+pub fn unpack(stored: [u8]) -> List<u8> {
+  messages = mbox.parse(stored) catch mbox.FormatError(_) { return [] }
+  messages.first()?.bytes else []
+}
+
 // `source` gives the file a chunk at a time.
 pub fn each_entry<E>(source: fn() -> List<u8>? fails E, handle: fn(Entry)) {
   var reader = mbox.Reader.new(), backlog = Backlog {}

@@ -245,19 +245,24 @@ test "mail that's marked as deleted is used" with scenarios {
 test "a log that's outside its message's attachments isn't lost silently" with scenarios {
   first = email("a", [attachment("a.slog", Recording { samples: [] }.encode())])
   upload = Recording { samples: [(0, [1])] }.mailed("b")
-  input = each(
-    mailbox([first]) + "\u{feff}" + mailbox([upload]),  // a second export, with a byte-order mark
-    mailbox([first]) + upload,  // a saved message, with no From line
-    mailbox(["Message-ID: <a@site>\n\nText"]).trim() + mailbox([upload]),  // an interrupted write
-    mailbox(["Message-ID: <a@site>\n\nThis is a copy of the message.\n\n{upload}"]),  // a bounce
-    mailbox(["Message-ID: <a@site>\nContent-Type: message/rfc822\n\n{first}\nFrom root\n{upload}"]),
+  text = "Message-ID: <a@site>\n\nText"
+  forwarded = "Message-ID: <a@site>\nContent-Type: message/rfc822\n\n{first}"
+  (input, is_swallowed) = each(
+    (mailbox([first]) + "\u{feff}" + mailbox([upload]), true),  // an export with a byte-order mark
+    (mailbox([first]) + upload, false),  // a saved message, with no From line
+    (mailbox([text]).trim() + mailbox([upload]), true),  // an interrupted write
+    (mailbox(["{text} of a bounce, with a copy of the message.\n\n{upload}"]), false),
+    (mailbox(["{forwarded}\nFrom root\n{upload}"]), false),
   )
+
+  label = "malformed: message 1 <a@site>"
+  swallowing = if is_swallowed { "{label}: another message seems to be in it\n" } else { "" }
 
   with_mailbox([], () => {
     expect run_command("-", input) == CommandResult {
       exit_code: 1,
       stdout: header,
-      stderr: "malformed: message 1 <a@site>: it has a log that isn't in an attachment\n",
+      stderr: "{swallowing}{label}: it has a log that isn't in an attachment\n",
     }
   })
 }
