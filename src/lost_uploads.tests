@@ -1,7 +1,7 @@
 // Runs the real main on mail in which an upload could be lost without a word.
 import server/scenarios { run_command }
 import ./main
-import ./monitor { attachment, forward, log_at, mailbox }
+import ./monitor { attachment, forward, log_at, mailbox, uuencoded }
 
 // Returns a message's header and its text. Every message has the same boundary, as a monitor's do.
 fn opening(id: Str) -> Text {
@@ -64,4 +64,33 @@ test "one that stops after a line of its header is reported, and the next is use
   input = mailbox([upload("1", "a", [0, 1, 2]), "Subject: Upload 2\nMessage-ID: <2@s>"])
     + mailbox([upload("3", "c", [30, 31])])
   expect_run(input, 1, [0, 1, 2, 30, 31], ["malformed: message 2 <2@s>", "gap"])
+}
+
+fn plain_upload(id: Str, text: Str, name: Str, minutes: [Int]) -> Text {
+  "Message-ID: <{id}@s>\n\n{text}{uuencoded("{name}.slog", log_at(minutes).encode())}"
+}
+
+test "a swallowed upload in uuencode is reported, and isn't used" with scenarios {
+  (first, second) = (plain_upload("1", "", "a", [0, 1, 2]), plain_upload("2", "", "b", [3, 4]))
+  length = first.trim_prefix("Message-ID: <1@s>\n\n").size + mailbox([second]).size
+  input = each(mailbox([first]) + "From root\n{second}\n", mailbox([
+    "Content-Length: {length}\n{first}",
+    second,
+  ]))
+
+  expect_run(input, 1, [0, 1, 2], ["malformed: message 1 <1@s>"])
+}
+
+test "whole mail may have no attachment, begin a line with From, or quote one" with scenarios {
+  quote = "Here it is again. You wrote:\n> From m@site Thu Jan  7 08:00:00 2027\n"
+    + "> Message-ID: <0@s>\n> Content-Type: text/plain\n>\n> Please resend."
+  forwarded = forward(upload("in", "c", [5]).replace("=b\n", "=fb\n").replace("--b", "--fb"))
+  input = mailbox([
+    plain_upload("1", "From the roof, as asked.\n\n", "a", [0, 1, 2]),
+    upload("2", "b", [3, 4]).replace("Readings.", quote),
+    "{opening("3")}--b\n{forwarded}--b--\n",
+    "Message-ID: <4@s>\n\nThanks.\n",
+  ])
+
+  expect_run(input, 0, [0, 1, 2, 3, 4, 5], ["no attachment: message 4 <4@s>"])
 }

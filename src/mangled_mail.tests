@@ -1,6 +1,6 @@
 // Damages the mail around logs, and checks that no log is lost without a word.
 import codec
-import ./monitor { Recording, attachment, email, mailbox, read_inbox }
+import ./monitor { Recording, attachment, email, mailbox, read_inbox, uuencoded_line }
 
 type Encoding = base64 | quoted_printable | uuencode | binary
 type Wrapper = multipart | forwarded
@@ -15,14 +15,6 @@ type Slip = drop_line | join_next_line | add_blank_line | add_prefix
 const placeholder = "LOG"
 
 fn log_bytes() -> List<u8> { Recording { samples: [(0, [7])] }.encode() }
-
-fn uuencoded_line(bytes: [u8]) -> List<u8> {
-  digits = "ABCDEFGHIJKLMNOPQRSTUVWXYZabcdefghijklmnopqrstuvwxyz0123456789+/"
-  concat([
-    [u8(32 + bytes.size)],
-    codec.base64(bytes).bytes.map(c => u8(32 + (digits.find(c) else 0))),
-  ])
-}
 
 fn Encoding.line(self) -> List<u8> {
   match self {

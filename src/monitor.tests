@@ -55,6 +55,19 @@ pub fn attachment(name: Str, bytes: [u8]) -> Text {
     + "Content-Transfer-Encoding: base64\n\n{codec.base64(bytes)}\n"
 }
 
+pub fn uuencoded_line(bytes: [u8]) -> List<u8> {
+  digits = "ABCDEFGHIJKLMNOPQRSTUVWXYZabcdefghijklmnopqrstuvwxyz0123456789+/"
+  concat([
+    [u8(32 + bytes.size)],
+    codec.base64(bytes).bytes.map(c => u8(32 + (digits.find(c) else 0))),
+  ])
+}
+
+// Returns lines of plain text that hold a file of up to 45 bytes.
+pub fn uuencoded(name: Str, bytes: [u8]) -> Text {
+  "begin 644 {name}\n{uuencoded_line(bytes).utf8_lossy().replace(" ", "`")}\n`\nend\n"
+}
+
 // Returns a message with the Message-ID `<id@site>`, a line of text and these parts.
 pub fn email(id: Str, parts: [Text]) -> Text {
   var text = "Message-ID: <{id}@site>\nContent-Type: multipart/mixed; boundary=\"={id}=\"\n\n"
