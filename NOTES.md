@@ -64,8 +64,6 @@ Rules 3 and 5 to 8 hold for whatever is chosen. In a table, rule 13 takes the pl
 - A malformed message is reported, and any whole logs in it are still used.
 - A message is malformed if a forward in it, at any depth, is blank or stops in its header, or if
   any group of parts in it lacks its closing boundary.
-- A message is malformed too if a From line and a Content- header follow its parts, or are in its
-  only part, since it may have swallowed the next message.
 - A mailbox is reported as cut short if its last line has no ending, or it stops in a header. Any
   earlier message that stops in its header is malformed.
 - A swallowed message isn't counted, so later ones' positions are one lower. A message that's cut in

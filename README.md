@@ -107,19 +107,29 @@ A message is `malformed:` if it, or a forward in it at any depth, is empty, stop
 lacks a closing boundary. Its whole logs are still used.
 
 It's also `malformed:` if it has *swallowed* the next message, whose logs are then neither used nor
-named. That's a guess. It takes a From line with a header line straight after it, and in mid-line
-the From line has to have a sender and a date, as in `From m@site Thu Jan  7 08:00:00 2027`. One
-that's quoted, with just `>` before it, never counts.
+named. That happens after a cut in mid-line, an odd From line or a wrong Content-Length line.
+Noticing it is a guess. The next message is taken to begin at either of these:
 
-**To get a swallowed upload back,** find its From line in the message that's reported, and put it
-at the start of a line. Remove any wrong Content-Length line from the reported message.
+- A From line with a sender and a date, like `From m@site Thu Jan  7 08:00:00 2027`, anywhere in a
+  line, with a header straight after it.
+- Any line that begins with `From `, if the header straight after it has a Message-ID or a Content-
+  line.
 
-**These can't be seen,** and may give exit code 0:
+A From line that's quoted with `>` doesn't count. Nor does a dated one that a Content-Length keeps
+inside one of the message's parts.
 
-- A cut between two messages, or one in a plain text message's body that's at the end of a line or
-  at the end of a forward. A uuencoded log that has begun by then is still reported.
-- A cut in mid-line if the next From line has another form, or if the line so far is just `>`. The
-  next upload's log may then be named with the cut message's Message-ID.
+**To get a swallowed upload back,** find its From line inside the message that's reported. Put that
+on a line of its own, in the dated form above, and remove any Content-Length line from the reported
+message. If whole mail was mistaken for two messages, as when its subject ends in a dated From line,
+change that `From` to `from`.
+
+**The limit.** These can't be seen, and may give exit code 0:
+
+- A cut between two messages.
+- A cut in the body of a plain text message, if it's at the end of a line, or the message is a
+  forward. A uuencoded log is still reported once its first five bytes are there.
+- A swallowed message that the rule above misses, as when `From root` follows a cut in mid-line, or
+  the line so far is just `>`. Its logs may then be named with the message before it.
 
 ## Limits
 

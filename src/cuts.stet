@@ -29,7 +29,7 @@ fn ends_with_empty_line(bytes: [u8]) -> Bool {
 }
 
 // With no closing boundary, a group's last part runs to its very end, or it has no parts yet.
-fn is_unclosed(group: mime.Part) -> Bool {
+pub fn is_unclosed(group: mime.Part) -> Bool {
   group.is_multipart and (group.parts.last()?.end else group.end) >= group.end
 }
 

@@ -59,7 +59,7 @@ pub fn Inbox.read<E>(source: fn() -> List<u8>? fails E) -> Inbox {
 }
 
 fn Inbox.add(edit self, entry: mail_file.Entry) {
-  (own, others) = swallowed.split(entry.stored)
+  (own, others) = swallowed.split(entry.stored, limits)
   bytes = if others.is_empty() { entry.message.bytes } else { mail_file.unpack(own) }
   label = message_label("message {@message_count + 1}", mime.Headers.parse(bytes))
   origin = Origin { label, outer: label, depth: 0 }
@@ -98,20 +98,8 @@ fn Inbox.add_message(edit self, bytes: [u8], origin: Origin) {
     @skipped.push(:malformed(origin.outer, "something that's attached to it is cut short"))
   }
 
-  if runs_on(root, bytes) {
-    @skipped.push(:malformed(origin.outer, "another message seems to be in it"))
-  }
-
   cuts.drop_cut_boundaries(edit root)
   @add_attachments(root, origin)
-}
-
-// The mailbox's reader takes the next message for more of this one if its From line has an unknown
-// form, or if this one's Content-Length covers it. No MIME part has its attachments then.
-fn runs_on(message: mime.Part, bytes: [u8]) -> Bool {
-  after_parts = bytes[(message.parts.last()?.end else 0)..]
-  (_, next_message) = after_parts.cut_bytes("\nFrom ")
-  next_message is some(text) and text.lower_ascii().contains("\ncontent-")
 }
 
 fn Inbox.add_attachments(edit self, message: mime.Part, origin: Origin) {
@@ -140,7 +128,7 @@ fn Inbox.add_attachments(edit self, message: mime.Part, origin: Origin) {
 
     // The parser doesn't open a forwarded message that has a transfer encoding.
     if part.headers.content_type() is "message/rfc822" | "message/global" {
-      (own, others) = swallowed.split(bytes)
+      (own, others) = swallowed.split(bytes, limits)
       @add_swallowed(others, origin)
       @add_message(own, origin.forward(index + 1, mime.Headers.parse(own)))
     } else {

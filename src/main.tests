@@ -252,7 +252,7 @@ test "a log that's outside its message's attachments isn't lost silently" with s
     (mailbox([first]) + upload, false),  // a saved message, with no From line
     (mailbox([text]).trim() + mailbox([upload]), true),  // an interrupted write
     (mailbox(["{text} of a bounce, with a copy of the message.\n\n{upload}"]), false),
-    (mailbox(["{forwarded}\nFrom root\n{upload}"]), false),
+    (mailbox(["{forwarded}\nFrom root\n{upload}"]), true),
   )
 
   label = "malformed: message 1 <a@site>"
