@@ -69,6 +69,21 @@ test "a gap is listed once, with the first log in the mailbox that qualifies" wi
   )
 }
 
+test "a gap inside two logs goes by the shorter interval, wherever it is" with scenarios {
+  slow = log_at([0, 30], interval: 10 * minute).mailed("slow")
+  fast = log_at([0, 30]).mailed("fast")
+  (messages, position) = each(([slow, fast], 2), ([fast, slow], 1))
+  scenarios.run(main.main, autostart: false, () => {
+    result = run_command("- --every 5m --to 2027-01-07T08:05:00Z", input: mailbox(messages))
+    expect result.exit_code == 0
+    expect result.stdout
+      == "time,pump-7 [temp],incomplete\n2027-01-07T08:00:00.000Z,20,pump-7 [temp]\n"
+    expect result.stderr.lines().last()
+      == "gap: pump-7 [temp] from 2027-01-07T08:00:00.000Z to 2027-01-07T08:30:00.000Z (30m0s), "
+        + "inside fast.slog in message {position} <fast@site>"
+  })
+}
+
 test "a sample in a conflict ends a silence" with scenarios {
   disputed = Recording { ..log_at([]), samples: [(eight_o_clock + minute, [71])] }
   gap = "gap: pump-7 [temp] from 2027-01-07T08:01:00.000Z to 2027-01-07T08:09:00.000Z (8m0s), "
