@@ -1,4 +1,5 @@
 // Compares the whole program with a slow model of the spec, on small and crowded mailboxes.
+import random
 import server/scenarios { CommandResult, run_command }
 import ./main
 import ./monitor { Recording, attachment, email, mailbox }
@@ -374,3 +375,30 @@ test "so does a table of a wide window" (
     column_form: form,
   })
 }
+
+// Returns the table, and the gaps' lines without the logs that they name.
+fn table_and_gaps(messages: Mailbox, asked: Asked) -> (Text, List<Text>) {
+  result = run_command("- {asked.options()}", input: mbox_of(messages))
+  gaps = result.stderr.lines().filter(line => line.starts_with("gap: "))
+  (result.stdout, gaps.map(line => copy line.cut(')').0))
+}
+
+// This doesn't use the model, which would share any fault in the rules.
+test "the mailbox's order never changes the table, or the gaps' spans" (
+  messages: Mailbox,
+  seed: Int,
+  end: Tick,
+  length: Ticks,
+) with scenarios {
+  // With one channel, the logs have more in common, and no two gaps can share a line.
+  logs = undamaged(messages).flat_map(logs => logs.map(sent => Sent { ..sent, layout: :one }))
+  var rng = random.new(seed), shuffled = copy logs
+  rng.shuffle(edit shuffled)
+
+  asked = Asked { to: end, every: length }
+  scenarios.run(main.main, autostart: false, () => {
+    expect table_and_gaps(in_messages(shuffled), asked) == table_and_gaps(in_messages(logs), asked)
+  })
+}
+
+fn in_messages(logs: [Sent]) -> Mailbox { logs.chunks(3).map(chunk => copy chunk) }

@@ -16,11 +16,16 @@ fn small_uploads() -> List<Upload> {
   uploads
 }
 
-fn seam_spans(uploads: [Upload]) -> List<(Millis, Millis, Text)> {
-  assemble(uploads)[0].seams.map(seam => (seam.start, seam.end, "{seam.kind}")).sorted()
+// Each has where its missing or shared time begins, too, which a window and the table go by.
+fn seam_spans(uploads: [Upload]) -> List<(Millis, Millis, Text, Int)> {
+  assemble(uploads)[0].seams
+    .map(seam => {
+      (seam.start, seam.end, "{seam.kind}", window.of_seam(seam, uploads).start)
+    })
+    .sorted()
 }
 
-test "the gaps and overlaps don't depend on the mailbox's order" {
+test "the gaps, their missing time and the overlaps don't depend on the mailbox's order" {
   uploads = small_uploads()
   for a in uploads {
     for b in uploads {
