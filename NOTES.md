@@ -32,6 +32,7 @@ Rules 3 and 5 to 8 hold for whatever is chosen. In a table, rule 13 takes the pl
     conflict.
 16. `--plain-times` changes nothing but how the `time` column is written. Each row still gives the
     same moment, and the report keeps its own form of time.
+17. The mailbox's order never changes the table, or the gaps' spans.
 
 ## Other rules
 - A reading is identified by its device, channel and millisecond. Two in one log at the same time
@@ -47,7 +48,8 @@ Rules 3 and 5 to 8 hold for whatever is chosen. In a table, rule 13 takes the pl
 - A silence between uploads is a gap if it's longer than one and a half of the earlier log's
   sampling intervals, so a missed sample is a gap and a slightly late one isn't.
 - A silence between the first and last samples of a log of that series is a gap if it's longer than
-  one and a half of that log's intervals. If several logs qualify, the first in the mailbox is named.
+  one and a half of that log's intervals. If several logs qualify, the one with the shortest
+  interval is named, and of those the first in the mailbox.
 - A gap spans from the sample before it to the one after it. A single shared sample is an overlap
   of 0s.
 - A device's gaps and overlaps are in order of their starts. At the same start, gaps inside logs

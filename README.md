@@ -24,6 +24,9 @@ monitor loses power and then resends its old readings along with new ones:
 
     gap: pump-7 [temp, volts] from 2027-01-07T08:02:00.000Z to 2027-01-07T08:30:00.000Z (28m0s), inside b.slog in message 2 <2@s>
 
+If it's inside several, the line names the one with the shortest interval, and of those the first in
+the mailbox.
+
 An attachment is named with each forward that it's in, innermost first, as in
 `log.slog in attachment 2 <2@s> in message 1 <fw@s>`. A forward has its place among the attachments
 of the message that holds it, and its Message-ID or else its subject. Attachments of one message that
@@ -192,7 +195,7 @@ Stitching the decoded logs into series:
   proved for the longest of their intervals.
 - A gap is found inside a log exactly where its series has no sample, from any upload, for over one
   and a half of that log's intervals. A sample in a conflict counts. If several logs qualify, the gap
-  names the first.
+  names the one with the shortest interval, and of those the first.
 - All the time that two uploads of a series share is inside an overlap.
 
 Choosing readings, and the table:
@@ -226,8 +229,8 @@ Times and the exit code:
 - That a log's fields are read as the table says, that valid logs are accepted, and that each kind
   of damage is refused and named.
 - Between uploads: which ones a gap or an overlap names when several could be, whether a shorter
-  interval counts when several end together, that no overlap is listed twice, and that the mailbox's
-  order doesn't change the spans.
+  interval counts when several end together, and that no overlap is listed twice.
+- That the mailbox's order changes neither the table nor the spans of the gaps and overlaps.
 - Reading the options, and putting the table together: that each row and heading gets its own cells
   and its `incomplete`, and how numbers and names are written.
 - That a plain time has just the form shown, that `--from` and `--to` read back any time that's

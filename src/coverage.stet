@@ -75,17 +75,21 @@ fn seam_between(before: Span, after: Span) -> Seam? {
 }
 
 // Returns the silences between neighboring `times` that a span covers, and that are too long for
-// its interval. Each names the first such span in the mailbox.
+// its interval. Each names the span with the shortest interval, and of those the first in the
+// mailbox.
 pub fn find_gaps_inside(spans: [Span], times: [Millis]) -> List<Seam> {
   proved require times.sorted((a, b) => a < b)
 
-  claim every seam in result { is_silence(seam, times) and names_first_span(seam, spans) }
+  claim every seam in result {
+    is_silence(seam, times) and names_strictest_span(seam, spans)
+  }
+
   claim has_each_gap_once(result)
   claim every next in 1..times.size { lists_outage(result, spans, times[next - 1], times[next]) }
 
   if times.is_empty() { return [] }
-  by_upload = spans.sorted_by(span => span.upload)
-  by_first = order_by_first(by_upload)
+  ranked = spans.sorted_by(span => (span.interval, span.upload))
+  by_first = order_by_first(ranked)
 
   // Each span that has begun has its longest silence here, until it's found to have ended.
   var open = MinTree.new(spans.size), begun = 0, gaps = List<Seam>()
@@ -93,21 +97,21 @@ pub fn find_gaps_inside(spans: [Span], times: [Millis]) -> List<Seam> {
     invariant every seam in gaps { seam.start < times[next - 1] }
 
     (start, end) = (times[next - 1], times[next])
-    while by_first.get(begun) is some(slot) and by_upload[slot].first <= start {
+    while by_first.get(begun) is some(slot) and ranked[slot].first <= start {
       invariant 0 <= begun <= by_first.size
-      invariant every k in 0..begun { is_held(open, by_upload, by_first[k], start) }
+      invariant every k in 0..begun { is_held(open, ranked, by_first[k], start) }
 
-      open.set(slot, by_upload[slot].longest_silence())
+      open.set(slot, ranked[slot].longest_silence())
       begun += 1
     }
 
     // The spans are opened in order, so all that could cover this silence have been.
-    prove every slot in 0..by_upload.size {
-      if by_upload[slot].first <= start { is_held(open, by_upload, slot, start) }
+    prove every slot in 0..ranked.size {
+      if ranked[slot].first <= start { is_held(open, ranked, slot, start) }
     }
 
-    if first_with_outage(edit open, by_upload, start, end) is some(slot) {
-      gaps.push(Seam { kind: :gap, start, end, place: :inside(by_upload[slot].upload) })
+    if first_with_outage(edit open, ranked, start, end) is some(slot) {
+      gaps.push(Seam { kind: :gap, start, end, place: :inside(ranked[slot].upload) })
     }
   }
 
@@ -162,15 +166,15 @@ pub spec fn is_silence(seam: Seam, times: [Millis]) -> Bool {
   any next in 1..times.size { seam.start == times[next - 1] and seam.end == times[next] }
 }
 
-pub spec fn names_first_span(seam: Seam, spans: [Span]) -> Bool {
+pub spec fn names_strictest_span(seam: Seam, spans: [Span]) -> Bool {
   :inside(upload) = seam.place else return false
-  seam.kind == :gap
-    and (any span in spans {
-      span.upload == upload and is_outage(span, seam.start, seam.end)
-    })
-    and every span in spans {
-      span.upload >= upload or not is_outage(span, seam.start, seam.end)
+  seam.kind == :gap and any named in spans {
+    named.upload == upload and is_outage(named, seam.start, seam.end) and every span in spans {
+      if is_outage(span, seam.start, seam.end) {
+        named.interval < span.interval or named.interval == span.interval and upload <= span.upload
+      }
     }
+  }
 }
 
 pub spec fn lists_outage(seams: [Seam], spans: [Span], start: Int, end: Int) -> Bool {

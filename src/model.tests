@@ -163,7 +163,7 @@ fn findings_inside(facts: [Fact]) -> List<Finding> {
   for start in 0..10 {
     if not facts.any(fact => fact.second == start) { continue }
     end = facts.map(fact => fact.second).filter(second => second > start).min() else continue
-    earlier = facts.first_where(fact => {
+    earlier = facts.sorted_by(fact => fact.interval).first_where(fact => {
       fact.second <= start
         and facts.any(later => later.place == fact.place and later.second >= end)
         and F64(end - start) > 1.5 * F64(fact.interval) / 1000.0

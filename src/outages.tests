@@ -59,7 +59,7 @@ test "another upload can split a silence, or fill it" with scenarios {
   )
 }
 
-test "a gap is listed once, with the first log in the mailbox that qualifies" with scenarios {
+test "a gap is listed once, with the first of the fastest logs that qualify" with scenarios {
   expect_gaps(
     [log_at([0, 20], interval: 20 * minute), log_at([1, 20]), log_at([0, 1, 20])],
     [

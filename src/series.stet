@@ -280,15 +280,19 @@ spec fn is_real(seam: Seam, series: Series, uploads: [Upload]) -> Bool {
   is_real_between(seam, series, uploads) or is_real_inside(seam, series, uploads)
 }
 
-// The seam is a silence of this series, and names the first upload for which that's an outage.
+// The seam is a silence of this series. Of the uploads for which that's an outage, it names the one
+// with the shortest interval, and of those the first.
 spec fn is_real_inside(seam: Seam, series: Series, uploads: [Upload]) -> Bool {
   :inside(upload) = seam.place else return false
   seam.kind == :gap
     and is_silence(seam.start, seam.end, series, uploads)
     and upload < uploads.size
     and is_outage_in(uploads[upload].log, seam.start, seam.end, series)
-    and every i in 0..upload {
-      not is_outage_in(uploads[i].log, seam.start, seam.end, series)
+    and every i, other in uploads {
+      if is_outage_in(other.log, seam.start, seam.end, series) {
+        uploads[upload].log.interval < other.log.interval
+          or uploads[upload].log.interval == other.log.interval and upload <= i
+      }
     }
 }
 

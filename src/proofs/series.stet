@@ -133,7 +133,7 @@ proof fn inside_gaps_carry_over(
   require are_all_spans(spans, uploads, series.device, series.channel)
   require are_all_times(times, series, uploads)
   require every seam in inside {
-    coverage.is_silence(seam, times) and coverage.names_first_span(seam, spans)
+    coverage.is_silence(seam, times) and coverage.names_strictest_span(seam, spans)
   }
 
   claim every seam in inside { is_real_inside(seam, series, uploads) }
