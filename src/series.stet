@@ -5,6 +5,7 @@ import ./coverage { Seam, Span }
 import ./inbox { Upload }
 import ./sensor_log { Millis, SensorLog }
 import ./stitch { Conflict, Reading, Received, Stitched }
+import ./stretches { covers }
 import ./window
 
 pub data Series {
@@ -41,6 +42,9 @@ pub fn assemble(uploads: [Upload]) -> List<Series> {
   // Each has the gaps and overlaps of the uploads that have its device and channel.
   claim every series in result { has_right_seams(series, uploads) }
 
+  // An overlap is time that both its logs cover with a stretch.
+  claim every series in result { overlaps_are_covered(series, uploads) }
+
   // No log has an outage in it that isn't listed.
   claim every series in result { lists_every_gap_inside(series, uploads) }
 
@@ -60,6 +64,7 @@ fn series_of(uploads: [Upload], device: Str, channel: Str, columns: [Column]) ->
   claim is_sampled(result, uploads)
   claim has_right_readings(result, uploads)
   claim has_right_seams(result, uploads)
+  claim overlaps_are_covered(result, uploads)
   claim lists_every_gap_inside(result, uploads)
   claim result.is_well_formed(uploads)
 
@@ -383,6 +388,17 @@ spec fn is_outage_in(log: SensorLog, start: Int, end: Int, series: Series) -> Bo
     and first_time(log) <= start
     and end <= last_time(log)
     and 2 * (end - start) > 3 * log.interval
+}
+
+spec fn overlaps_are_covered(series: Series, uploads: [Upload]) -> Bool {
+  every seam in series.seams {
+    if seam.kind == :overlap and seam.place is :between(earlier, later) {
+      earlier < uploads.size
+        and later < uploads.size
+        and covers(uploads[earlier].log, seam.start, seam.end)
+        and covers(uploads[later].log, seam.start, seam.end)
+    }
+  }
 }
 
 spec fn lists_every_overlap(series: Series, uploads: [Upload]) -> Bool {
