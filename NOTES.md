@@ -15,7 +15,8 @@ Rules 3 and 5 to 8 hold for whatever is chosen. In a table, rule 13 takes the pl
    none of them is picked for me.
 4. No reading appears twice in a series.
 5. No reading is lost or made up: each decoded one is in the CSV or in a reported conflict.
-6. Every gap and overlap between consecutive emails is listed with its span.
+6. Every gap and overlap between consecutive emails is listed with its span. Every overlap is time
+   that both its logs cover with a stretch, and all such time is inside an overlap.
 7. Every outage is listed once with its span, whether it falls between uploads or inside one, and
    whatever the mailbox's order.
 8. No upload of a series has a sample inside one of that series' gaps.
@@ -41,6 +42,7 @@ Rules 3 and 5 to 8 hold for whatever is chosen. In a table, rule 13 takes the pl
 - Emails are consecutive in the order of their first samples, whatever the mailbox's order. Each
   upload is compared with the earlier one that reaches furthest, or if several do, the last of them.
   Of two that begin together, the one with the shorter sampling interval counts as the later.
+  For overlaps, stretches take the place of uploads in all of this.
 - Gaps and overlaps are found for each channel. Channels share a line if they have the same span and
   the same logs.
 - A silence is the time between two neighboring samples of a series, from any of its uploads. A

@@ -27,6 +27,11 @@ monitor loses power and then resends its old readings along with new ones:
 If it's inside several, the line names the one with the shortest interval, and of those the first in
 the mailbox.
 
+An overlap is time that two logs both cover with a *stretch*. A log is split into stretches wherever
+two neighboring samples of its own are over one and a half of its intervals apart. So a log with an
+outage, sent twice, has an overlap on each side of it, and one sample from a wrong clock doesn't make
+a log overlap every other.
+
 An attachment is named with each forward that it's in, innermost first, as in
 `log.slog in attachment 2 <2@s> in message 1 <fw@s>`. A forward has its place among the attachments
 of the message that holds it, and its Message-ID or else its subject. Attachments of one message that
@@ -187,16 +192,17 @@ Stitching the decoded logs into series:
 - Every reading of every log is in its series or in a conflict. A conflict's values come from the
   logs that it names, and aren't all the same.
 - No gap is in a series twice, and no upload of that series has a sample inside one.
-- Each overlap, and each gap between uploads, names two different uploads of its series, and has the
-  start and end that their samples give. Such a gap is longer than one and a half of the earlier
-  log's own intervals.
+- Each gap between uploads names two different uploads of its series, and has the start and end that
+  their samples give. It's longer than one and a half of the earlier log's own intervals.
 - A gap is found before any upload that begins over one and a half intervals after all the earlier
   ones have ended. The interval is that of the upload that ended last. If several did, this is only
   proved for the longest of their intervals.
 - A gap is found inside a log exactly where its series has no sample, from any upload, for over one
   and a half of that log's intervals. A sample in a conflict counts. If several logs qualify, the gap
   names the one with the shortest interval, and of those the first.
-- All the time that two uploads of a series share is inside an overlap.
+- Each overlap names two different uploads of its series, and is time that both cover with a stretch.
+  It runs from the start of the second one's stretch until either stretch ends.
+- All the time that two uploads of a series both cover with a stretch is inside an overlap.
 
 Choosing readings, and the table:
 

@@ -6,7 +6,8 @@ part proofs/coverage
 import ./min_tree { MinTree }
 import ./sensor_log { Millis }
 
-// The times of an upload's first and last samples. `upload` is that upload's index.
+// The times of the first and last samples of an upload, or of one of its stretches. `upload` is
+// that upload's index.
 pub data Span { upload: Size, first: Millis, last: Millis, interval: Millis } where first <= last
 
 pub type Kind = gap | overlap
@@ -15,11 +16,11 @@ pub type Kind = gap | overlap
 pub type Place = between(earlier: Size, later: Size) | inside(upload: Size)
 
 // Where samples don't simply follow on. A gap runs from the sample before it to the one after it,
-// and an overlap from the first time that both uploads cover to the last.
+// and an overlap from the first time that both spans cover to the last.
 pub data Seam { kind: Kind, start: Millis, end: Millis, place: Place }
 
 // The longest silence that isn't a gap, which is one and a half intervals.
-fn Span.longest_silence(self) -> Int { @interval + @interval / 2 }
+pub fn Span.longest_silence(self) -> Int { @interval + @interval / 2 }
 
 // Compares each span with the earlier one that reaches furthest. That needn't be the one just
 // before it, which may have been a short resend.

@@ -177,12 +177,28 @@ fn findings_inside(facts: [Fact]) -> List<Finding> {
   found
 }
 
-// Returns the gaps and overlaps between the uploads of one series.
+// Returns the overlaps between the stretches of one series, and the gaps between its uploads.
 fn findings(facts: [Fact]) -> List<Finding> {
-  var spans = List<(Int, Place, Int, Int)>(), found = List<Finding>()
-  for place, own in facts.group_by(fact => fact.place) {
-    spans.push((own[0].second, place, own[own.size - 1].second, own[0].interval))
+  logs = facts.group_by(fact => fact.place).values()
+  var stretches = List<List<Fact>>()
+  for log in logs {
+    for i, fact in log {
+      if i == 0 or F64(fact.second - log[i - 1].second) > 1.5 * F64(fact.interval) / 1000.0 {
+        stretches.push([])
+      }
+
+      stretches[stretches.size - 1].push(fact)
+    }
   }
+
+  findings_between(stretches).filter(one => one.kind == "overlap")
+    + findings_between(logs).filter(one => one.kind == "gap")
+}
+
+fn findings_between(runs: [List<Fact>]) -> List<Finding> {
+  var found = List<Finding>()
+  var spans =
+    runs.map(own => (own[0].second, own[0].place, own[own.size - 1].second, own[0].interval))
 
   spans.sort_by(((first, place, _, interval)) => (first, -interval, place))
   for i, (first, later, last, _) in spans {

@@ -42,8 +42,9 @@ pub fn assemble(uploads: [Upload]) -> List<Series> {
   // Each has the gaps and overlaps of the uploads that have its device and channel.
   claim every series in result { has_right_seams(series, uploads) }
 
-  // An overlap is time that both its logs cover with a stretch.
+  // An overlap is time that both its logs cover with a stretch, and all such time is in one.
   claim every series in result { overlaps_are_covered(series, uploads) }
+  claim every series in result { lists_every_overlap(series, uploads) }
 
   // No log has an outage in it that isn't listed.
   claim every series in result { lists_every_gap_inside(series, uploads) }
@@ -64,7 +65,7 @@ fn series_of(uploads: [Upload], device: Str, channel: Str, columns: [Column]) ->
   claim is_sampled(result, uploads)
   claim has_right_readings(result, uploads)
   claim has_right_seams(result, uploads)
-  claim overlaps_are_covered(result, uploads)
+  claim overlaps_are_covered(result, uploads) and lists_every_overlap(result, uploads)
   claim lists_every_gap_inside(result, uploads)
   claim result.is_well_formed(uploads)
 
@@ -72,9 +73,12 @@ fn series_of(uploads: [Upload], device: Str, channel: Str, columns: [Column]) ->
   Stitched { readings, conflicts } = stitch.stitch(copies)
   spans = spans_of(uploads, columns)
   times = sample_times(readings, conflicts)
-  var seams = coverage.find_seams(spans)
-  spec between = seams
+  runs = stretches_of(uploads, columns)
+  var seams = coverage.find_seams(runs).filter(seam => seam.kind == :overlap)
+  spec overlaps = seams
+  between = coverage.find_seams(spans).filter(seam => seam.kind == :gap)
   inside = coverage.find_gaps_inside(spans, times)
+  seams.extend(between)
   seams.extend(inside)
   series = Series { device, channel, readings, conflicts, seams }
 
@@ -82,7 +86,9 @@ fn series_of(uploads: [Upload], device: Str, channel: Str, columns: [Column]) ->
   proof times_are_complete(series, times, uploads)
   proof inside_gaps_carry_over(series, inside, spans, times, uploads)
   proof no_inside_gap_is_missed(series, inside, spans, times, uploads)
-  proof seams_carry_over(series, between, inside, spans, uploads)
+  proof overlaps_are_real(series, overlaps, runs, uploads)
+  proof no_overlap_is_missed(series, overlaps, runs, uploads)
+  proof gaps_carry_over(series, overlaps, between, inside, spans, uploads)
   series
 }
 
@@ -186,10 +192,38 @@ fn spans_of(uploads: [Upload], columns: [Column]) -> List<Span> {
     Span { upload: column.upload, first: log.times[0], last, interval: log.interval }
   })
 
-  // Of two that cover the same time, the later one decides on a gap, so that's the stricter one.
-  spans.sort_by(span => (span.first, -span.interval))
+  sort_spans(edit spans)
   spans
 }
+
+// Overlaps go by these, so that one sample from a wrong clock doesn't make a log cover years.
+fn stretches_of(uploads: [Upload], columns: [Column]) -> List<Span> {
+  proved require every column in columns { column.upload < uploads.size }
+  proved require columns.all_distinct(column => column.upload)
+
+  claim result.sorted((a, b) => a.first < b.first)
+  claim result.all_distinct(one => (one.upload, one.first))
+  claim every one in result {
+    any column in columns {
+      column.upload == one.upload and stretches.is_stretch(one, uploads[column.upload].log)
+    }
+  }
+
+  claim every column in columns {
+    stretches.has_all(result, column.upload, uploads[column.upload].log)
+  }
+
+  var found = List<Span>()
+  for column in columns {
+    found.append(stretches.split(column.upload, uploads[column.upload].log))
+  }
+
+  sort_spans(edit found)
+  found
+}
+
+// Of two that cover the same time, the later one decides on a gap, so that's the stricter one.
+fn sort_spans(edit spans: [Span]) { spans.sort_by(span => (span.first, -span.interval)) }
 
 // The readings are in order, and each gap has some missing time.
 pub spec fn Series.is_well_formed(self, uploads: [Upload]) -> Bool {
@@ -265,7 +299,6 @@ spec fn has_right_seams(series: Series, uploads: [Upload]) -> Bool {
     and gaps_are_empty(series, uploads)
     and coverage.has_each_gap_once(series.seams)
     and lists_every_gap(series, uploads)
-    and lists_every_overlap(series, uploads)
 }
 
 spec fn feeds(log: SensorLog, series: Series) -> Bool {
@@ -307,16 +340,13 @@ spec fn is_real_between(seam: Seam, series: Series, uploads: [Upload]) -> Bool {
   if earlier >= uploads.size or later >= uploads.size { return false }
   a = uploads[earlier].log
   b = uploads[later].log
-  earlier != later
-    and feeds(a, series)
-    and feeds(b, series)
-    and first_time(a) <= first_time(b)
-    and match seam.kind {
-      :gap => seam.start == last_time(a) and seam.end == first_time(b) and is_overdue(a, seam.end)
-      :overlap => seam.start == first_time(b)
-        and seam.end == min(last_time(a), last_time(b))
-        and seam.start <= seam.end
-    }
+  earlier != later and feeds(a, series) and feeds(b, series) and match seam.kind {
+    :gap => seam.start == last_time(a) and seam.end == first_time(b) and is_overdue(a, seam.end)
+
+    // It begins with a stretch of the later log, and ends with a stretch of either.
+    :overlap => not covers(b, seam.start - 1, seam.start)
+      and not (covers(a, seam.end, seam.end + 1) and covers(b, seam.end, seam.end + 1))
+  }
 }
 
 spec fn gaps_are_empty(series: Series, uploads: [Upload]) -> Bool {
@@ -391,6 +421,7 @@ spec fn is_outage_in(log: SensorLog, start: Int, end: Int, series: Series) -> Bo
 }
 
 spec fn overlaps_are_covered(series: Series, uploads: [Upload]) -> Bool {
+  opaque
   every seam in series.seams {
     if seam.kind == :overlap and seam.place is :between(earlier, later) {
       earlier < uploads.size
@@ -402,18 +433,20 @@ spec fn overlaps_are_covered(series: Series, uploads: [Upload]) -> Bool {
 }
 
 spec fn lists_every_overlap(series: Series, uploads: [Upload]) -> Bool {
+  opaque
   every j in 0..uploads.size {
     every i in 0..j { lists_shared_time(series, uploads[i].log, uploads[j].log) }
   }
 }
 
 spec fn lists_shared_time(series: Series, a: SensorLog, b: SensorLog) -> Bool {
-  (start, end) = (max(first_time(a), first_time(b)), min(last_time(a), last_time(b)))
-  if feeds(a, series) and feeds(b, series) and start <= end {
-    any seam in series.seams {
-      seam.kind == :overlap and seam.start <= start and end <= seam.end
+  every start: Millis {
+    every end: Millis {
+      if feeds(a, series) and feeds(b, series) and covers(a, start, end) and covers(b, start, end) {
+        any seam in series.seams {
+          seam.kind == :overlap and seam.start <= start and end <= seam.end
+        }
+      }
     }
-  } else {
-    true
   }
 }

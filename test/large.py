@@ -146,7 +146,11 @@ run = subprocess.run(
     [os.environ["PROGRAM"], "resends.mbox"], capture_output=True, text=True, timeout=60
 )
 assert run.returncode == 0, run.stderr[-1000:]
-assert [line for line in run.stderr.splitlines() if not line.startswith("overlap: ")] == [
+assert run.stderr.splitlines() == [
+    f"overlap: pump [temp, volts] from {stamp(START)} to {stamp(START)} (0s), "
+    f"between attachment 1 in message {number} and attachment 1 in message {number + 1}"
+    for number in range(1, RESENDS)
+] + [
     f"gap: pump [temp, volts] from {stamp(second - 10)} to {stamp(second)} (10s), "
     f"inside attachment 1 in message {number}"
     for number, second in enumerate(restarts, 1)

@@ -170,41 +170,39 @@ proof fn no_inside_gap_is_missed(
   }
 }
 
-// What `find_seams` claims about the spans is true of the logs that they came from. None of its
-// gaps is inside a span, so none is in both lists.
-proof fn seams_carry_over(
+// What `find_seams` claims about the spans' gaps is true of the logs that they came from. None of
+// them is inside a span, so none is in both lists.
+proof fn gaps_carry_over(
   series: Series,
+  overlaps: [Seam],
   between: [Seam],
   inside: [Seam],
   spans: [Span],
   uploads: [Upload],
 ) {
   require are_all_spans(spans, uploads, series.device, series.channel)
-  require series.seams == between + inside
+  require series.seams == overlaps + between + inside
+  require every seam in overlaps {
+    seam.kind == :overlap and is_real_between(seam, series, uploads)
+  }
+
   require every seam in inside { is_real_inside(seam, series, uploads) }
   require coverage.has_each_gap_once(between), coverage.has_each_gap_once(inside)
-  require every seam in between { coverage.is_real(seam, spans) }
+  require every seam in between { seam.kind == :gap and coverage.is_real(seam, spans) }
   require every seam in between {
-    if seam.kind == :gap {
-      every span in spans { span.last <= seam.start or seam.end <= span.first }
-    }
+    every span in spans { span.last <= seam.start or seam.end <= span.first }
   }
 
   require every j in 1..spans.size {
     if coverage.follows_gap(spans, j) { coverage.lists_gap_before(between, spans[j]) }
   }
 
-  require every j in 0..spans.size {
-    every i in 0..j { coverage.lists_shared_time(between, spans[i], spans[j]) }
-  }
-
   claim has_right_seams(series, uploads)
 
   prove every a in between {
-    every b in inside { a.kind != :gap or a.start != b.start }
+    every b in inside { a.start != b.start }
   }
 
-  prove lists_every_overlap(series, uploads)
   prove every entry in uploads {
     if feeds(entry.log, series) and ends_silence(first_time(entry.log), series, uploads) {
       any seam in series.seams { seam.kind == :gap and seam.end == first_time(entry.log) }
@@ -229,4 +227,77 @@ proof fn silence_is_gap(series: Series, spans: [Span], uploads: [Upload], j: Int
       any k in 0..j { spans[k].upload == upload }
     }
   }
+}
+
+// Whether `runs` are exactly the stretches of the series' logs, once each and in order of time.
+spec fn are_all_stretches(runs: [Span], series: Series, uploads: [Upload]) -> Bool {
+  runs.sorted((a, b) => a.first < b.first)
+    and runs.all_distinct(one => (one.upload, one.first))
+    and (every one in runs {
+      one.upload < uploads.size
+        and feeds(uploads[one.upload].log, series)
+        and stretches.is_stretch(one, uploads[one.upload].log)
+    })
+    and every upload, entry in uploads {
+      if feeds(entry.log, series) { stretches.has_all(runs, upload, entry.log) }
+    }
+}
+
+// Two stretches of one log never meet, so each overlap is between different logs.
+proof fn overlaps_are_real(series: Series, overlaps: [Seam], runs: [Span], uploads: [Upload]) {
+  require are_all_stretches(runs, series, uploads)
+  require every seam in overlaps { seam.kind == :overlap and coverage.is_real(seam, runs) }
+  require every seam in series.seams { seam.kind == :gap or overlaps.has(seam) }
+
+  claim every seam in overlaps { is_real_between(seam, series, uploads) }
+  claim overlaps_are_covered(series, uploads)
+}
+
+proof fn no_overlap_is_missed(series: Series, overlaps: [Seam], runs: [Span], uploads: [Upload]) {
+  require are_all_stretches(runs, series, uploads)
+  require every seam in overlaps { series.seams.has(seam) }
+  require every j in 0..runs.size {
+    every i in 0..j { coverage.lists_shared_time(overlaps, runs[i], runs[j]) }
+  }
+
+  claim lists_every_overlap(series, uploads)
+
+  prove every j in 0..uploads.size {
+    every i in 0..j {
+      every start: Millis {
+        every end: Millis {
+          if feeds(uploads[i].log, series)
+              and feeds(uploads[j].log, series)
+              and covers(uploads[i].log, start, end)
+              and covers(uploads[j].log, start, end) {
+            any seam in overlaps {
+              seam.kind == :overlap and seam.start <= start and end <= seam.end
+            }
+          }
+        }
+      }
+    }
+  } by {
+    is_in_one_stretch(runs, series, uploads, i, start, end)
+    is_in_one_stretch(runs, series, uploads, j, start, end)
+  }
+}
+
+// The stretch that has the start of some time that a log covers has all of it.
+proof fn is_in_one_stretch(
+  runs: [Span],
+  series: Series,
+  uploads: [Upload],
+  upload: Int,
+  start: Int,
+  end: Int,
+) {
+  require are_all_stretches(runs, series, uploads), 0 <= upload < uploads.size
+  require feeds(uploads[upload].log, series), covers(uploads[upload].log, start, end)
+
+  claim any one in runs {
+    one.upload == upload and one.first <= start and end <= one.last
+  }
+
+  prove covers(uploads[upload].log, start, start)
 }
