@@ -111,8 +111,9 @@ report keeps its usual times.
 
 ## Mail that's cut short or swallowed
 
-A message is `malformed:` if it, or a forward in it at any depth, is empty, stops in its header or
-lacks a closing boundary. Its whole logs are still used.
+A message is `malformed:` if it stops in its header or lacks a closing boundary. So is one with a
+forward, at any depth, that does either or is empty. Its whole logs are still used. If it's the
+mailbox itself that ends in a header or in mid-line, the report has a `cut short:` line.
 
 It's also `malformed:` if it has *swallowed* the next message, whose logs are then neither used nor
 named. That happens after a cut in mid-line, an odd From line or a wrong Content-Length line.
@@ -174,7 +175,7 @@ written as 0, 1, 2 and 3.
 
 The proofs cover decoding a log, and the work on the logs that were decoded. Finding those logs in
 the mail, reading the options and printing the results are only tested. So it isn't proved that a
-lost upload is reported, and REVIEWS.md has cases where one isn't.
+lost upload is reported, and the limit above has cases where one isn't.
 
 Decoding:
 
@@ -230,8 +231,9 @@ Times and the exit code:
   be decoded. So it's only tested that every good log gets as far as stitching.
 - The names that the report gives attachments. They're checked on generated mail, which nests
   forwards and repeats file names.
-- Noticing a mailbox that's cut short, or a log that's outside any attachment. The tests cut the
-  mailbox's last message at every byte, and damage each line around a log, one at a time.
+- Noticing mail that's cut short or swallowed, or a log that's outside any attachment. The tests cut
+  an upload at every byte, at the mailbox's end, in its middle and inside forwards. They swallow
+  uploads of each kind, try prose that looks like a From line, and damage each line around a log.
 - That a log's fields are read as the table says, that valid logs are accepted, and that each kind
   of damage is refused and named.
 - Between uploads: which ones a gap or an overlap names when several could be, whether a shorter

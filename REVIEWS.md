@@ -1,5 +1,7 @@
 # Reviews
 
+Bugs 1 to 4 and question 4 have since been fixed. The owner wants no change for the other questions.
+
 ## 2027-01-07, at 35c1770
 Two bugs. In both, an upload that's cut short is lost with exit code 0.
 
