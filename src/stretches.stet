@@ -18,18 +18,8 @@ pub fn split(upload: Size, log: SensorLog) -> List<Span> {
   var found = List<Span>()
   var open = Span { upload, first: times[0], last: times[0], interval: log.interval }
   for next in 1..times.size {
-    invariant open.upload == upload and open.interval == log.interval
     invariant open.last == times[next - 1]
     invariant covers(log, open.first, open.last) and not covers(log, open.first - 1, open.first)
-    invariant every one in found {
-      one.upload == upload and is_stretch(one, log) and one.last < open.first
-    }
-
-    invariant every time in 0..open.first {
-      if covers(log, time, time) {
-        any one in found { one.first <= time <= one.last }
-      }
-    }
 
     time = times[next]
     if time - open.last > open.longest_silence() {

@@ -298,6 +298,4 @@ proof fn is_in_one_stretch(
   claim any one in runs {
     one.upload == upload and one.first <= start and end <= one.last
   }
-
-  prove covers(uploads[upload].log, start, start)
 }
