@@ -134,7 +134,8 @@ change that `From` to `from`.
 
 **The limit.** These can't be seen, and may give exit code 0:
 
-- A cut between two messages.
+- A cut between two messages, or at the end of a header line if an empty line comes next. That looks
+  like a whole message with no body.
 - A cut in the body of a plain text message, if it's at the end of a line, or the message is a
   forward. A uuencoded log is still reported once its first five bytes are there.
 - A swallowed message that the rule above misses, as when `From root` follows a cut in mid-line, or
