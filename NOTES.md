@@ -64,8 +64,8 @@ Rules 3 and 5 to 8 hold for whatever is chosen. In a table, rule 13 takes the pl
 - An attachment's place counts from 1 among its own message's attachments, forwards included. One
   with no file name is named by its place. File names that print alike count as shared.
 - A malformed message is reported, and any whole logs in it are still used.
-- A forward whose own Base64 is damaged, or cut in mid-line, may be named as undecodable. None of its
-  logs is used then.
+- A forward whose own Base64 is damaged, or cut in mid-line, may be named as undecodable. None of
+  its logs is used then.
 - A mailbox is reported as cut short if its last line has no ending, or it stops in a header. Any
   earlier message that stops in its header is malformed.
 - A swallowed message isn't counted, so later ones' positions are one lower. A message that's cut in

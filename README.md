@@ -29,8 +29,8 @@ the mailbox.
 
 An overlap is time that two logs both cover with a *stretch*. A log is split into stretches wherever
 two neighboring samples of its own are over one and a half of its intervals apart. So a log with an
-outage, sent twice, has an overlap on each side of it, and one sample from a wrong clock doesn't make
-a log overlap every other.
+outage, sent twice, has an overlap on each side of it, and one sample from a wrong clock doesn't
+make a log overlap every other.
 
 An attachment is named with each forward that it's in, innermost first, as in
 `log.slog in attachment 2 <2@s> in message 1 <fw@s>`. A forward has its place among the attachments
@@ -202,8 +202,8 @@ Stitching the decoded logs into series:
 - A gap is found inside a log exactly where its series has no sample, from any upload, for over one
   and a half of that log's intervals. A sample in a conflict counts. If several logs qualify, the gap
   names the one with the shortest interval, and of those the first.
-- Each overlap names two different uploads of its series, and is time that both cover with a stretch.
-  It runs from the start of the second one's stretch until either stretch ends.
+- Each overlap names two different uploads of its series, and is time that both cover with a
+  stretch. It runs from the start of the second one's stretch until either stretch ends.
 - All the time that two uploads of a series both cover with a stretch is inside an overlap.
 
 Choosing readings, and the table:
