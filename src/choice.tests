@@ -140,6 +140,16 @@ test "a series with nothing in the window is still found" with scenarios {
   expect run_on(two_pumps(), "--device pump-7 {options}") == CommandResult { stdout: header }
 }
 
+test "with no --to, even the last millisecond of the year 9999 is kept" with scenarios {
+  samples: List<(Int, List<Int>)> = [(253_402_300_799_998, [20]), (253_402_300_799_999, [21])]
+  expect run_on([Recording { device: "pump-7", interval: 1, samples }.mailed("a")], "")
+    == CommandResult {
+      stdout: header
+        + "pump-7,temp,9999-12-31T23:59:59.998Z,20\n"
+        + "pump-7,temp,9999-12-31T23:59:59.999Z,21\n",
+    }
+}
+
 test "a bad time or an empty window is refused" with scenarios {
   options = each(
     "--from 2027-01-07 --to 2027-01-07T00:00:00Z",

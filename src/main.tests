@@ -1,7 +1,9 @@
 // These tests run the real main on a simulated machine.
+import codec
+import crc
 import csv
 import server/scenarios { CommandResult, run_command, start_command }
-import ./monitor { Recording, attachment, email, forward, mailbox }
+import ./monitor { Recording, attachment, email, forward, log_at, log_with, mailbox }
 
 const header = "device,channel,time,value\n"
 
@@ -57,6 +59,57 @@ test "gaps and overlaps are listed in order of time, with their channels" with s
   with_mailbox(messages, () => {
     result = run_command("in")
     expect result.exit_code == 0 and result.stderr == stderr
+  })
+}
+
+test "an outage in a log that's sent twice is listed once, between its overlaps" with scenarios {
+  a_and_b = "between a.slog in message 1 <a@site> and b.slog in message 2 <b@site>"
+  with_mailbox([log_at([0, 1, 30]).mailed("a"), log_at([0, 1, 30]).mailed("b")], () => {
+    expect run_command("in") == CommandResult {
+      stdout: header + lines([
+        "pump-7,temp,2027-01-07T08:00:00.000Z,20",
+        "pump-7,temp,2027-01-07T08:01:00.000Z,21",
+        "pump-7,temp,2027-01-07T08:30:00.000Z,50",
+      ]),
+      stderr: lines([
+        "overlap: pump-7 [temp] from 2027-01-07T08:00:00.000Z to 2027-01-07T08:01:00.000Z (1m0s), "
+          + a_and_b,
+        "gap: pump-7 [temp] from 2027-01-07T08:01:00.000Z to 2027-01-07T08:30:00.000Z (29m0s), "
+          + "inside a.slog in message 1 <a@site>",
+        "overlap: pump-7 [temp] from 2027-01-07T08:30:00.000Z to 2027-01-07T08:30:00.000Z (0s), "
+          + a_and_b,
+      ]),
+    }
+  })
+}
+
+test "a channel that an upload lacks has a gap of its own" with scenarios {
+  messages = [
+    log_with(["temp", "volts"], [(0, [20, 12]), (1, [21, 12])]).mailed("a"),
+    log_with(["temp"], [(1, [21]), (2, [22])]).mailed("b"),
+    log_with(["volts", "temp"], [(10, [11, 30])]).mailed("c"),
+  ]
+
+  with_mailbox(messages, () => {
+    expect run_command("in") == CommandResult {
+      stdout: header + lines([
+        "pump-7,temp,2027-01-07T08:00:00.000Z,20",
+        "pump-7,temp,2027-01-07T08:01:00.000Z,21",
+        "pump-7,temp,2027-01-07T08:02:00.000Z,22",
+        "pump-7,temp,2027-01-07T08:10:00.000Z,30",
+        "pump-7,volts,2027-01-07T08:00:00.000Z,12",
+        "pump-7,volts,2027-01-07T08:01:00.000Z,12",
+        "pump-7,volts,2027-01-07T08:10:00.000Z,11",
+      ]),
+      stderr: lines([
+        "overlap: pump-7 [temp] from 2027-01-07T08:01:00.000Z to 2027-01-07T08:01:00.000Z (0s), "
+          + "between a.slog in message 1 <a@site> and b.slog in message 2 <b@site>",
+        "gap: pump-7 [volts] from 2027-01-07T08:01:00.000Z to 2027-01-07T08:10:00.000Z (9m0s), "
+          + "between a.slog in message 1 <a@site> and c.slog in message 3 <c@site>",
+        "gap: pump-7 [temp] from 2027-01-07T08:02:00.000Z to 2027-01-07T08:10:00.000Z (8m0s), "
+          + "between b.slog in message 2 <b@site> and c.slog in message 3 <c@site>",
+      ]),
+    }
   })
 }
 
@@ -131,6 +184,54 @@ test "none of a damaged log is used, and the next one is" with scenarios {
       exit_code: 1,
       stdout: header + "pump,temp,1970-01-01T00:00:02.000Z,3\n",
       stderr: "undecodable: a.slog in message 1 <a@site>: it's truncated (at byte 24)\n",
+    }
+  })
+}
+
+test "a logo and a log with a padded varint are named, and the log between is used" with scenarios {
+  // The last reading is 25, which is written as 0x32, but here takes two bytes.
+  whole = log_at([5]).encode()
+  var padded = concat([whole[..whole.size - 5], [0xb2, 0]])
+  padded.put_le32(crc.crc32(0, padded))
+  parts = [
+    attachment("logo.png", "PNG"),
+    attachment("a.slog", log_at([0, 1]).encode()),
+    attachment("b.slog", padded),
+  ]
+
+  with_mailbox([email("a", parts)], () => {
+    expect run_command("in") == CommandResult {
+      exit_code: 1,
+      stdout: header + lines([
+        "pump-7,temp,2027-01-07T08:00:00.000Z,20",
+        "pump-7,temp,2027-01-07T08:01:00.000Z,21",
+      ]),
+      stderr: lines([
+        "undecodable: logo.png in message 1 <a@site>: it isn't a sensor log (at byte 0)",
+        "undecodable: b.slog in message 1 <a@site>: "
+          + "a varint is non-minimal or has over 64 bits (at byte 29)",
+      ]),
+    }
+  })
+}
+
+test "a gap names a log that's labeled as text, after a mail server's own message" with scenarios {
+  as_text = "Content-Type: text/plain\nContent-Transfer-Encoding: base64\n\n"
+  messages = [
+    "Subject: DON'T DELETE THIS MESSAGE -- FOLDER INTERNAL DATA\nX-IMAP: 1 2\n\nText\n",
+    email("a", ["{as_text}{codec.base64(log_at([0, 1]).encode())}\n"]),
+    log_at([9]).mailed("b"),
+  ]
+
+  with_mailbox(messages, () => {
+    expect run_command("in") == CommandResult {
+      stdout: header + lines([
+        "pump-7,temp,2027-01-07T08:00:00.000Z,20",
+        "pump-7,temp,2027-01-07T08:01:00.000Z,21",
+        "pump-7,temp,2027-01-07T08:09:00.000Z,29",
+      ]),
+      stderr: "gap: pump-7 [temp] from 2027-01-07T08:01:00.000Z to 2027-01-07T08:09:00.000Z (8m0s), "
+        + "between attachment 1 in message 1 <a@site> and b.slog in message 2 <b@site>\n",
     }
   })
 }
@@ -215,6 +316,28 @@ test "a message that the one before it swallows isn't lost silently" with scenar
   })
 }
 
+test "nor is one that a forward in Base64 swallows, after an odd From line" with scenarios {
+  both = "{log_at([2, 3]).mailed("in")}\nFrom root\n{log_at([4]).mailed("lost")}"
+  parts = [
+    attachment("a.slog", log_at([0, 1]).encode()),
+    "Content-Transfer-Encoding: base64\n" + forward("{codec.base64(both)}\n"),
+  ]
+
+  with_mailbox([email("a", parts)], () => {
+    expect run_command("in") == CommandResult {
+      exit_code: 1,
+      stdout: header + lines([
+        "pump-7,temp,2027-01-07T08:00:00.000Z,20",
+        "pump-7,temp,2027-01-07T08:01:00.000Z,21",
+        "pump-7,temp,2027-01-07T08:02:00.000Z,22",
+        "pump-7,temp,2027-01-07T08:03:00.000Z,23",
+      ]),
+      stderr: "malformed: message 1 <a@site>: another message seems to be in it\n"
+        + "malformed: message 1 <a@site>: it has a log that isn't in an attachment\n",
+    }
+  })
+}
+
 test "removing a wrong Content-Length brings back the messages that it swallowed" with scenarios {
   uploads = [
     Recording { samples: [(0, [1])] }.mailed("b"),
@@ -274,6 +397,24 @@ test "a mailbox that's cut short before an upload's body is reported" with scena
     expect result.exit_code == 1
     expect result.stdout == header + "pump,temp,1970-01-01T00:00:00.000Z,1\n"
     expect result.stderr.lines().last() == "cut short: the mailbox ends inside a line or a header"
+  })
+}
+
+test "so is one with CR LF that's cut in a header's line" with scenarios {
+  input = mailbox([log_at([0, 1]).mailed("a"), "Message-ID: <b@site>\nSubj"]).trim_end()
+  with_mailbox([], () => {
+    expect run_command("-", input.replace("\n", "\r\n")) == CommandResult {
+      exit_code: 1,
+      stdout: header + lines([
+        "pump-7,temp,2027-01-07T08:00:00.000Z,20",
+        "pump-7,temp,2027-01-07T08:01:00.000Z,21",
+      ]),
+      stderr: lines([
+        "malformed: message 2 <b@site>: "
+          + "a header has a bare CR or a line that isn't a field, so where it ends is in doubt",
+        "cut short: the mailbox ends inside a line or a header",
+      ]),
+    }
   })
 }
 

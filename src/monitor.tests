@@ -21,8 +21,17 @@ pub fn log_at(
   channels: List<Text> = ["temp"],
   interval: Int = minute,
 ) -> Recording {
-  samples = minutes.map(m => (eight_o_clock + m * minute, channels.map(_ => 20 + m)))
-  Recording { device: "pump-7", interval, channels, samples }
+  Recording { ..log_with(channels, minutes.map(m => (m, channels.map(_ => 20 + m)))), interval }
+}
+
+// Returns a log whose samples are each its minutes past eight, and a reading for each channel.
+pub fn log_with(channels: List<Text>, samples: List<(Int, List<Int>)>) -> Recording {
+  Recording {
+    device: "pump-7",
+    interval: minute,
+    channels,
+    samples: samples.map(((m, values)) => (eight_o_clock + m * minute, values)),
+  }
 }
 
 pub fn Recording.encode(self) -> List<u8> {

@@ -158,6 +158,19 @@ test "a window can have plain times without the option" with scenarios {
     }
 }
 
+test "a window's plain times can have milliseconds" with scenarios {
+  window = "--from '2027-01-07 08:00:00.250' --to '2027-01-07 08:00:01.250'"
+  expect run_on([fan(eight_o_clock, 250, [900, 901, 902, 903, 904, 905])], "--plain-times {window}")
+    == CommandResult {
+      stdout: header + lines([
+        "fan,rpm,2027-01-07 08:00:00.250,901",
+        "fan,rpm,2027-01-07 08:00:00.500,902",
+        "fan,rpm,2027-01-07 08:00:00.750,903",
+        "fan,rpm,2027-01-07 08:00:01,904",
+      ]),
+    }
+}
+
 test "a window's ends needn't have the same form" with scenarios {
   expect run_on([fan_at_midnight()], "--plain-times --from '2027-01-07 23:59:55' --to 2027-01-08")
     == CommandResult { stdout: header + "fan,rpm,2027-01-07 23:59:55,905\n" }
