@@ -1,10 +1,10 @@
 // Finds and decodes the logs in a mailbox's messages, and keeps track of what couldn't be used.
-import printf
 import system
 import extra/mime
 import ./attachments
 import ./cuts
 import ./mail_file
+import ./names { Origin }
 import ./sensor_log { SensorLog }
 import ./swallowed
 
@@ -33,16 +33,6 @@ pub type Inbox {
   pub readonly skipped: List<Skipped> = [],
 }
 
-// Where a message is. `label` names it and each message around it, and `outer` names just the
-// mailbox's own. `depth` is how many forwards it's inside.
-data Origin { label: Text, outer: Text, depth: Int }
-
-// Returns the origin of a message that's attached to this one. `place` counts from 1.
-fn Origin.forward(self, place: Int, headers: mime.Headers) -> Origin {
-  label = "{message_label("attachment {place}", headers)} in {@label}"
-  Origin { label, outer: @outer, depth: @depth + 1 }
-}
-
 const limits = mime.Limits { max_parts: system.no_limit }
 const max_forwards = 100  // This is the MIME parser's limit too.
 const stray_log = "it has a log that isn't in an attachment"
@@ -61,12 +51,11 @@ pub fn Inbox.read<E>(source: fn() -> List<u8>? fails E) -> Inbox {
 fn Inbox.add(edit self, entry: mail_file.Entry) {
   (own, others) = swallowed.split(entry.stored, limits)
   bytes = if others.is_empty() { entry.message.bytes } else { mail_file.unpack(own) }
-  label = message_label("message {@message_count + 1}", mime.Headers.parse(bytes))
-  origin = Origin { label, outer: label, depth: 0 }
+  origin = Origin.new(@message_count + 1, mime.Headers.parse(bytes))
 
   entries_before = @uploads.size + @skipped.size
   if not entry.is_last and not cuts.ends_cleanly(entry) {
-    @skipped.push(:malformed(label, "it stops in its header"))
+    @skipped.push(:malformed(origin.outer, "it stops in its header"))
   }
 
   @add_swallowed(others, origin)
@@ -75,7 +64,7 @@ fn Inbox.add(edit self, entry: mail_file.Entry) {
   if @uploads.size + @skipped.size == entries_before {
     // A real upload can have the header that marks a server's own message, so this comes last.
     if @message_count == 0 and entry.message.is_folder_data() { return }
-    @skipped.push(:no_attachment(label))
+    @skipped.push(:no_attachment(origin.outer))
   }
 
   @message_count += 1
@@ -113,14 +102,14 @@ fn Inbox.add_attachments(edit self, message: mime.Part, origin: Origin) {
     @skipped.push(:malformed(origin.outer, stray_log))
   }
 
-  names = attachment_names(found)
+  labels = names.of_attachments(found)
   for index, part in found {
     if part.parts is [forwarded] {
       @add_attachments(forwarded, origin.forward(index + 1, forwarded.headers))
       continue
     }
 
-    source = "{names[index]} in {origin.label}"
+    source = "{labels[index]} in {origin.label}"
     bytes = part.decoded_body_strict() catch error {
       @skipped.push(:undecodable(source, error.message))
       continue
@@ -144,37 +133,4 @@ fn Inbox.add_log(edit self, bytes: [u8], source: Str) {
   }
 
   @uploads.push(Upload { source, log })
-}
-
-// Names each of a message's attachments by its file name, or its place, or both if the file name
-// is shared. File names are compared as they're printed, since that's how they look alike.
-fn attachment_names(found: [mime.Part]) -> List<Text> {
-  file_names = found.map(part => {
-    part.headers.file_name().map(name => printf.replace_control_chars(name))
-  })
-
-  var counts = Map<Text, Int>()
-  for file_name in file_names {
-    if file_name is some(name) { counts.increment(name) }
-  }
-
-  List.filled_by(found.size, index => {
-    place = "attachment {index + 1}"
-    name = file_names[index] else return place
-    if counts[name] > 1 { "{name} ({place})" } else { name }
-  })
-}
-
-// Names a message by its position, and by something that a mail program can search for.
-fn message_label(position: Str, headers: mime.Headers) -> Text {
-  ids = mime.parse_message_ids(headers.get("message-id") else [])
-  printf.replace_control_chars(
-    if ids.first() is some(id) {
-      "{position} <{id}>"
-    } else if headers.get_text("subject") is some(subject) {
-      "{position} \"{subject}\""
-    } else {
-      position
-    }
-  )
 }
