@@ -2,12 +2,23 @@
 import extra/mime
 import ./mail_file { Entry }
 
-// Whether the entry stops at the end of a line, and not in its header. Nothing else would show a
-// cut in a From line or a header, since a message needn't have a body.
-pub fn ends_cleanly(entry: Entry) -> Bool {
-  if ends_with_empty_line(entry.stored) { return true }
+// Whether the entry stops in mid-line or in its header. Nothing else would show a cut in a From
+// line or a header, since a message needn't have a body. This goes by the stored bytes, because
+// the reader takes away the last empty line, which is all that ends such a message's header.
+pub fn entry_stops_early(entry: Entry) -> Bool {
+  if ends_with_empty_line(entry.stored) { return false }
   bytes = entry.message.bytes
-  entry.stored.ends_with("\n") and mime.Headers.parse(bytes).raw.size < bytes.size
+  not entry.stored.ends_with("\n") or mime.Headers.parse(bytes).raw.size == bytes.size
+}
+
+// Whether the forward is blank, or lacks the empty line that ends a header. Unlike an entry, it
+// keeps that line, and it may well end in mid-line, as its last line ending is the next boundary's.
+pub fn forward_stops_in_header(forward: mime.Part) -> Bool {
+  forward.body.trim().is_empty() and not ends_with_empty_line(forward.headers.raw)
+}
+
+fn ends_with_empty_line(bytes: [u8]) -> Bool {
+  bytes.ends_with("\n\n") or bytes.ends_with("\n\r\n")
 }
 
 // Whether a forward or a group of parts in `message` stops early, at any depth. The parser only
@@ -15,17 +26,8 @@ pub fn ends_cleanly(entry: Entry) -> Bool {
 pub fn has_cut_part(message: mime.Part) -> Bool {
   message.parts.any(part => {
     is_forward = not message.is_multipart
-    is_forward and stops_in_header(part) or is_unclosed(part) or has_cut_part(part)
+    is_forward and forward_stops_in_header(part) or is_unclosed(part) or has_cut_part(part)
   })
-}
-
-// Whether the message is blank, or lacks the empty line that ends a header.
-pub fn stops_in_header(message: mime.Part) -> Bool {
-  message.body.trim().is_empty() and not ends_with_empty_line(message.headers.raw)
-}
-
-fn ends_with_empty_line(bytes: [u8]) -> Bool {
-  bytes.ends_with("\n\n") or bytes.ends_with("\n\r\n")
 }
 
 // With no closing boundary, a group's last part runs to its very end, or it has no parts yet.

@@ -1,12 +1,10 @@
 // Finds and decodes the logs in a mailbox's messages, and keeps track of what couldn't be used.
-import system
 import extra/mime
 import ./attachments
-import ./cuts
 import ./mail_file
+import ./malformed { Message }
 import ./names { Origin }
 import ./sensor_log { SensorLog }
-import ./swallowed
 
 // A decoded log. `source` names its attachment, and each message around it.
 pub data Upload { source: Text, log: SensorLog }
@@ -26,69 +24,54 @@ pub fn Skipped.is_damage(self) -> Bool {
   }
 }
 
-// Both lists are in the mailbox's order.
-pub type Inbox {
-  message_count: Int = 0,
-  pub readonly uploads: List<Upload> = [],
-  pub readonly skipped: List<Skipped> = [],
-}
+// What some mail holds. Both lists are in the mailbox's order.
+pub type Inbox { pub readonly uploads: List<Upload> = [], pub readonly skipped: List<Skipped> = [] }
 
-const limits = mime.Limits { max_parts: system.no_limit }
 const max_forwards = 100  // This is the MIME parser's limit too.
-const stray_log = "it has a log that isn't in an attachment"
 
 // Reads a whole mbox file, which `source` gives a chunk at a time.
 pub fn Inbox.read<E>(source: fn() -> List<u8>? fails E) -> Inbox {
-  var inbox = Inbox {}
+  var inbox = Inbox {}, position = 1
   mail_file.each_entry(source, entry => {
-    inbox.add(entry)
-    if entry.is_last and not cuts.ends_cleanly(entry) { inbox.skipped.push(:cut_short) }
+    malformed.open(:stored(entry), message => {
+      contents = Inbox.of_message(message, position)
+
+      // A real upload can have the header that marks a server's own message, so it's only
+      // taken for one if it holds nothing.
+      is_servers_own =
+        position == 1 and contents.skipped is [:no_attachment(_)] and entry.message.is_folder_data()
+      if not is_servers_own {
+        inbox.append(contents)
+        position += 1
+      }
+
+      if message.is_mailbox_cut { inbox.skipped.push(:cut_short) }
+    })
   })
 
   inbox
 }
 
-fn Inbox.add(edit self, entry: mail_file.Entry) {
-  (own, others) = swallowed.split(entry.stored, limits)
-  bytes = if others.is_empty() { entry.message.bytes } else { mail_file.unpack(own) }
-  origin = Origin.new(@message_count + 1, mime.Headers.parse(bytes))
-
-  entries_before = @uploads.size + @skipped.size
-  if not entry.is_last and not cuts.ends_cleanly(entry) {
-    @skipped.push(:malformed(origin.outer, "it stops in its header"))
+// Returns what one of the mailbox's own messages holds, with all of its forwards.
+fn Inbox.of_message(message: Message, position: Int) -> Inbox {
+  origin = Origin.new(position, message.headers)
+  var contents = Inbox {}
+  contents.add_message(message, origin)
+  if contents.uploads.is_empty() and contents.skipped.is_empty() {
+    contents.skipped.push(:no_attachment(origin.outer))
   }
 
-  @add_swallowed(others, origin)
-  @add_message(bytes, origin)
-
-  if @uploads.size + @skipped.size == entries_before {
-    // A real upload can have the header that marks a server's own message, so this comes last.
-    if @message_count == 0 and entry.message.is_folder_data() { return }
-    @skipped.push(:no_attachment(origin.outer))
-  }
-
-  @message_count += 1
+  contents
 }
 
-// Reports any messages that this one has swallowed. Their logs would get its name, so aren't used.
-fn Inbox.add_swallowed(edit self, others: [u8], origin: Origin) {
-  if others.is_empty() { return }
-  @skipped.push(:malformed(origin.outer, "another message seems to be in it"))
-  if attachments.shows_log(others) { @skipped.push(:malformed(origin.outer, stray_log)) }
+fn Inbox.append(edit self, take later: Inbox) {
+  @uploads.append(take later.uploads)
+  @skipped.append(take later.skipped)
 }
 
-// The logs in a malformed message are still tried, since each has its own checksum.
-fn Inbox.add_message(edit self, bytes: [u8], origin: Origin) {
-  var (root, problems) = mime.parse(bytes, limits)
-  for problem in problems { @skipped.push(:malformed(origin.outer, "{problem}")) }
-
-  is_cut_forward = origin.depth > 0 and cuts.stops_in_header(root)
-  if problems.is_empty() and (is_cut_forward or cuts.has_cut_part(root)) {
-    @skipped.push(:malformed(origin.outer, "something that's attached to it is cut short"))
-  }
-
-  cuts.drop_cut_boundaries(edit root)
-  @add_attachments(root, origin)
+fn Inbox.add_message(edit self, message: Message, origin: Origin) {
+  for fault in message.faults { @skipped.push(:malformed(origin.outer, fault)) }
+  @add_attachments(message.root, origin)
 }
 
 fn Inbox.add_attachments(edit self, message: mime.Part, origin: Origin) {
@@ -99,7 +82,7 @@ fn Inbox.add_attachments(edit self, message: mime.Part, origin: Origin) {
 
   found = attachments.find(message)
   if attachments.has_stray_log(message, found) {
-    @skipped.push(:malformed(origin.outer, stray_log))
+    @skipped.push(:malformed(origin.outer, malformed.stray_log))
   }
 
   labels = names.of_attachments(found)
@@ -117,9 +100,9 @@ fn Inbox.add_attachments(edit self, message: mime.Part, origin: Origin) {
 
     // The parser doesn't open a forwarded message that has a transfer encoding.
     if part.headers.content_type() is "message/rfc822" | "message/global" {
-      (own, others) = swallowed.split(bytes, limits)
-      @add_swallowed(others, origin)
-      @add_message(own, origin.forward(index + 1, mime.Headers.parse(own)))
+      malformed.open(:decoded_forward(bytes), forwarded => {
+        @add_message(forwarded, origin.forward(index + 1, forwarded.headers))
+      })
     } else {
       @add_log(bytes, source)
     }

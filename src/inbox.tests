@@ -235,6 +235,12 @@ test "a message with no attachment is noted, and its subject can't forge a line"
     == [:no_attachment("message 1 \"hi\u{fffd}gap\u{fffd}\"")]
 }
 
+test "a message is named even if its header is too long for the parser" {
+  padding = "X-Padding: {"x".repeat(mime.Limits {}.max_header_bytes)}\n"
+  expect inbox_of([padding + email("a", [])]).skipped.first()
+    is some(:malformed("message 1 <a@site>", _))
+}
+
 const folder_headers = "Subject: DON'T DELETE THIS MESSAGE -- FOLDER INTERNAL DATA\nX-IMAP: 1 2\n"
 
 test "a mail server's own first message isn't counted" {
