@@ -2,6 +2,7 @@
 part proofs/series
 
 import ./coverage { Seam, Span }
+import ./feed { Feed, SeriesId, are_all_feeds, has_samples }
 import ./inbox { Upload }
 import ./sensor_log { Millis, SensorLog }
 import ./stitch { Conflict, Reading, Received, Stitched }
@@ -15,12 +16,6 @@ pub data Series {
   conflicts: List<Conflict>,
   seams: List<Seam>,
 }
-
-// A device's name and a channel's.
-type Names = (Text, Text)
-
-// One channel of one upload, by their indexes.
-data Column { upload: Size, channel: Size }
 
 // Returns the series in order of device and then channel.
 pub fn assemble(uploads: [Upload]) -> List<Series> {
@@ -52,16 +47,14 @@ pub fn assemble(uploads: [Upload]) -> List<Series> {
   // The table relies on this.
   claim every series in result { series.is_well_formed(uploads) }
 
-  columns = columns_by_name(uploads)
-  columns.keys().sorted().map(((device, channel)) => {
-    series_of(uploads, device, channel, columns[(device, channel)])
-  })
+  feeds = feed.by_series(uploads)
+  feeds.keys().sorted().map(id => series_of(uploads, id, feeds[id]))
 }
 
-fn series_of(uploads: [Upload], device: Str, channel: Str, columns: [Column]) -> Series {
-  proved require columns.size > 0 and are_all_columns(columns, uploads, device, channel)
+fn series_of(uploads: [Upload], id: SeriesId, feeds: [Feed]) -> Series {
+  proved require feeds.size > 0 and are_all_feeds(feeds, uploads, id)
 
-  claim result.device == device and result.channel == channel
+  claim result.id() == id
   claim is_sampled(result, uploads)
   claim has_right_readings(result, uploads)
   claim has_right_seams(result, uploads)
@@ -69,20 +62,20 @@ fn series_of(uploads: [Upload], device: Str, channel: Str, columns: [Column]) ->
   claim lists_every_gap_inside(result, uploads)
   claim result.is_well_formed(uploads)
 
-  copies = received(uploads, columns)
+  copies = received(uploads, feeds)
   Stitched { readings, conflicts } = stitch.stitch(copies)
-  spans = spans_of(uploads, columns)
+  spans = spans_of(uploads, feeds)
   times = sample_times(readings, conflicts)
-  runs = stretches_of(uploads, columns)
+  runs = stretches_of(uploads, feeds)
   var seams = coverage.find_seams(runs).filter(seam => seam.kind == :overlap)
   spec overlaps = seams
   between = coverage.find_seams(spans).filter(seam => seam.kind == :gap)
   inside = coverage.find_gaps_inside(spans, times)
   seams.extend(between)
   seams.extend(inside)
-  series = Series { device, channel, readings, conflicts, seams }
+  series = Series { device: id.0, channel: id.1, readings, conflicts, seams }
 
-  proof nothing_is_lost(series, copies, columns, uploads)
+  proof nothing_is_lost(series, copies, feeds, uploads)
   proof times_are_complete(series, times, uploads)
   proof inside_gaps_carry_over(series, inside, spans, times, uploads)
   proof no_inside_gap_is_missed(series, inside, spans, times, uploads)
@@ -92,66 +85,22 @@ fn series_of(uploads: [Upload], device: Str, channel: Str, columns: [Column]) ->
   series
 }
 
-// Each list is in the uploads' order.
-fn columns_by_name(uploads: [Upload]) -> Map<Names, List<Column>> {
-  claim every names, own in result {
-    own.size > 0 and every column in own { is_column(column, uploads, names.0, names.1) }
-  }
-
-  claim every _, own in result { own.all_distinct(column => column) }
-  claim every upload in 0..uploads.size {
-    every channel in 0..uploads[upload].log.channels.size {
-      is_filed(result, uploads, upload, channel)
-    }
-  }
-
-  var columns = Map<Names, List<Column>>()
-  for upload, entry in uploads {
-    invariant every _, own in columns {
-      every column in own { column.upload < upload }
-    }
-
-    invariant every u in 0..upload {
-      every c in 0..uploads[u].log.channels.size { is_filed(columns, uploads, u, c) }
-    }
-
-    if entry.log.times.is_empty() { continue }
-    for channel, named in entry.log.channels {
-      invariant every _, own in columns {
-        every column in own {
-          column.upload < upload or column.upload == upload and column.channel < channel
-        }
-      }
-
-      invariant every u in 0..upload {
-        every c in 0..uploads[u].log.channels.size { is_filed(columns, uploads, u, c) }
-      }
-
-      invariant every c in 0..channel { is_filed(columns, uploads, upload, c) }
-
-      columns.get_or_insert((entry.log.device, named.name), []).push(Column { upload, channel })
-    }
-  }
-
-  columns
-}
-
-fn received(uploads: [Upload], columns: [Column]) -> List<Received> {
-  proved require every column in columns {
-    column.upload < uploads.size and column.channel < uploads[column.upload].log.channels.size
+fn received(uploads: [Upload], feeds: [Feed]) -> List<Received> {
+  proved require every feed in feeds {
+    feed.upload < uploads.size and feed.channel < uploads[feed.upload].log.channels.size
   }
 
   claim every one in result {
-    any column in columns { is_from(one, column, uploads) }
+    any feed in feeds { is_from(one, feed, uploads) }
   }
 
-  claim every column in columns { has_all_of(result, column, uploads) }
+  claim every feed in feeds { has_all_of(result, feed, uploads) }
 
   var found = List<Received>()
-  for column in columns {
-    log = uploads[column.upload].log
-    for i, value in log.channels[column.channel].values {
-      found.push(Received { time: log.times[i], value, upload: column.upload })
+  for feed in feeds {
+    log = uploads[feed.upload].log
+    for i, value in log.channels[feed.channel].values {
+      found.push(Received { time: log.times[i], value, upload: feed.upload })
     }
   }
 
@@ -170,26 +119,26 @@ fn sample_times(readings: [Reading], conflicts: [Conflict]) -> List<Millis> {
 }
 
 // Mail can arrive late, so uploads are compared in the order of their readings.
-fn spans_of(uploads: [Upload], columns: [Column]) -> List<Span> {
-  proved require every column in columns {
-    column.upload < uploads.size and uploads[column.upload].log.times.size > 0
+fn spans_of(uploads: [Upload], feeds: [Feed]) -> List<Span> {
+  proved require every feed in feeds {
+    feed.upload < uploads.size and uploads[feed.upload].log.times.size > 0
   }
 
-  proved require columns.all_distinct(column => column.upload)
+  proved require feeds.all_distinct(feed => feed.upload)
 
   claim result.sorted((a, b) => a.first < b.first) and result.all_distinct(span => span.upload)
   claim every span in result {
-    is_span(span, uploads) and any column in columns { column.upload == span.upload }
+    is_span(span, uploads) and any feed in feeds { feed.upload == span.upload }
   }
 
-  claim every column in columns {
-    any span in result { span.upload == column.upload }
+  claim every feed in feeds {
+    any span in result { span.upload == feed.upload }
   }
 
-  var spans = columns.map(column => {
-    log = uploads[column.upload].log
+  var spans = feeds.map(feed => {
+    log = uploads[feed.upload].log
     last = log.times[log.times.size - 1]
-    Span { upload: column.upload, first: log.times[0], last, interval: log.interval }
+    Span { upload: feed.upload, first: log.times[0], last, interval: log.interval }
   })
 
   sort_spans(edit spans)
@@ -197,25 +146,25 @@ fn spans_of(uploads: [Upload], columns: [Column]) -> List<Span> {
 }
 
 // Overlaps go by these, so that one sample from a wrong clock doesn't make a log cover years.
-fn stretches_of(uploads: [Upload], columns: [Column]) -> List<Span> {
-  proved require every column in columns { column.upload < uploads.size }
-  proved require columns.all_distinct(column => column.upload)
+fn stretches_of(uploads: [Upload], feeds: [Feed]) -> List<Span> {
+  proved require every feed in feeds { feed.upload < uploads.size }
+  proved require feeds.all_distinct(feed => feed.upload)
 
   claim result.sorted((a, b) => a.first < b.first)
   claim result.all_distinct(one => (one.upload, one.first))
   claim every one in result {
-    any column in columns {
-      column.upload == one.upload and stretches.is_stretch(one, uploads[column.upload].log)
+    any feed in feeds {
+      feed.upload == one.upload and stretches.is_stretch(one, uploads[feed.upload].log)
     }
   }
 
-  claim every column in columns {
-    stretches.has_all(result, column.upload, uploads[column.upload].log)
+  claim every feed in feeds {
+    stretches.has_all(result, feed.upload, uploads[feed.upload].log)
   }
 
   var found = List<Span>()
-  for column in columns {
-    found.append(stretches.split(column.upload, uploads[column.upload].log))
+  for feed in feeds {
+    found.append(stretches.split(feed.upload, uploads[feed.upload].log))
   }
 
   sort_spans(edit found)
@@ -225,6 +174,8 @@ fn stretches_of(uploads: [Upload], columns: [Column]) -> List<Span> {
 // Of two that cover the same time, the later one decides on a gap, so that's the stricter one.
 fn sort_spans(edit spans: [Span]) { spans.sort_by(span => (span.first, -span.interval)) }
 
+spec fn Series.id(self) -> SeriesId { (@device, @channel) }
+
 // The readings are in order, and each gap has some missing time.
 pub spec fn Series.is_well_formed(self, uploads: [Upload]) -> Bool {
   opaque
@@ -233,15 +184,9 @@ pub spec fn Series.is_well_formed(self, uploads: [Upload]) -> Bool {
   }
 }
 
-spec fn has_samples(log: SensorLog, device: Str, channel: Str) -> Bool {
-  log.device == device
-    and log.times.size > 0
-    and any named in log.channels { named.name == channel }
-}
-
 spec fn is_sampled(series: Series, uploads: [Upload]) -> Bool {
   opaque
-  any entry in uploads { has_samples(entry.log, series.device, series.channel) }
+  any entry in uploads { has_samples(entry.log, series.id()) }
 }
 
 spec fn has_right_readings(series: Series, uploads: [Upload]) -> Bool {
@@ -301,10 +246,6 @@ spec fn has_right_seams(series: Series, uploads: [Upload]) -> Bool {
     and lists_every_gap(series, uploads)
 }
 
-spec fn feeds(log: SensorLog, series: Series) -> Bool {
-  has_samples(log, series.device, series.channel)
-}
-
 spec fn first_time(log: SensorLog) -> Int { log.times.first() else 0 }
 
 spec fn last_time(log: SensorLog) -> Int { log.times.last() else 0 }
@@ -340,19 +281,22 @@ spec fn is_real_between(seam: Seam, series: Series, uploads: [Upload]) -> Bool {
   if earlier >= uploads.size or later >= uploads.size { return false }
   a = uploads[earlier].log
   b = uploads[later].log
-  earlier != later and feeds(a, series) and feeds(b, series) and match seam.kind {
-    :gap => seam.start == last_time(a) and seam.end == first_time(b) and is_overdue(a, seam.end)
+  earlier != later
+    and has_samples(a, series.id())
+    and has_samples(b, series.id())
+    and match seam.kind {
+      :gap => seam.start == last_time(a) and seam.end == first_time(b) and is_overdue(a, seam.end)
 
-    // It begins with a stretch of the later log, and ends with a stretch of either.
-    :overlap => not covers(b, seam.start - 1, seam.start)
-      and not (covers(a, seam.end, seam.end + 1) and covers(b, seam.end, seam.end + 1))
-  }
+      // It begins with a stretch of the later log, and ends with a stretch of either.
+      :overlap => not covers(b, seam.start - 1, seam.start)
+        and not (covers(a, seam.end, seam.end + 1) and covers(b, seam.end, seam.end + 1))
+    }
 }
 
 spec fn gaps_are_empty(series: Series, uploads: [Upload]) -> Bool {
   every seam in series.seams {
     every entry in uploads {
-      if seam.kind == :gap and feeds(entry.log, series) {
+      if seam.kind == :gap and has_samples(entry.log, series.id()) {
         every time in entry.log.times { time <= seam.start or seam.end <= time }
       }
     }
@@ -361,7 +305,8 @@ spec fn gaps_are_empty(series: Series, uploads: [Upload]) -> Bool {
 
 spec fn lists_every_gap(series: Series, uploads: [Upload]) -> Bool {
   every entry in uploads {
-    if feeds(entry.log, series) and ends_silence(first_time(entry.log), series, uploads) {
+    if has_samples(entry.log, series.id())
+        and ends_silence(first_time(entry.log), series, uploads) {
       any seam in series.seams { seam.kind == :gap and seam.end == first_time(entry.log) }
     }
   }
@@ -379,7 +324,7 @@ spec fn ends_silence(time: Int, series: Series, uploads: [Upload]) -> Bool {
 }
 
 spec fn began_before(log: SensorLog, time: Int, series: Series) -> Bool {
-  feeds(log, series) and first_time(log) < time
+  has_samples(log, series.id()) and first_time(log) < time
 }
 
 spec fn lists_every_gap_inside(series: Series, uploads: [Upload]) -> Bool {
@@ -400,7 +345,7 @@ spec fn is_silence(start: Int, end: Int, series: Series, uploads: [Upload]) -> B
   has_sample_at(start, series, uploads)
     and has_sample_at(end, series, uploads)
     and every entry in uploads {
-      if feeds(entry.log, series) {
+      if has_samples(entry.log, series.id()) {
         every time in entry.log.times { time <= start or end <= time }
       }
     }
@@ -408,13 +353,13 @@ spec fn is_silence(start: Int, end: Int, series: Series, uploads: [Upload]) -> B
 
 spec fn has_sample_at(time: Int, series: Series, uploads: [Upload]) -> Bool {
   any entry in uploads {
-    feeds(entry.log, series) and any own in entry.log.times { own == time }
+    has_samples(entry.log, series.id()) and any own in entry.log.times { own == time }
   }
 }
 
 // Whether the log covers this time, which is longer than one and a half of its intervals.
 spec fn is_outage_in(log: SensorLog, start: Int, end: Int, series: Series) -> Bool {
-  feeds(log, series)
+  has_samples(log, series.id())
     and first_time(log) <= start
     and end <= last_time(log)
     and 2 * (end - start) > 3 * log.interval
@@ -442,7 +387,10 @@ spec fn lists_every_overlap(series: Series, uploads: [Upload]) -> Bool {
 spec fn lists_shared_time(series: Series, a: SensorLog, b: SensorLog) -> Bool {
   every start: Millis {
     every end: Millis {
-      if feeds(a, series) and feeds(b, series) and covers(a, start, end) and covers(b, start, end) {
+      if has_samples(a, series.id())
+          and has_samples(b, series.id())
+          and covers(a, start, end)
+          and covers(b, start, end) {
         any seam in series.seams {
           seam.kind == :overlap and seam.start <= start and end <= seam.end
         }

@@ -1,72 +1,28 @@
 // The lemmas behind the claims on `assemble`, and the terms that only its helpers use.
 part of series
 
-// Whether `one` is among the column's readings.
-spec fn is_from(one: Received, column: Column, uploads: [Upload]) -> Bool {
-  if column.upload >= uploads.size { return false }
-  log = uploads[column.upload].log
-  one.upload == column.upload
-    and column.channel < log.channels.size
-    and any i in 0..log.times.size {
-      log.times[i] == one.time and log.channels[column.channel].values[i] == one.value
-    }
-}
-
-// Whether `found` has each of the column's readings.
-spec fn has_all_of(found: [Received], column: Column, uploads: [Upload]) -> Bool {
-  if column.upload >= uploads.size { return false }
-  log = uploads[column.upload].log
-  column.channel < log.channels.size and every i, time in log.times {
-    found.has(Received {
-      time,
-      value: log.channels[column.channel].values[i],
-      upload: column.upload,
-    })
+// Whether `one` is among the feed's readings.
+spec fn is_from(one: Received, feed: Feed, uploads: [Upload]) -> Bool {
+  if feed.upload >= uploads.size { return false }
+  log = uploads[feed.upload].log
+  one.upload == feed.upload and feed.channel < log.channels.size and any i in 0..log.times.size {
+    log.times[i] == one.time and log.channels[feed.channel].values[i] == one.value
   }
 }
 
-// Whether `columns` are exactly those of this device and channel, once each.
-spec fn are_all_columns(columns: [Column], uploads: [Upload], device: Str, channel: Str) -> Bool {
-  (every column in columns { is_column(column, uploads, device, channel) })
-    and columns.all_distinct(column => column)
-    and every upload, entry in uploads {
-      every index, named in entry.log.channels {
-        if entry.log.device == device and named.name == channel and entry.log.times.size > 0 {
-          any column in columns { column.upload == upload and column.channel == index }
-        }
-      }
-    }
-}
-
-// Whether the column has samples of this device and channel.
-spec fn is_column(column: Column, uploads: [Upload], device: Str, channel: Str) -> Bool {
-  if column.upload >= uploads.size { return false }
-  log = uploads[column.upload].log
-  log.device == device
-    and log.times.size > 0
-    and column.channel < log.channels.size
-    and log.channels[column.channel].name == channel
-}
-
-// Whether the column is listed under its own names, or else has no samples.
-spec fn is_filed(
-  columns: Map<Names, List<Column>>,
-  uploads: [Upload],
-  upload: Int,
-  channel: Int,
-) -> Bool {
-  if not (0 <= upload < uploads.size) { return false }
-  log = uploads[upload].log
-  if not (0 <= channel < log.channels.size) { return false }
-  log.times.size == 0
-    or columns.get((log.device, log.channels[channel].name)) is some(own)
-      and any column in own { column.upload == upload and column.channel == channel }
+// Whether `found` has each of the feed's readings.
+spec fn has_all_of(found: [Received], feed: Feed, uploads: [Upload]) -> Bool {
+  if feed.upload >= uploads.size { return false }
+  log = uploads[feed.upload].log
+  feed.channel < log.channels.size and every i, time in log.times {
+    found.has(Received { time, value: log.channels[feed.channel].values[i], upload: feed.upload })
+  }
 }
 
 // Every reading in the logs is among the copies, so what stitching did for those covers it.
-proof fn nothing_is_lost(series: Series, copies: [Received], columns: [Column], uploads: [Upload]) {
-  require are_all_columns(columns, uploads, series.device, series.channel)
-  require every column in columns { has_all_of(copies, column, uploads) }
+proof fn nothing_is_lost(series: Series, copies: [Received], feeds: [Feed], uploads: [Upload]) {
+  require are_all_feeds(feeds, uploads, series.id())
+  require every feed in feeds { has_all_of(copies, feed, uploads) }
   require every one in copies { is_respected(one, series) }
 
   claim loses_nothing(series, uploads)
@@ -80,14 +36,14 @@ spec fn is_span(span: Span, uploads: [Upload]) -> Bool {
 }
 
 // Whether `spans` are exactly those of this device and channel, once each and in order of time.
-spec fn are_all_spans(spans: [Span], uploads: [Upload], device: Str, channel: Str) -> Bool {
+spec fn are_all_spans(spans: [Span], uploads: [Upload], id: SeriesId) -> Bool {
   spans.sorted((a, b) => a.first < b.first)
     and spans.all_distinct(span => span.upload)
     and (every span in spans {
-      is_span(span, uploads) and has_samples(uploads[span.upload].log, device, channel)
+      is_span(span, uploads) and has_samples(uploads[span.upload].log, id)
     })
     and every upload, entry in uploads {
-      if has_samples(entry.log, device, channel) {
+      if has_samples(entry.log, id) {
         any span in spans { span.upload == upload }
       }
     }
@@ -107,7 +63,7 @@ spec fn are_all_times(times: [Millis], series: Series, uploads: [Upload]) -> Boo
   times.sorted((a, b) => a < b)
     and (every time in times { has_sample_at(time, series, uploads) })
     and every entry in uploads {
-      if feeds(entry.log, series) {
+      if has_samples(entry.log, series.id()) {
         every time in entry.log.times { times.has(time) }
       }
     }
@@ -130,7 +86,7 @@ proof fn inside_gaps_carry_over(
   times: [Millis],
   uploads: [Upload],
 ) {
-  require are_all_spans(spans, uploads, series.device, series.channel)
+  require are_all_spans(spans, uploads, series.id())
   require are_all_times(times, series, uploads)
   require every seam in inside {
     coverage.is_silence(seam, times) and coverage.names_strictest_span(seam, spans)
@@ -148,7 +104,7 @@ proof fn no_inside_gap_is_missed(
   times: [Millis],
   uploads: [Upload],
 ) {
-  require are_all_spans(spans, uploads, series.device, series.channel)
+  require are_all_spans(spans, uploads, series.id())
   require are_all_times(times, series, uploads)
   require every seam in inside { seam.place is :inside(_) and series.seams.has(seam) }
   require every next in 1..times.size {
@@ -180,7 +136,7 @@ proof fn gaps_carry_over(
   spans: [Span],
   uploads: [Upload],
 ) {
-  require are_all_spans(spans, uploads, series.device, series.channel)
+  require are_all_spans(spans, uploads, series.id())
   require series.seams == overlaps + between + inside
   require every seam in overlaps {
     seam.kind == :overlap and is_real_between(seam, series, uploads)
@@ -204,7 +160,8 @@ proof fn gaps_carry_over(
   }
 
   prove every entry in uploads {
-    if feeds(entry.log, series) and ends_silence(first_time(entry.log), series, uploads) {
+    if has_samples(entry.log, series.id())
+        and ends_silence(first_time(entry.log), series, uploads) {
       any seam in series.seams { seam.kind == :gap and seam.end == first_time(entry.log) }
     }
   } by {
@@ -216,7 +173,7 @@ proof fn gaps_carry_over(
 
 // If several uploads begin as a silence ends, the gap comes before the first of them.
 proof fn silence_is_gap(series: Series, spans: [Span], uploads: [Upload], j: Int) {
-  require are_all_spans(spans, uploads, series.device, series.channel)
+  require are_all_spans(spans, uploads, series.id())
   require 0 <= j < spans.size, every i in 0..j { spans[i].first != spans[j].first }
   require ends_silence(spans[j].first, series, uploads)
 
@@ -235,11 +192,11 @@ spec fn are_all_stretches(runs: [Span], series: Series, uploads: [Upload]) -> Bo
     and runs.all_distinct(one => (one.upload, one.first))
     and (every one in runs {
       one.upload < uploads.size
-        and feeds(uploads[one.upload].log, series)
+        and has_samples(uploads[one.upload].log, series.id())
         and stretches.is_stretch(one, uploads[one.upload].log)
     })
     and every upload, entry in uploads {
-      if feeds(entry.log, series) { stretches.has_all(runs, upload, entry.log) }
+      if has_samples(entry.log, series.id()) { stretches.has_all(runs, upload, entry.log) }
     }
 }
 
@@ -266,8 +223,8 @@ proof fn no_overlap_is_missed(series: Series, overlaps: [Seam], runs: [Span], up
     every i in 0..j {
       every start: Millis {
         every end: Millis {
-          if feeds(uploads[i].log, series)
-              and feeds(uploads[j].log, series)
+          if has_samples(uploads[i].log, series.id())
+              and has_samples(uploads[j].log, series.id())
               and covers(uploads[i].log, start, end)
               and covers(uploads[j].log, start, end) {
             any seam in overlaps {
@@ -293,7 +250,7 @@ proof fn is_in_one_stretch(
   end: Int,
 ) {
   require are_all_stretches(runs, series, uploads), 0 <= upload < uploads.size
-  require feeds(uploads[upload].log, series), covers(uploads[upload].log, start, end)
+  require has_samples(uploads[upload].log, series.id()), covers(uploads[upload].log, start, end)
 
   claim any one in runs {
     one.upload == upload and one.first <= start and end <= one.last
