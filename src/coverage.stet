@@ -1,4 +1,4 @@
-// Finds the gaps and overlaps in one series, between its uploads and inside them.
+// Finds the overlaps between spans of time, and the gaps between them and inside them.
 must only panic explicitly
 
 part proofs/coverage
@@ -22,57 +22,81 @@ pub data Seam { kind: Kind, start: Millis, end: Millis, place: Place }
 // The longest silence that isn't a gap, which is one and a half intervals.
 pub fn Span.longest_silence(self) -> Int { @interval + @interval / 2 }
 
-// Compares each span with the earlier one that reaches furthest. That needn't be the one just
-// before it, which may have been a short resend.
-pub fn find_seams(spans: [Span]) -> List<Seam> {
+// Sorts the spans by their first samples. Of those that begin together, the shortest interval goes
+// last. If they end together too, that one judges the silence after them, so a resend with a longer
+// interval can't hide a gap.
+pub fn sort_spans(edit spans: [Span]) { spans.sort_by(span => (span.first, -span.interval)) }
+
+// Each span is compared with the earlier one that reaches furthest, or if several do, the last of
+// them. That needn't be the one just before it, which may have been a short resend.
+fn Span.takes_over_from(self, furthest: Span) -> Bool { @last >= furthest.last }
+
+// Returns the time that each span shares with those before it.
+pub fn find_overlaps(spans: [Span]) -> List<Seam> {
   proved require spans.sorted((a, b) => a.first < b.first)
 
-  // Each seam is what it says it is.
-  claim every seam in result { is_real(seam, spans) }
+  // Each overlap is what it says it is.
+  claim every seam in result { seam.kind == :overlap and is_real(seam, spans) }
 
-  // No upload has a sample inside a gap.
-  claim every seam in result {
-    if seam.kind == :gap {
-      every span in spans { span.last <= seam.start or seam.end <= span.first }
-    }
-  }
-
-  claim has_each_gap_once(result)
-
-  // Every gap is listed, and so is all the time that two uploads share.
-  claim every j in 1..spans.size {
-    if follows_gap(spans, j) { lists_gap_before(result, spans[j]) }
-  }
-
+  // All the time that two spans share is listed.
   claim every j in 0..spans.size {
     every i in 0..j { lists_shared_time(result, spans[i], spans[j]) }
   }
 
   if spans.is_empty() { return [] }
-  var seams = List<Seam>(), furthest = 0
+  var overlaps = List<Seam>(), furthest = 0
   for next in 1..spans.size {
     invariant 0 <= furthest < next
     invariant every i in 0..next { spans[i].last <= spans[furthest].last }
-    invariant every seam in seams {
-      if seam.kind == :gap { seam.start < spans[furthest].last }
+
+    (before, after) = (spans[furthest], spans[next])
+    if after.first <= before.last {
+      place = Place.between(before.upload, after.upload)
+      end = min(before.last, after.last)
+      overlaps.push(Seam { kind: :overlap, start: after.first, end, place })
     }
 
-    if seam_between(spans[furthest], spans[next]) is some(seam) { seams.push(seam) }
-    if spans[next].last >= spans[furthest].last { furthest = next }
+    if after.takes_over_from(before) { furthest = next }
   }
 
-  seams
+  overlaps
 }
 
-fn seam_between(before: Span, after: Span) -> Seam? {
-  place = Place.between(before.upload, after.upload)
-  if after.first <= before.last {
-    Seam { kind: :overlap, start: after.first, end: min(before.last, after.last), place }
-  } else if after.first - before.last > before.longest_silence() {
-    Seam { kind: :gap, start: before.last, end: after.first, place }
-  } else {
-    none
+// Returns the silences that no span covers, and that are too long for the span before them.
+pub fn find_gaps_between(spans: [Span]) -> List<Seam> {
+  proved require spans.sorted((a, b) => a.first < b.first)
+
+  // Each gap is what it says it is.
+  claim every seam in result { seam.kind == :gap and is_real(seam, spans) }
+
+  // No span reaches into a gap.
+  claim every seam in result {
+    every span in spans { span.last <= seam.start or seam.end <= span.first }
   }
+
+  // Every gap is listed, once.
+  claim has_each_gap_once(result)
+  claim every j in 1..spans.size {
+    if follows_gap(spans, j) { lists_gap_before(result, spans[j]) }
+  }
+
+  if spans.is_empty() { return [] }
+  var gaps = List<Seam>(), furthest = 0
+  for next in 1..spans.size {
+    invariant 0 <= furthest < next
+    invariant every i in 0..next { spans[i].last <= spans[furthest].last }
+    invariant every seam in gaps { seam.start < spans[furthest].last }
+
+    (before, after) = (spans[furthest], spans[next])
+    if after.first - before.last > before.longest_silence() {
+      place = Place.between(before.upload, after.upload)
+      gaps.push(Seam { kind: :gap, start: before.last, end: after.first, place })
+    }
+
+    if after.takes_over_from(before) { furthest = next }
+  }
+
+  gaps
 }
 
 // Returns the silences between neighboring `times` that a span covers, and that are too long for
@@ -214,7 +238,7 @@ spec fn is_between(seam: Seam, a: Span, b: Span) -> Bool {
   }
 }
 
-// Whether the upload that ended last before `spans[j]` began was overdue by then.
+// Whether the span that ended last before `spans[j]` began was overdue by then.
 pub spec fn follows_gap(spans: [Span], j: Int) -> Bool {
   0 < j < spans.size and every i in 0..j {
     is_overdue(spans[i], spans[j].first) or any k in 0..j { spans[k].last > spans[i].last }

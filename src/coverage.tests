@@ -1,4 +1,6 @@
-// Returns the seams between uploads with these first and last times, which sample every 10 ms.
+fn find_seams(spans: [Span]) -> List<Seam> { find_overlaps(spans) + find_gaps_between(spans) }
+
+// Returns the seams between spans with these first and last times, which sample every 10 ms.
 fn seams_of(times: [(Millis, Millis)]) -> List<Seam> {
   var spans = List<Span>()
   for upload, (first, last) in times { spans.push(Span { upload, first, last, interval: 10 }) }
@@ -13,7 +15,7 @@ fn overlap(start: Millis, end: Millis, earlier: Size, later: Size) -> Seam {
   Seam { kind: :overlap, start, end, place: :between(earlier, later) }
 }
 
-test "fewer than two uploads have no seams" {
+test "fewer than two spans have no seams" {
   expect seams_of([]) == []
   expect seams_of([(0, 100)]) == []
 }
@@ -34,7 +36,7 @@ test "a short resend doesn't make a gap, or lengthen one" {
   expect seams_of([(0, 100), (20, 30), (150, 200)]) == [overlap(20, 30, 0, 1), gap(100, 150, 0, 2)]
 }
 
-test "the earlier upload's interval says when the next sample was due" {
+test "the earlier span's interval says when the next sample was due" {
   slow = Span { upload: 0, first: 0, last: 100, interval: 100 }
   fast = Span { upload: 1, first: 200, last: 300, interval: 1 }
   expect find_seams([slow, fast]) == []

@@ -67,9 +67,9 @@ fn series_of(uploads: [Upload], id: SeriesId, feeds: [Feed]) -> Series {
   spans = spans_of(uploads, feeds)
   times = sample_times(readings, conflicts)
   runs = stretches_of(uploads, feeds)
-  var seams = coverage.find_seams(runs).filter(seam => seam.kind == :overlap)
+  var seams = coverage.find_overlaps(runs)
   spec overlaps = seams
-  between = coverage.find_seams(spans).filter(seam => seam.kind == :gap)
+  between = coverage.find_gaps_between(spans)
   inside = coverage.find_gaps_inside(spans, times)
   seams.extend(between)
   seams.extend(inside)
@@ -141,7 +141,7 @@ fn spans_of(uploads: [Upload], feeds: [Feed]) -> List<Span> {
     Span { upload: feed.upload, first: log.times[0], last, interval: log.interval }
   })
 
-  sort_spans(edit spans)
+  coverage.sort_spans(edit spans)
   spans
 }
 
@@ -167,12 +167,9 @@ fn stretches_of(uploads: [Upload], feeds: [Feed]) -> List<Span> {
     found.append(stretches.split(feed.upload, uploads[feed.upload].log))
   }
 
-  sort_spans(edit found)
+  coverage.sort_spans(edit found)
   found
 }
-
-// Of two that cover the same time, the later one decides on a gap, so that's the stricter one.
-fn sort_spans(edit spans: [Span]) { spans.sort_by(span => (span.first, -span.interval)) }
 
 spec fn Series.id(self) -> SeriesId { (@device, @channel) }
 

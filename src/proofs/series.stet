@@ -126,8 +126,8 @@ proof fn no_inside_gap_is_missed(
   }
 }
 
-// What `find_seams` claims about the spans' gaps is true of the logs that they came from. None of
-// them is inside a span, so none is in both lists.
+// What `find_gaps_between` claims about the spans' gaps is true of the logs that they came from.
+// None of them is inside a span, so none is in both lists.
 proof fn gaps_carry_over(
   series: Series,
   overlaps: [Seam],
