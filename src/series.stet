@@ -1,12 +1,12 @@
 // Sorts the uploads' readings into one series for each device and channel.
 part proofs/series
 
-import ./coverage { Seam, Span }
+import ./coverage { Kind, Seam, Span }
 import ./feed { Feed, SeriesId, are_all_feeds, has_samples }
 import ./inbox { Upload }
+import ./overlaps
 import ./sensor_log { Millis, SensorLog }
 import ./stitch { Conflict, Reading, Received, Stitched }
-import ./stretches { covers }
 import ./window
 
 pub data Series {
@@ -36,10 +36,9 @@ pub fn assemble(uploads: [Upload]) -> List<Series> {
 
   // Each has the gaps and overlaps of the uploads that have its device and channel.
   claim every series in result { has_right_seams(series, uploads) }
-
-  // An overlap is time that both its logs cover with a stretch, and all such time is in one.
-  claim every series in result { overlaps_are_covered(series, uploads) }
-  claim every series in result { lists_every_overlap(series, uploads) }
+  claim every series in result {
+    overlaps.are_right(series.seams_of(:overlap), series.id(), uploads)
+  }
 
   // No log has an outage in it that isn't listed.
   claim every series in result { lists_every_gap_inside(series, uploads) }
@@ -58,7 +57,7 @@ fn series_of(uploads: [Upload], id: SeriesId, feeds: [Feed]) -> Series {
   claim is_sampled(result, uploads)
   claim has_right_readings(result, uploads)
   claim has_right_seams(result, uploads)
-  claim overlaps_are_covered(result, uploads) and lists_every_overlap(result, uploads)
+  claim overlaps.are_right(result.seams_of(:overlap), id, uploads)
   claim lists_every_gap_inside(result, uploads)
   claim result.is_well_formed(uploads)
 
@@ -66,9 +65,8 @@ fn series_of(uploads: [Upload], id: SeriesId, feeds: [Feed]) -> Series {
   Stitched { readings, conflicts } = stitch.stitch(copies)
   spans = spans_of(uploads, feeds)
   times = sample_times(readings, conflicts)
-  runs = stretches_of(uploads, feeds)
-  var seams = coverage.find_overlaps(runs)
-  spec overlaps = seams
+  var seams = overlaps.find(uploads, id, feeds)
+  spec shared = seams
   between = coverage.find_gaps_between(spans)
   inside = coverage.find_gaps_inside(spans, times)
   seams.extend(between)
@@ -79,9 +77,8 @@ fn series_of(uploads: [Upload], id: SeriesId, feeds: [Feed]) -> Series {
   proof times_are_complete(series, times, uploads)
   proof inside_gaps_carry_over(series, inside, spans, times, uploads)
   proof no_inside_gap_is_missed(series, inside, spans, times, uploads)
-  proof overlaps_are_real(series, overlaps, runs, uploads)
-  proof no_overlap_is_missed(series, overlaps, runs, uploads)
-  proof gaps_carry_over(series, overlaps, between, inside, spans, uploads)
+  prove series.seams_of(:overlap) == shared
+  proof gaps_carry_over(series, shared, between, inside, spans, uploads)
   series
 }
 
@@ -145,33 +142,9 @@ fn spans_of(uploads: [Upload], feeds: [Feed]) -> List<Span> {
   spans
 }
 
-// Overlaps go by these, so that one sample from a wrong clock doesn't make a log cover years.
-fn stretches_of(uploads: [Upload], feeds: [Feed]) -> List<Span> {
-  proved require every feed in feeds { feed.upload < uploads.size }
-  proved require feeds.all_distinct(feed => feed.upload)
-
-  claim result.sorted((a, b) => a.first < b.first)
-  claim result.all_distinct(one => (one.upload, one.first))
-  claim every one in result {
-    any feed in feeds {
-      feed.upload == one.upload and stretches.is_stretch(one, uploads[feed.upload].log)
-    }
-  }
-
-  claim every feed in feeds {
-    stretches.has_all(result, feed.upload, uploads[feed.upload].log)
-  }
-
-  var found = List<Span>()
-  for feed in feeds {
-    found.append(stretches.split(feed.upload, uploads[feed.upload].log))
-  }
-
-  coverage.sort_spans(edit found)
-  found
-}
-
 spec fn Series.id(self) -> SeriesId { (@device, @channel) }
+
+spec fn Series.seams_of(self, kind: Kind) -> [Seam] { @seams.filter(seam => seam.kind == kind) }
 
 // The readings are in order, and each gap has some missing time.
 pub spec fn Series.is_well_formed(self, uploads: [Upload]) -> Bool {
@@ -237,7 +210,9 @@ spec fn is_respected(one: Received, series: Series) -> Bool {
 
 spec fn has_right_seams(series: Series, uploads: [Upload]) -> Bool {
   opaque
-  (every seam in series.seams { is_real(seam, series, uploads) })
+  (every seam in series.seams {
+    if seam.kind == :gap { is_real(seam, series, uploads) }
+  })
     and gaps_are_empty(series, uploads)
     and coverage.has_each_gap_once(series.seams)
     and lists_every_gap(series, uploads)
@@ -281,13 +256,9 @@ spec fn is_real_between(seam: Seam, series: Series, uploads: [Upload]) -> Bool {
   earlier != later
     and has_samples(a, series.id())
     and has_samples(b, series.id())
-    and match seam.kind {
-      :gap => seam.start == last_time(a) and seam.end == first_time(b) and is_overdue(a, seam.end)
-
-      // It begins with a stretch of the later log, and ends with a stretch of either.
-      :overlap => not covers(b, seam.start - 1, seam.start)
-        and not (covers(a, seam.end, seam.end + 1) and covers(b, seam.end, seam.end + 1))
-    }
+    and seam.start == last_time(a)
+    and seam.end == first_time(b)
+    and is_overdue(a, seam.end)
 }
 
 spec fn gaps_are_empty(series: Series, uploads: [Upload]) -> Bool {
@@ -360,38 +331,4 @@ spec fn is_outage_in(log: SensorLog, start: Int, end: Int, series: Series) -> Bo
     and first_time(log) <= start
     and end <= last_time(log)
     and 2 * (end - start) > 3 * log.interval
-}
-
-spec fn overlaps_are_covered(series: Series, uploads: [Upload]) -> Bool {
-  opaque
-  every seam in series.seams {
-    if seam.kind == :overlap and seam.place is :between(earlier, later) {
-      earlier < uploads.size
-        and later < uploads.size
-        and covers(uploads[earlier].log, seam.start, seam.end)
-        and covers(uploads[later].log, seam.start, seam.end)
-    }
-  }
-}
-
-spec fn lists_every_overlap(series: Series, uploads: [Upload]) -> Bool {
-  opaque
-  every j in 0..uploads.size {
-    every i in 0..j { lists_shared_time(series, uploads[i].log, uploads[j].log) }
-  }
-}
-
-spec fn lists_shared_time(series: Series, a: SensorLog, b: SensorLog) -> Bool {
-  every start: Millis {
-    every end: Millis {
-      if has_samples(a, series.id())
-          and has_samples(b, series.id())
-          and covers(a, start, end)
-          and covers(b, start, end) {
-        any seam in series.seams {
-          seam.kind == :overlap and seam.start <= start and end <= seam.end
-        }
-      }
-    }
-  }
 }

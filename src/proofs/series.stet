@@ -138,9 +138,7 @@ proof fn gaps_carry_over(
 ) {
   require are_all_spans(spans, uploads, series.id())
   require series.seams == overlaps + between + inside
-  require every seam in overlaps {
-    seam.kind == :overlap and is_real_between(seam, series, uploads)
-  }
+  require every seam in overlaps { seam.kind == :overlap }
 
   require every seam in inside { is_real_inside(seam, series, uploads) }
   require coverage.has_each_gap_once(between), coverage.has_each_gap_once(inside)
@@ -183,76 +181,5 @@ proof fn silence_is_gap(series: Series, spans: [Span], uploads: [Upload], j: Int
     if began_before(entry.log, spans[j].first, series) {
       any k in 0..j { spans[k].upload == upload }
     }
-  }
-}
-
-// Whether `runs` are exactly the stretches of the series' logs, once each and in order of time.
-spec fn are_all_stretches(runs: [Span], series: Series, uploads: [Upload]) -> Bool {
-  runs.sorted((a, b) => a.first < b.first)
-    and runs.all_distinct(one => (one.upload, one.first))
-    and (every one in runs {
-      one.upload < uploads.size
-        and has_samples(uploads[one.upload].log, series.id())
-        and stretches.is_stretch(one, uploads[one.upload].log)
-    })
-    and every upload, entry in uploads {
-      if has_samples(entry.log, series.id()) { stretches.has_all(runs, upload, entry.log) }
-    }
-}
-
-// Two stretches of one log never meet, so each overlap is between different logs.
-proof fn overlaps_are_real(series: Series, overlaps: [Seam], runs: [Span], uploads: [Upload]) {
-  require are_all_stretches(runs, series, uploads)
-  require every seam in overlaps { seam.kind == :overlap and coverage.is_real(seam, runs) }
-  require every seam in series.seams { seam.kind == :gap or overlaps.has(seam) }
-
-  claim every seam in overlaps { is_real_between(seam, series, uploads) }
-  claim overlaps_are_covered(series, uploads)
-}
-
-proof fn no_overlap_is_missed(series: Series, overlaps: [Seam], runs: [Span], uploads: [Upload]) {
-  require are_all_stretches(runs, series, uploads)
-  require every seam in overlaps { series.seams.has(seam) }
-  require every j in 0..runs.size {
-    every i in 0..j { coverage.lists_shared_time(overlaps, runs[i], runs[j]) }
-  }
-
-  claim lists_every_overlap(series, uploads)
-
-  prove every j in 0..uploads.size {
-    every i in 0..j {
-      every start: Millis {
-        every end: Millis {
-          if has_samples(uploads[i].log, series.id())
-              and has_samples(uploads[j].log, series.id())
-              and covers(uploads[i].log, start, end)
-              and covers(uploads[j].log, start, end) {
-            any seam in overlaps {
-              seam.kind == :overlap and seam.start <= start and end <= seam.end
-            }
-          }
-        }
-      }
-    }
-  } by {
-    is_in_one_stretch(runs, series, uploads, i, start, end)
-    is_in_one_stretch(runs, series, uploads, j, start, end)
-  }
-}
-
-// The stretch that has the start of some time that a log covers has all of it.
-proof fn is_in_one_stretch(
-  runs: [Span],
-  series: Series,
-  uploads: [Upload],
-  upload: Int,
-  start: Int,
-  end: Int,
-) {
-  require are_all_stretches(runs, series, uploads), 0 <= upload < uploads.size
-  require has_samples(uploads[upload].log, series.id()), covers(uploads[upload].log, start, end)
-
-  claim any one in runs {
-    one.upload == upload and one.first <= start and end <= one.last
   }
 }
