@@ -5,8 +5,9 @@ import ./coverage { Kind, Seam, Span }
 import ./feed { Feed, SeriesId, are_all_feeds, has_samples }
 import ./inbox { Upload }
 import ./overlaps
+import ./readings
 import ./sensor_log { Millis, SensorLog }
-import ./stitch { Conflict, Reading, Received, Stitched }
+import ./stitch { Conflict, Reading, Stitched }
 import ./window
 
 pub data Series {
@@ -32,7 +33,7 @@ pub fn assemble(uploads: [Upload]) -> List<Series> {
   claim every series in result { is_sampled(series, uploads) }
 
   // Each has the readings of its own device and channel, from all the uploads.
-  claim every series in result { has_right_readings(series, uploads) }
+  claim every series in result { readings.are_right(series.stitched(), series.id(), uploads) }
 
   // Each has the gaps and overlaps of the uploads that have its device and channel.
   claim every series in result { has_right_seams(series, uploads) }
@@ -55,25 +56,29 @@ fn series_of(uploads: [Upload], id: SeriesId, feeds: [Feed]) -> Series {
 
   claim result.id() == id
   claim is_sampled(result, uploads)
-  claim has_right_readings(result, uploads)
+  claim readings.are_right(result.stitched(), id, uploads)
   claim has_right_seams(result, uploads)
   claim overlaps.are_right(result.seams_of(:overlap), id, uploads)
   claim lists_every_gap_inside(result, uploads)
   claim result.is_well_formed(uploads)
 
-  copies = received(uploads, feeds)
-  Stitched { readings, conflicts } = stitch.stitch(copies)
+  stitched = readings.find(uploads, id, feeds)
   spans = spans_of(uploads, feeds)
-  times = sample_times(readings, conflicts)
+  times = sample_times(stitched)
   var seams = overlaps.find(uploads, id, feeds)
   spec shared = seams
   between = coverage.find_gaps_between(spans)
   inside = coverage.find_gaps_inside(spans, times)
   seams.extend(between)
   seams.extend(inside)
-  series = Series { device: id.0, channel: id.1, readings, conflicts, seams }
+  series = Series {
+    device: id.0,
+    channel: id.1,
+    readings: take stitched.readings,
+    conflicts: take stitched.conflicts,
+    seams,
+  }
 
-  proof nothing_is_lost(series, copies, feeds, uploads)
   proof times_are_complete(series, times, uploads)
   proof inside_gaps_carry_over(series, inside, spans, times, uploads)
   proof no_inside_gap_is_missed(series, inside, spans, times, uploads)
@@ -82,35 +87,13 @@ fn series_of(uploads: [Upload], id: SeriesId, feeds: [Feed]) -> Series {
   series
 }
 
-fn received(uploads: [Upload], feeds: [Feed]) -> List<Received> {
-  proved require every feed in feeds {
-    feed.upload < uploads.size and feed.channel < uploads[feed.upload].log.channels.size
-  }
-
-  claim every one in result {
-    any feed in feeds { is_from(one, feed, uploads) }
-  }
-
-  claim every feed in feeds { has_all_of(result, feed, uploads) }
-
-  var found = List<Received>()
-  for feed in feeds {
-    log = uploads[feed.upload].log
-    for i, value in log.channels[feed.channel].values {
-      found.push(Received { time: log.times[i], value, upload: feed.upload })
-    }
-  }
-
-  found
-}
-
 // A sample in a conflict was still taken, so it ends a silence.
-fn sample_times(readings: [Reading], conflicts: [Conflict]) -> List<Millis> {
+fn sample_times(stitched: Stitched) -> List<Millis> {
   claim result.sorted((a, b) => a < b)
-  claim has_times_of(result, readings, conflicts)
+  claim has_times_of(result, stitched)
 
-  var times = readings.map(one => one.time)
-  times.append(conflicts.map(one => one.time))
+  var times = stitched.readings.map(one => one.time)
+  times.append(stitched.conflicts.map(one => one.time))
   times.sort()
   times
 }
@@ -144,6 +127,10 @@ fn spans_of(uploads: [Upload], feeds: [Feed]) -> List<Span> {
 
 spec fn Series.id(self) -> SeriesId { (@device, @channel) }
 
+spec fn Series.stitched(self) -> Stitched {
+  Stitched { readings: @readings, conflicts: @conflicts }
+}
+
 spec fn Series.seams_of(self, kind: Kind) -> [Seam] { @seams.filter(seam => seam.kind == kind) }
 
 // The readings are in order, and each gap has some missing time.
@@ -157,55 +144,6 @@ pub spec fn Series.is_well_formed(self, uploads: [Upload]) -> Bool {
 spec fn is_sampled(series: Series, uploads: [Upload]) -> Bool {
   opaque
   any entry in uploads { has_samples(entry.log, series.id()) }
-}
-
-spec fn has_right_readings(series: Series, uploads: [Upload]) -> Bool {
-  opaque
-  stitch.is_rising(series.readings)
-    and makes_nothing_up(series, uploads)
-    and loses_nothing(series, uploads)
-}
-
-// Each reading, and each copy in a conflict, is in a log. A conflict's copies really differ.
-spec fn makes_nothing_up(series: Series, uploads: [Upload]) -> Bool {
-  (every reading in series.readings {
-    any entry in uploads { is_logged(entry.log, series, reading.time, reading.value) }
-  })
-    and every conflict in series.conflicts {
-      (every one in conflict.copies {
-        one.time == conflict.time
-          and one.upload < uploads.size
-          and is_logged(uploads[one.upload].log, series, one.time, one.value)
-      }) and any one in conflict.copies { one.value != conflict.copies[0].value }
-    }
-}
-
-spec fn is_logged(log: SensorLog, series: Series, time: Int, value: Int) -> Bool {
-  log.device == series.device and any named in log.channels {
-    named.name == series.channel
-      and any i in 0..log.times.size { log.times[i] == time and named.values[i] == value }
-  }
-}
-
-spec fn loses_nothing(series: Series, uploads: [Upload]) -> Bool {
-  every upload, entry in uploads {
-    every named in entry.log.channels {
-      if entry.log.device == series.device and named.name == series.channel {
-        every i, time in entry.log.times {
-          is_respected(Received { time, value: named.values[i], upload }, series)
-        }
-      }
-    }
-  }
-}
-
-// The series has this copy's value at its time, or else has nothing there and lists it in a
-// conflict.
-spec fn is_respected(one: Received, series: Series) -> Bool {
-  stitch.is_accounted_for(one, series.readings, series.conflicts)
-    and every reading in series.readings {
-      if reading.time == one.time { reading.value == one.value }
-    }
 }
 
 spec fn has_right_seams(series: Series, uploads: [Upload]) -> Bool {

@@ -1,33 +1,6 @@
 // The lemmas behind the claims on `assemble`, and the terms that only its helpers use.
 part of series
 
-// Whether `one` is among the feed's readings.
-spec fn is_from(one: Received, feed: Feed, uploads: [Upload]) -> Bool {
-  if feed.upload >= uploads.size { return false }
-  log = uploads[feed.upload].log
-  one.upload == feed.upload and feed.channel < log.channels.size and any i in 0..log.times.size {
-    log.times[i] == one.time and log.channels[feed.channel].values[i] == one.value
-  }
-}
-
-// Whether `found` has each of the feed's readings.
-spec fn has_all_of(found: [Received], feed: Feed, uploads: [Upload]) -> Bool {
-  if feed.upload >= uploads.size { return false }
-  log = uploads[feed.upload].log
-  feed.channel < log.channels.size and every i, time in log.times {
-    found.has(Received { time, value: log.channels[feed.channel].values[i], upload: feed.upload })
-  }
-}
-
-// Every reading in the logs is among the copies, so what stitching did for those covers it.
-proof fn nothing_is_lost(series: Series, copies: [Received], feeds: [Feed], uploads: [Upload]) {
-  require are_all_feeds(feeds, uploads, series.id())
-  require every feed in feeds { has_all_of(copies, feed, uploads) }
-  require every one in copies { is_respected(one, series) }
-
-  claim loses_nothing(series, uploads)
-}
-
 // Whether the span has the times and the interval of its own upload.
 spec fn is_span(span: Span, uploads: [Upload]) -> Bool {
   if span.upload >= uploads.size { return false }
@@ -50,11 +23,12 @@ spec fn are_all_spans(spans: [Span], uploads: [Upload], id: SeriesId) -> Bool {
 }
 
 // Whether `times` are just those of the readings and the conflicts.
-spec fn has_times_of(times: [Millis], readings: [Reading], conflicts: [Conflict]) -> Bool {
-  (every one in readings { times.has(one.time) })
-    and (every one in conflicts { times.has(one.time) })
+spec fn has_times_of(times: [Millis], stitched: Stitched) -> Bool {
+  (every one in stitched.readings { times.has(one.time) })
+    and (every one in stitched.conflicts { times.has(one.time) })
     and every time in times {
-      (any one in readings { one.time == time }) or any one in conflicts { one.time == time }
+      (any one in stitched.readings { one.time == time })
+        or any one in stitched.conflicts { one.time == time }
     }
 }
 
@@ -70,8 +44,8 @@ spec fn are_all_times(times: [Millis], series: Series, uploads: [Upload]) -> Boo
 }
 
 proof fn times_are_complete(series: Series, times: [Millis], uploads: [Upload]) {
-  require times.sorted((a, b) => a < b), has_times_of(times, series.readings, series.conflicts)
-  require makes_nothing_up(series, uploads), loses_nothing(series, uploads)
+  require times.sorted((a, b) => a < b), has_times_of(times, series.stitched())
+  require readings.are_right(series.stitched(), series.id(), uploads)
 
   claim are_all_times(times, series, uploads)
 
