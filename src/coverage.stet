@@ -212,11 +212,9 @@ pub spec fn lists_outage(seams: [Seam], spans: [Span], start: Int, end: Int) -> 
   }
 }
 
-pub spec fn has_each_gap_once(seams: [Seam]) -> Bool {
-  every j in 0..seams.size {
-    every i in 0..j {
-      if seams[i].kind == :gap and seams[j].kind == :gap { seams[i].start != seams[j].start }
-    }
+pub spec fn has_each_gap_once(gaps: [Seam]) -> Bool {
+  every j in 0..gaps.size {
+    every i in 0..j { gaps[i].start != gaps[j].start }
   }
 }
 

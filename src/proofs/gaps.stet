@@ -1,5 +1,5 @@
-// The lemmas behind the claims on `assemble`, and the terms that only its helpers use.
-part of series
+// The lemmas that carry what's claimed of spans over to the logs that they came from.
+part of gaps
 
 // Whether the span has the times and the interval of its own upload.
 spec fn is_span(span: Span, uploads: [Upload]) -> Bool {
@@ -8,7 +8,7 @@ spec fn is_span(span: Span, uploads: [Upload]) -> Bool {
   span.first == first_time(log) and span.last == last_time(log) and span.interval == log.interval
 }
 
-// Whether `spans` are exactly those of this device and channel, once each and in order of time.
+// Whether `spans` are exactly those of this series, once each and in order of time.
 spec fn are_all_spans(spans: [Span], uploads: [Upload], id: SeriesId) -> Bool {
   spans.sorted((a, b) => a.first < b.first)
     and spans.all_distinct(span => span.upload)
@@ -33,69 +33,69 @@ spec fn has_times_of(times: [Millis], stitched: Stitched) -> Bool {
 }
 
 // Whether `times` are just those of the series' samples in the logs, in order.
-spec fn are_all_times(times: [Millis], series: Series, uploads: [Upload]) -> Bool {
+spec fn are_all_times(times: [Millis], id: SeriesId, uploads: [Upload]) -> Bool {
   times.sorted((a, b) => a < b)
-    and (every time in times { has_sample_at(time, series, uploads) })
+    and (every time in times { has_sample_at(time, id, uploads) })
     and every entry in uploads {
-      if has_samples(entry.log, series.id()) {
+      if has_samples(entry.log, id) {
         every time in entry.log.times { times.has(time) }
       }
     }
 }
 
-proof fn times_are_complete(series: Series, times: [Millis], uploads: [Upload]) {
-  require times.sorted((a, b) => a < b), has_times_of(times, series.stitched())
-  require readings.are_right(series.stitched(), series.id(), uploads)
+proof fn times_are_complete(times: [Millis], stitched: Stitched, id: SeriesId, uploads: [Upload]) {
+  require times.sorted((a, b) => a < b), has_times_of(times, stitched)
+  require readings.are_right(stitched, id, uploads)
 
-  claim are_all_times(times, series, uploads)
+  claim are_all_times(times, id, uploads)
 
-  prove every one in series.readings { has_sample_at(one.time, series, uploads) }
+  prove every one in stitched.readings { has_sample_at(one.time, id, uploads) }
 }
 
 // Each gap that `find_gaps_inside` returns is one in the logs.
 proof fn inside_gaps_carry_over(
-  series: Series,
   inside: [Seam],
   spans: [Span],
   times: [Millis],
+  id: SeriesId,
   uploads: [Upload],
 ) {
-  require are_all_spans(spans, uploads, series.id())
-  require are_all_times(times, series, uploads)
+  require are_all_spans(spans, uploads, id)
+  require are_all_times(times, id, uploads)
   require every seam in inside {
     coverage.is_silence(seam, times) and coverage.names_strictest_span(seam, spans)
   }
 
-  claim every seam in inside { is_real_inside(seam, series, uploads) }
+  claim every seam in inside { is_real_inside(seam, id, uploads) }
 
-  prove every seam in inside { is_silence(seam.start, seam.end, series, uploads) }
+  prove every seam in inside { is_silence(seam.start, seam.end, id, uploads) }
 }
 
 proof fn no_inside_gap_is_missed(
-  series: Series,
   inside: [Seam],
   spans: [Span],
   times: [Millis],
+  id: SeriesId,
   uploads: [Upload],
 ) {
-  require are_all_spans(spans, uploads, series.id())
-  require are_all_times(times, series, uploads)
-  require every seam in inside { seam.place is :inside(_) and series.seams.has(seam) }
+  require are_all_spans(spans, uploads, id)
+  require are_all_times(times, id, uploads)
+  require every seam in inside { seam.place is :inside(_) }
   require every next in 1..times.size {
     coverage.lists_outage(inside, spans, times[next - 1], times[next])
   }
 
-  claim lists_every_gap_inside(series, uploads)
+  claim lists_every_gap_inside(inside, id, uploads)
 
   prove every start: Millis {
     every end: Millis {
-      if start < end and is_silence(start, end, series, uploads) {
+      if start < end and is_silence(start, end, id, uploads) {
         coverage.lists_outage(inside, spans, start, end)
       }
     }
   } by {
     if times.find_where(time => time >= end) is some(next) {
-      prove has_sample_at(times[next - 1], series, uploads)
+      prove has_sample_at(times[next - 1], id, uploads)
     }
   }
 }
@@ -103,18 +103,15 @@ proof fn no_inside_gap_is_missed(
 // What `find_gaps_between` claims about the spans' gaps is true of the logs that they came from.
 // None of them is inside a span, so none is in both lists.
 proof fn gaps_carry_over(
-  series: Series,
-  overlaps: [Seam],
   between: [Seam],
   inside: [Seam],
   spans: [Span],
+  id: SeriesId,
   uploads: [Upload],
 ) {
-  require are_all_spans(spans, uploads, series.id())
-  require series.seams == overlaps + between + inside
-  require every seam in overlaps { seam.kind == :overlap }
-
-  require every seam in inside { is_real_inside(seam, series, uploads) }
+  require are_all_spans(spans, uploads, id)
+  require lists_every_gap_inside(inside, id, uploads)
+  require every seam in inside { is_real_inside(seam, id, uploads) }
   require coverage.has_each_gap_once(between), coverage.has_each_gap_once(inside)
   require every seam in between { seam.kind == :gap and coverage.is_real(seam, spans) }
   require every seam in between {
@@ -125,34 +122,33 @@ proof fn gaps_carry_over(
     if coverage.follows_gap(spans, j) { coverage.lists_gap_before(between, spans[j]) }
   }
 
-  claim has_right_seams(series, uploads)
+  claim are_right(between + inside, id, uploads)
 
   prove every a in between {
     every b in inside { a.start != b.start }
   }
 
   prove every entry in uploads {
-    if has_samples(entry.log, series.id())
-        and ends_silence(first_time(entry.log), series, uploads) {
-      any seam in series.seams { seam.kind == :gap and seam.end == first_time(entry.log) }
+    if has_samples(entry.log, id) and ends_silence(first_time(entry.log), id, uploads) {
+      any seam in between { seam.end == first_time(entry.log) }
     }
   } by {
     if spans.find_where(span => span.first == first_time(entry.log)) is some(j) {
-      silence_is_gap(series, spans, uploads, j)
+      silence_is_gap(id, spans, uploads, j)
     }
   }
 }
 
 // If several uploads begin as a silence ends, the gap comes before the first of them.
-proof fn silence_is_gap(series: Series, spans: [Span], uploads: [Upload], j: Int) {
-  require are_all_spans(spans, uploads, series.id())
+proof fn silence_is_gap(id: SeriesId, spans: [Span], uploads: [Upload], j: Int) {
+  require are_all_spans(spans, uploads, id)
   require 0 <= j < spans.size, every i in 0..j { spans[i].first != spans[j].first }
-  require ends_silence(spans[j].first, series, uploads)
+  require ends_silence(spans[j].first, id, uploads)
 
   claim coverage.follows_gap(spans, j)
 
   prove every upload, entry in uploads {
-    if began_before(entry.log, spans[j].first, series) {
+    if began_before(entry.log, spans[j].first, id) {
       any k in 0..j { spans[k].upload == upload }
     }
   }
