@@ -1,11 +1,7 @@
 // Runs the real main with options that choose readings.
-import server/scenarios { CommandResult, run_command }
-import ./main
-import ./monitor { Recording, attachment, email, mailbox }
-
-const header = "device,channel,time,value\n"
-const minute = 60_000
-const eight_o_clock = 1_799_308_800_000  // on 2027-01-07
+import server/scenarios { CommandResult }
+import ./command { header, reported, run_on }
+import ./monitor { Recording, attachment, eight_o_clock, email, mailbox, minute }
 
 // Returns a log of temp and volts. Each sample is its minutes past eight, and its two readings.
 fn log_of(device: Str, samples: [(Int, Int, Int)]) -> Recording {
@@ -17,39 +13,32 @@ fn log_of(device: Str, samples: [(Int, Int, Int)]) -> Recording {
   }
 }
 
-fn run_on(messages: [Text], options: Str) -> CommandResult {
-  var result = CommandResult {}
-  scenarios.run(main.main, autostart: false, () => {
-    result = run_command("- {options}", input: mailbox(messages))
-  })
-
-  result
-}
-
 fn two_pumps() -> List<Text> {
   [log_of("pump-7", [(0, 20, 120)]).mailed("a"), log_of("pump-8", [(0, 30, 130)]).mailed("b")]
 }
 
 test "names keep only their own series, in the usual order" with scenarios {
-  expect run_on(two_pumps(), "--device pump-8 --channel volts --device pump-7") == CommandResult {
-    stdout: header
-      + "pump-7,volts,2027-01-07T08:00:00.000Z,120\n"
-      + "pump-8,volts,2027-01-07T08:00:00.000Z,130\n",
-  }
+  expect run_on(mailbox(two_pumps()), "--device pump-8 --channel volts --device pump-7")
+    == CommandResult {
+      stdout: header
+        + "pump-7,volts,2027-01-07T08:00:00.000Z,120\n"
+        + "pump-8,volts,2027-01-07T08:00:00.000Z,130\n",
+    }
 }
 
 test "a name has to match exactly, and the others are still used" with scenarios {
-  expect run_on(two_pumps(), "--device Pump-7 --device pump-8 --channel volts") == CommandResult {
-    exit_code: 1,
-    stdout: header + "pump-8,volts,2027-01-07T08:00:00.000Z,130\n",
-    stderr: "not found: device Pump-7\n",
-  }
+  expect run_on(mailbox(two_pumps()), "--device Pump-7 --device pump-8 --channel volts")
+    == CommandResult {
+      exit_code: 1,
+      stdout: header + "pump-8,volts,2027-01-07T08:00:00.000Z,130\n",
+      stderr: "not found: device Pump-7\n",
+    }
 }
 
 test "unknown names end the report, once each, devices first" with scenarios {
   messages = two_pumps() + [Recording { device: "idle", samples: [] }.mailed("c"), email("d", [])]
   options = "--channel z --device temp --channel idle --device idle --channel z --device temp"
-  expect run_on(messages, options) == CommandResult {
+  expect run_on(mailbox(messages), options) == CommandResult {
     exit_code: 1,
     stdout: header,
     stderr: "no attachment: message 4 <d@site>\n"
@@ -60,13 +49,13 @@ test "unknown names end the report, once each, devices first" with scenarios {
 
 test "names that exist, but not together, choose nothing" with scenarios {
   fan = Recording { device: "fan", channels: ["rpm"], samples: [(0, [1])] }.mailed("c")
-  expect run_on(two_pumps() + [fan], "--device pump-7 --channel rpm")
+  expect run_on(mailbox(two_pumps() + [fan]), "--device pump-7 --channel rpm")
     == CommandResult { stdout: header }
 }
 
 test "a name may begin with a dash, and can't act on the terminal" with scenarios {
   rail = Recording { channels: ["-rail"], samples: [(0, [1])] }.mailed("a")
-  expect run_on([rail], "--channel -rail --channel 'a\u{1b}[2J\nb'") == CommandResult {
+  expect run_on(mailbox([rail]), "--channel -rail --channel 'a\u{1b}[2J\nb'") == CommandResult {
     exit_code: 1,
     stdout: header + "\"pump\",\"'-rail\",1970-01-01T00:00:00.000Z,1\n",
     stderr: "not found: channel a\u{fffd}[2J\u{fffd}b\n",
@@ -75,13 +64,14 @@ test "a name may begin with a dash, and can't act on the terminal" with scenario
 
 test "another series' conflict is left out, but a damaged upload never is" with scenarios {
   messages = two_pumps() + [log_of("pump-7", [(0, 20, 999)]).mailed("c")]
-  expect run_on(messages, "--device pump-7 --channel temp") == CommandResult {
+  expect run_on(mailbox(messages), "--device pump-7 --channel temp") == CommandResult {
     stdout: header + "pump-7,temp,2027-01-07T08:00:00.000Z,20\n",
     stderr: "overlap: pump-7 [temp] from 2027-01-07T08:00:00.000Z to 2027-01-07T08:00:00.000Z (0s), "
       + "between a.slog in message 1 <a@site> and c.slog in message 3 <c@site>\n",
   }
 
-  damaged = run_on(messages + [email("d", [attachment("d.slog", "SLOG")])], "--device pump-8")
+  damaged =
+    run_on(mailbox(messages + [email("d", [attachment("d.slog", "SLOG")])]), "--device pump-8")
   expect damaged.exit_code == 1
   expect damaged.stderr == "undecodable: d.slog in message 4 <d@site>: it's truncated (at byte 4)\n"
 }
@@ -96,7 +86,7 @@ test "a window keeps its own readings, and a gap whose span is printed whole" wi
 
   options =
     "--device pump-7 --channel temp --from 2027-01-07T08:10:00Z --to 2027-01-07T08:32:00.000Z"
-  expect run_on(messages, options) == CommandResult {
+  expect run_on(mailbox(messages), options) == CommandResult {
     stdout: header
       + "pump-7,temp,2027-01-07T08:30:00.000Z,50\n"
       + "pump-7,temp,2027-01-07T08:31:00.000Z,51\n",
@@ -107,18 +97,13 @@ test "a window keeps its own readings, and a gap whose span is printed whole" wi
   }
 }
 
-// Returns the first word of each line of the report.
-fn reported(messages: [Text], options: Str) -> List<Text> {
-  run_on(messages, options).stderr.lines().map(line => line.cut(':').0)
-}
-
 test "a gap's missing time goes by the first log that it names" with scenarios {
   later = Recording { ..log_of("pump-7", [(10, 0, 0)]), interval: 5 * minute }
   messages = [later.mailed("a"), log_of("pump-7", [(0, 0, 0)]).mailed("b")]
-  expect reported(messages, "--to 2027-01-07T08:01:00.000Z") == []
-  expect reported(messages, "--to 2027-01-07T08:01:00.001Z") == ["gap"]
-  expect reported(messages, "--from 2027-01-07T08:09:59.999Z") == ["gap"]
-  expect reported(messages, "--from 2027-01-07T08:10:00.000Z") == []
+  expect reported(run_on(mailbox(messages), "--to 2027-01-07T08:01:00.000Z")) == []
+  expect reported(run_on(mailbox(messages), "--to 2027-01-07T08:01:00.001Z")) == ["gap"]
+  expect reported(run_on(mailbox(messages), "--from 2027-01-07T08:09:59.999Z")) == ["gap"]
+  expect reported(run_on(mailbox(messages), "--from 2027-01-07T08:10:00.000Z")) == []
 }
 
 test "an overlap includes both its ends, and a conflict is one moment" with scenarios {
@@ -127,22 +112,24 @@ test "an overlap includes both its ends, and a conflict is one moment" with scen
     log_of("pump-7", [(0, 0, 0), (1, 9, 0)]).mailed("b"),
   ]
 
-  expect reported(messages, "--to 2027-01-07T08:00:00.000Z") == []
-  expect reported(messages, "--to 2027-01-07T08:00:00.001Z") == ["overlap"]
-  expect reported(messages, "--from 2027-01-07T08:01:00.000Z") == ["overlap", "conflict"]
-  expect reported(messages, "--from 2027-01-07T08:01:00.001Z") == []
-  expect run_on(messages, "--to 2027-01-07T08:01:00.000Z").exit_code == 0
-  expect run_on(messages, "--to 2027-01-07T08:01:00.001Z").exit_code == 1
+  expect reported(run_on(mailbox(messages), "--to 2027-01-07T08:00:00.000Z")) == []
+  expect reported(run_on(mailbox(messages), "--to 2027-01-07T08:00:00.001Z")) == ["overlap"]
+  expect reported(run_on(mailbox(messages), "--from 2027-01-07T08:01:00.000Z"))
+    == ["overlap", "conflict"]
+  expect reported(run_on(mailbox(messages), "--from 2027-01-07T08:01:00.001Z")) == []
+  expect run_on(mailbox(messages), "--to 2027-01-07T08:01:00.000Z").exit_code == 0
+  expect run_on(mailbox(messages), "--to 2027-01-07T08:01:00.001Z").exit_code == 1
 }
 
 test "a series with nothing in the window is still found" with scenarios {
   options = each("--to 0000-01-01", "--to 1970-01-01", "--from 9999-12-31T23:59:59.999Z")
-  expect run_on(two_pumps(), "--device pump-7 {options}") == CommandResult { stdout: header }
+  expect run_on(mailbox(two_pumps()), "--device pump-7 {options}")
+    == CommandResult { stdout: header }
 }
 
 test "with no --to, even the last millisecond of the year 9999 is kept" with scenarios {
   samples: List<(Int, List<Int>)> = [(253_402_300_799_998, [20]), (253_402_300_799_999, [21])]
-  expect run_on([Recording { device: "pump-7", interval: 1, samples }.mailed("a")], "")
+  expect run_on(mailbox([Recording { device: "pump-7", interval: 1, samples }.mailed("a")]))
     == CommandResult {
       stdout: header
         + "pump-7,temp,9999-12-31T23:59:59.998Z,20\n"
@@ -158,6 +145,6 @@ test "a bad time or an empty window is refused" with scenarios {
     "--to 2027-02-30",
   )
 
-  result = run_on(two_pumps(), options)
+  result = run_on(mailbox(two_pumps()), options)
   expect result.exit_code == 2 and result.stdout == ""
 }

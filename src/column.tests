@@ -1,11 +1,8 @@
 // Runs the real main with --every.
 import csv
-import server/scenarios { CommandResult, run_command }
-import ./main
-import ./monitor { Recording, mailbox }
-
-const minute = 60_000
-const eight_o_clock = 1_799_308_800_000  // on 2027-01-07
+import server/scenarios { CommandResult }
+import ./command { run_on }
+import ./monitor { Recording, eight_o_clock, mailbox_of, minute }
 
 // Returns a log of temp. Each sample is its minutes past eight, and its reading.
 fn log_of(device: Str, minutes_apart: Int, samples: [(Int, Int)]) -> Recording {
@@ -22,17 +19,6 @@ fn Recording.with_volts(self, volts: Int) -> Recording {
   Recording { ..self, channels: ["temp", "volts"], samples }
 }
 
-// Mails the logs as a.slog, b.slog and so on.
-fn run_on(logs: [Recording], options: Str) -> CommandResult {
-  messages = List.filled_by(logs.size, i => logs[i].mailed("abcd"[i..i + 1]))
-  var result = CommandResult {}
-  scenarios.run(main.main, autostart: false, () => {
-    result = run_command("- {options}", input: mailbox(messages))
-  })
-
-  result
-}
-
 test "the ticket's table, which has the same report" with scenarios {
   logs = [
     log_of("pump-7", 5, [(0, 20), (5, 21), (10, 23)]).with_volts(120),
@@ -41,13 +27,13 @@ test "the ticket's table, which has the same report" with scenarios {
     log_of("pump-7", 5, [(60, 24), (65, 25)]).with_volts(121),
   ]
 
-  expect run_on(logs, "--every 15m") == CommandResult {
+  expect run_on(mailbox_of(logs), "--every 15m") == CommandResult {
     exit_code: 1,
     stdout: "time,pump-7 [temp],pump-7 [volts],incomplete\n"
       + "2027-01-07T08:00:00.000Z,21.333,120,pump-7 [temp]\n"
       + "2027-01-07T08:15:00.000Z,,,pump-7 [temp] and pump-7 [volts]\n"
       + "2027-01-07T09:00:00.000Z,24.5,121,\n",
-    stderr: run_on(logs, "").stderr,
+    stderr: run_on(mailbox_of(logs)).stderr,
   }
 }
 
@@ -58,7 +44,7 @@ test "a period is whole if the next sample wasn't due in it" with scenarios {
     log_of("pump-8", 20, [(5, 1), (25, 2), (45, 2), (65, 4), (105, 7), (125, 8)]),
   ]
 
-  result = run_on(logs, "--every 1h")
+  result = run_on(mailbox_of(logs), "--every 1h")
   expect result.exit_code == 0
   expect result.stdout.lines() == [
     "time,pump-7 [temp],pump-8 [temp],incomplete",
@@ -69,12 +55,13 @@ test "a period is whole if the next sample wasn't due in it" with scenarios {
 }
 
 test "a long period is incomplete even if its first part isn't" with scenarios {
-  expect run_on([log_of("pump", 20, [(0, 1), (60, 2)])], "--every 1m").stdout.lines() == [
-    "time,pump [temp],incomplete",
-    "2027-01-07T08:00:00.000Z,1,",
-    "2027-01-07T08:01:00.000Z,,pump [temp]",
-    "2027-01-07T09:00:00.000Z,2,",
-  ]
+  expect run_on(mailbox_of([log_of("pump", 20, [(0, 1), (60, 2)])]), "--every 1m").stdout.lines()
+    == [
+      "time,pump [temp],incomplete",
+      "2027-01-07T08:00:00.000Z,1,",
+      "2027-01-07T08:01:00.000Z,,pump [temp]",
+      "2027-01-07T09:00:00.000Z,2,",
+    ]
 }
 
 test "a mean is exact for any readings, and is never -0" with scenarios {
@@ -90,7 +77,7 @@ test "a mean is exact for any readings, and is never -0" with scenarios {
     Recording { device: "pump-8", interval: 1, channels: ["a"], samples: tiny },
   ]
 
-  expect run_on(logs, "--every 1h") == CommandResult {
+  expect run_on(mailbox_of(logs), "--every 1h") == CommandResult {
     stdout: "time,pump-7 [a],pump-7 [b],pump-7 [c],pump-8 [a],incomplete\n"
       + "2027-01-07T08:00:00.000Z,9223372036854775806.938,-0.063,-9223372036854775808,0,\n",
   }
@@ -104,7 +91,7 @@ test "a clock that restarted from 1970 costs one row" with scenarios {
     log_of("pump-8", 1, [(late + 42, 1)]),
   ]
 
-  result = run_on(logs, "--every 1d --stat max --to 2027-01-08")
+  result = run_on(mailbox_of(logs), "--every 1d --stat max --to 2027-01-08")
   expect result.exit_code == 0
   expect result.stdout.lines() == [
     "time,pump-7 [temp],pump-8 [temp],incomplete",
@@ -116,7 +103,10 @@ test "a clock that restarted from 1970 costs one row" with scenarios {
 
 test "samples and missing time before the window don't count in its first row" with scenarios {
   log = log_of("pump-7", 1, [(0, 1), (1, 2), (6, 9), (7, 8), (8, 7), (9, 6), (10, 5), (11, 4)])
-  expect run_on([log], "--device pump-7 --from 2027-01-07T08:06:00.000Z --every 10m --stat min")
+  expect run_on(
+    mailbox_of([log]),
+    "--device pump-7 --from 2027-01-07T08:06:00.000Z --every 10m --stat min",
+  )
     == CommandResult {
       stdout: "time,pump-7 [temp],incomplete\n"
         + "2027-01-07T08:00:00.000Z,6,\n"
@@ -128,19 +118,19 @@ test "each stat takes the most extreme readings" with scenarios {
   (stat, cell) =
     each(("min", "-9223372036854775808"), ("max", "9223372036854775807"), ("mean", "-0.5"))
   log = log_of("pump", 1, [(0, Int.max_value()), (1, Int.min_value())])
-  expect run_on([log], "--every 1h --stat {stat}").stdout.lines()[1]
+  expect run_on(mailbox_of([log]), "--every 1h --stat {stat}").stdout.lines()[1]
     == "2027-01-07T08:00:00.000Z,{cell},"
 }
 
 test "the header is printed when there are no rows, or no series" with scenarios {
-  expect run_on([], "--every 1h") == CommandResult { stdout: "time,incomplete\n" }
-  expect run_on([log_of("pump", 1, [(0, 1)])], "--every 1h --from 2027-01-08")
+  expect run_on(mailbox_of([]), "--every 1h") == CommandResult { stdout: "time,incomplete\n" }
+  expect run_on(mailbox_of([log_of("pump", 1, [(0, 1)])]), "--every 1h --from 2027-01-08")
     == CommandResult { stdout: "time,pump [temp],incomplete\n" }
 }
 
 test "headings and incomplete can't break a row or run as a formula" with scenarios {
   logs = [log_of("=1+1", 1, [(0, -1), (9, -2)]), log_of("a,\"b\";@c", 1, [(0, 1), (9, 1)])]
-  printed = run_on(logs, "--every 1h").stdout
+  printed = run_on(mailbox_of(logs), "--every 1h").stdout
   expect printed.lines()[1].starts_with("2027-01-07T08:00:00.000Z,-1.5,1,\"")
   expect csv.rows(printed, ',') == [
     ["time", "'=1+1 [temp]", "a,\"b\";'@c [temp]", "incomplete"],
@@ -150,6 +140,6 @@ test "headings and incomplete can't break a row or run as a formula" with scenar
 
 test "a bad length or stat is refused, and so is a stat with no table" with scenarios {
   options = each("--every 0s", "--every 367d", "--every 15", "--every 1h --stat sum", "--stat mean")
-  result = run_on([], options)
+  result = run_on(mailbox_of([]), options)
   expect result.exit_code == 2 and result.stdout == ""
 }

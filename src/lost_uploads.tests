@@ -1,6 +1,6 @@
 // Runs the real main on mail in which an upload could be lost without a word.
-import server/scenarios { run_command }
-import ./main
+import server/scenarios { CommandResult }
+import ./command { csv_at, lines, run_on }
 import ./monitor { attachment, forward, log_at, mailbox, uuencoded }
 
 // Returns a message's header and its text. Every message has the same boundary, as a monitor's do.
@@ -16,37 +16,36 @@ fn upload(id: Str, name: Str, minutes: [Int]) -> Text {
   opening(id) + log_part(name, minutes) + "--b--\n"
 }
 
-// Returns a line's kind, and for a line about a message, that message.
-fn heading(line: Str) -> Text {
-  (kind, some(rest)) = line.cut(':') else panic("each line has a kind")
-  if kind == "gap" { kind } else { "{kind}:{rest.cut(':').0}" }
-}
-
-// Checks the exit code, that the CSV has just these minutes, and the report's headings.
-fn expect_run(input: Str, exit_code: Int, minutes: [Int], report: [Text]) {
-  rows = minutes.map(m => "pump-7,temp,2027-01-07T08:{m.zero_pad(2)}:00.000Z,{20 + m}\n")
-  scenarios.run(main.main, autostart: false, () => {
-    result = run_command("-", input)
-    expect result.exit_code == exit_code
-    expect result.stdout == "device,channel,time,value\n" + rows.join("")
-
-    var lines = result.stderr.lines().map(line => heading(line))
-    lines.dedup()
-    expect lines == report
+// Cuts each line of the report down to its kind and its message, if it has one, and drops repeats.
+fn in_brief(result: CommandResult) -> CommandResult {
+  var headings = result.stderr.lines().map(line => {
+    (kind, some(rest)) = line.cut(':') else panic("each line has a kind")
+    if kind == "gap" { "gap\n" } else { "{kind}:{rest.cut(':').0}\n" }
   })
+
+  headings.dedup()
+  CommandResult { ..result, stderr: headings.join("") }
 }
 
 test "a forwarded upload that stops before its log is reported" with scenarios {
   message = "Message-ID: <fw@s>\nContent-Type: multipart/mixed; boundary=out\n\n"
     + "--out\n{forward(upload("1", "a", [0, 1, 2]))}--out\n{forward(opening("2"))}--out--\n"
-  expect_run(mailbox([message]), 1, [0, 1, 2], ["malformed: message 1 <fw@s>"])
+  expect in_brief(run_on(mailbox([message]))) == CommandResult {
+    exit_code: 1,
+    stdout: csv_at([0, 1, 2]),
+    stderr: lines(["malformed: message 1 <fw@s>"]),
+  }
 }
 
 test "so is an empty forward in Base64" with scenarios {
   empty = "--b\nContent-Type: message/rfc822; name=\"upload.eml\"\n"
     + "Content-Transfer-Encoding: base64\n\n\n"
   message = opening("1") + log_part("a", [0, 1, 2]) + empty + "--b--\n"
-  expect_run(mailbox([message]), 1, [0, 1, 2], ["malformed: message 1 <1@s>"])
+  expect in_brief(run_on(mailbox([message]))) == CommandResult {
+    exit_code: 1,
+    stdout: csv_at([0, 1, 2]),
+    stderr: lines(["malformed: message 1 <1@s>"]),
+  }
 }
 
 test "an upload that stops in mid-line swallows the next, and is reported" with scenarios {
@@ -57,13 +56,21 @@ test "an upload that stops in mid-line swallows the next, and is reported" with 
 
   input = mailbox([upload("1", "a", [0, 1, 2]), cut]).trim_end()
     + mailbox([upload("3", "c", [30, 31]), upload("4", "d", [40])])
-  expect_run(input, 1, minutes + [40], ["malformed: message 2 <2@s>", "gap"])
+  expect in_brief(run_on(input)) == CommandResult {
+    exit_code: 1,
+    stdout: csv_at(minutes + [40]),
+    stderr: lines(["malformed: message 2 <2@s>", "gap"]),
+  }
 }
 
 test "one that stops after a line of its header is reported, and the next is used" with scenarios {
   input = mailbox([upload("1", "a", [0, 1, 2]), "Subject: Upload 2\nMessage-ID: <2@s>"])
     + mailbox([upload("3", "c", [30, 31])])
-  expect_run(input, 1, [0, 1, 2, 30, 31], ["malformed: message 2 <2@s>", "gap"])
+  expect in_brief(run_on(input)) == CommandResult {
+    exit_code: 1,
+    stdout: csv_at([0, 1, 2, 30, 31]),
+    stderr: lines(["malformed: message 2 <2@s>", "gap"]),
+  }
 }
 
 fn plain_upload(id: Str, text: Str, name: Str, minutes: [Int]) -> Text {
@@ -78,7 +85,11 @@ test "a swallowed upload in uuencode is reported, and isn't used" with scenarios
     second,
   ]))
 
-  expect_run(input, 1, [0, 1, 2], ["malformed: message 1 <1@s>"])
+  expect in_brief(run_on(input)) == CommandResult {
+    exit_code: 1,
+    stdout: csv_at([0, 1, 2]),
+    stderr: lines(["malformed: message 1 <1@s>"]),
+  }
 }
 
 test "whole mail may have no attachment, begin a line with From, or quote one" with scenarios {
@@ -92,5 +103,8 @@ test "whole mail may have no attachment, begin a line with From, or quote one" w
     "Message-ID: <4@s>\n\nThanks.\n",
   ])
 
-  expect_run(input, 0, [0, 1, 2, 3, 4, 5], ["no attachment: message 4 <4@s>"])
+  expect in_brief(run_on(input)) == CommandResult {
+    stdout: csv_at([0, 1, 2, 3, 4, 5]),
+    stderr: lines(["no attachment: message 4 <4@s>"]),
+  }
 }

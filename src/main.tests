@@ -3,16 +3,8 @@ import codec
 import crc
 import csv
 import server/scenarios { CommandResult, run_command, start_command }
+import ./command { csv_at, header, lines, reported, run_on }
 import ./monitor { Recording, attachment, email, forward, log_at, log_with, mailbox }
-
-const header = "device,channel,time,value\n"
-
-// Runs a test's commands on a machine where the file `in` holds these messages.
-fn with_mailbox(messages: [Text], scene: fn()) {
-  scenarios.run(main, autostart: false, files: [("in", mailbox(messages))], scene)
-}
-
-fn lines(texts: [Str]) -> Text { texts.map(text => "{text}\n").join("") }
 
 test "uploads become one series for each device and channel" with scenarios {
   messages = [
@@ -30,9 +22,9 @@ test "uploads become one series for each device and channel" with scenarios {
     "pump,volts,1970-01-01T00:00:01.000Z,5",
   ])
 
-  with_mailbox(messages, () => {
+  expect run_on(mailbox(messages)) == CommandResult { stdout }
+  scenarios.run(main, autostart: false, files: [("in", mailbox(messages))], () => {
     expect run_command("in") == CommandResult { stdout }
-    expect run_command("-", input: mailbox(messages)) == CommandResult { stdout }
   })
 }
 
@@ -56,21 +48,15 @@ test "gaps and overlaps are listed in order of time, with their channels" with s
       + "between again.slog in message 3 <again@site> and late.slog in message 1 <late@site>",
   ])
 
-  with_mailbox(messages, () => {
-    result = run_command("in")
-    expect result.exit_code == 0 and result.stderr == stderr
-  })
+  result = run_on(mailbox(messages))
+  expect result.exit_code == 0 and result.stderr == stderr
 }
 
 test "an outage in a log that's sent twice is listed once, between its overlaps" with scenarios {
   a_and_b = "between a.slog in message 1 <a@site> and b.slog in message 2 <b@site>"
-  with_mailbox([log_at([0, 1, 30]).mailed("a"), log_at([0, 1, 30]).mailed("b")], () => {
-    expect run_command("in") == CommandResult {
-      stdout: header + lines([
-        "pump-7,temp,2027-01-07T08:00:00.000Z,20",
-        "pump-7,temp,2027-01-07T08:01:00.000Z,21",
-        "pump-7,temp,2027-01-07T08:30:00.000Z,50",
-      ]),
+  expect run_on(mailbox([log_at([0, 1, 30]).mailed("a"), log_at([0, 1, 30]).mailed("b")]))
+    == CommandResult {
+      stdout: csv_at([0, 1, 30]),
       stderr: lines([
         "overlap: pump-7 [temp] from 2027-01-07T08:00:00.000Z to 2027-01-07T08:01:00.000Z (1m0s), "
           + a_and_b,
@@ -80,7 +66,6 @@ test "an outage in a log that's sent twice is listed once, between its overlaps"
           + a_and_b,
       ]),
     }
-  })
 }
 
 test "a channel that an upload lacks has a gap of its own" with scenarios {
@@ -90,27 +75,25 @@ test "a channel that an upload lacks has a gap of its own" with scenarios {
     log_with(["volts", "temp"], [(10, [11, 30])]).mailed("c"),
   ]
 
-  with_mailbox(messages, () => {
-    expect run_command("in") == CommandResult {
-      stdout: header + lines([
-        "pump-7,temp,2027-01-07T08:00:00.000Z,20",
-        "pump-7,temp,2027-01-07T08:01:00.000Z,21",
-        "pump-7,temp,2027-01-07T08:02:00.000Z,22",
-        "pump-7,temp,2027-01-07T08:10:00.000Z,30",
-        "pump-7,volts,2027-01-07T08:00:00.000Z,12",
-        "pump-7,volts,2027-01-07T08:01:00.000Z,12",
-        "pump-7,volts,2027-01-07T08:10:00.000Z,11",
-      ]),
-      stderr: lines([
-        "overlap: pump-7 [temp] from 2027-01-07T08:01:00.000Z to 2027-01-07T08:01:00.000Z (0s), "
-          + "between a.slog in message 1 <a@site> and b.slog in message 2 <b@site>",
-        "gap: pump-7 [volts] from 2027-01-07T08:01:00.000Z to 2027-01-07T08:10:00.000Z (9m0s), "
-          + "between a.slog in message 1 <a@site> and c.slog in message 3 <c@site>",
-        "gap: pump-7 [temp] from 2027-01-07T08:02:00.000Z to 2027-01-07T08:10:00.000Z (8m0s), "
-          + "between b.slog in message 2 <b@site> and c.slog in message 3 <c@site>",
-      ]),
-    }
-  })
+  expect run_on(mailbox(messages)) == CommandResult {
+    stdout: header + lines([
+      "pump-7,temp,2027-01-07T08:00:00.000Z,20",
+      "pump-7,temp,2027-01-07T08:01:00.000Z,21",
+      "pump-7,temp,2027-01-07T08:02:00.000Z,22",
+      "pump-7,temp,2027-01-07T08:10:00.000Z,30",
+      "pump-7,volts,2027-01-07T08:00:00.000Z,12",
+      "pump-7,volts,2027-01-07T08:01:00.000Z,12",
+      "pump-7,volts,2027-01-07T08:10:00.000Z,11",
+    ]),
+    stderr: lines([
+      "overlap: pump-7 [temp] from 2027-01-07T08:01:00.000Z to 2027-01-07T08:01:00.000Z (0s), "
+        + "between a.slog in message 1 <a@site> and b.slog in message 2 <b@site>",
+      "gap: pump-7 [volts] from 2027-01-07T08:01:00.000Z to 2027-01-07T08:10:00.000Z (9m0s), "
+        + "between a.slog in message 1 <a@site> and c.slog in message 3 <c@site>",
+      "gap: pump-7 [temp] from 2027-01-07T08:02:00.000Z to 2027-01-07T08:10:00.000Z (8m0s), "
+        + "between b.slog in message 2 <b@site> and c.slog in message 3 <c@site>",
+    ]),
+  }
 }
 
 test "channels share a line for a gap, which can be as long as time allows" with scenarios {
@@ -119,12 +102,10 @@ test "channels share a line for a gap, which can be as long as time allows" with
     Recording { channels: ["a", "b"], samples: [(253_402_300_799_999, [1, 1])] }.mailed("y"),
   ]
 
-  with_mailbox(messages, () => {
-    expect run_command("in").stderr
-      == "gap: pump [a, b] from 1970-01-01T00:00:00.000Z to 9999-12-31T23:59:59.999Z "
-        + "(70389527h59m59.999s), "
-        + "between x.slog in message 1 <x@site> and y.slog in message 2 <y@site>\n"
-  })
+  expect run_on(mailbox(messages)).stderr
+    == "gap: pump [a, b] from 1970-01-01T00:00:00.000Z to 9999-12-31T23:59:59.999Z "
+      + "(70389527h59m59.999s), "
+      + "between x.slog in message 1 <x@site> and y.slog in message 2 <y@site>\n"
 }
 
 test "each monitor's own interval says how long a silence is a gap" with scenarios {
@@ -135,23 +116,19 @@ test "each monitor's own interval says how long a silence is a gap" with scenari
     Recording { interval: 60_000, samples: [(150_020, [4])] }.mailed("d"),
   ]
 
-  with_mailbox(messages, () => {
-    expect run_command("in").stderr
-      == "gap: pump [temp] from 1970-01-01T00:02:30.000Z to 1970-01-01T00:02:30.020Z (20ms), "
-        + "between c.slog in message 3 <c@site> and d.slog in message 4 <d@site>\n"
-  })
+  expect run_on(mailbox(messages)).stderr
+    == "gap: pump [temp] from 1970-01-01T00:02:30.000Z to 1970-01-01T00:02:30.020Z (20ms), "
+      + "between c.slog in message 3 <c@site> and d.slog in message 4 <d@site>\n"
 }
 
 test "a resend with another interval can't hide a gap, wherever it is" with scenarios {
   fast = Recording { interval: 1000, samples: [(0, [1])] }.mailed("fast")
   slow = Recording { interval: 60_000, samples: [(0, [1])] }.mailed("slow")
   next = Recording { samples: [(30_000, [2])] }.mailed("next")
-  with_mailbox(each([fast, slow, next], [slow, fast, next]), () => {
-    expect run_command("in").stderr.contains(
-      "gap: pump [temp] from 1970-01-01T00:00:00.000Z to 1970-01-01T00:00:30.000Z (30s), "
-        + "between fast.slog"
-    )
-  })
+  expect run_on(mailbox(each([fast, slow, next], [slow, fast, next]))).stderr.contains(
+    "gap: pump [temp] from 1970-01-01T00:00:00.000Z to 1970-01-01T00:00:30.000Z (30s), "
+      + "between fast.slog"
+  )
 }
 
 test "a conflict is reported, and left out of the series" with scenarios {
@@ -160,16 +137,14 @@ test "a conflict is reported, and left out of the series" with scenarios {
     Recording { samples: [(0, [1]), (1000, [3])] }.mailed("b"),
   ]
 
-  with_mailbox(messages, () => {
-    expect run_command("in") == CommandResult {
-      exit_code: 1,
-      stdout: header + "pump,temp,1970-01-01T00:00:00.000Z,1\n",
-      stderr: "overlap: pump [temp] from 1970-01-01T00:00:00.000Z to 1970-01-01T00:00:01.000Z (1s), "
-        + "between a.slog in message 1 <a@site> and b.slog in message 2 <b@site>\n"
-        + "conflict: pump [temp] at 1970-01-01T00:00:01.000Z: "
-        + "2 from a.slog in message 1 <a@site>; 3 from b.slog in message 2 <b@site>\n",
-    }
-  })
+  expect run_on(mailbox(messages)) == CommandResult {
+    exit_code: 1,
+    stdout: header + "pump,temp,1970-01-01T00:00:00.000Z,1\n",
+    stderr: "overlap: pump [temp] from 1970-01-01T00:00:00.000Z to 1970-01-01T00:00:01.000Z (1s), "
+      + "between a.slog in message 1 <a@site> and b.slog in message 2 <b@site>\n"
+      + "conflict: pump [temp] at 1970-01-01T00:00:01.000Z: "
+      + "2 from a.slog in message 1 <a@site>; 3 from b.slog in message 2 <b@site>\n",
+  }
 }
 
 test "none of a damaged log is used, and the next one is" with scenarios {
@@ -179,13 +154,11 @@ test "none of a damaged log is used, and the next one is" with scenarios {
     Recording { samples: [(2000, [3])] }.mailed("b"),
   ]
 
-  with_mailbox(messages, () => {
-    expect run_command("in") == CommandResult {
-      exit_code: 1,
-      stdout: header + "pump,temp,1970-01-01T00:00:02.000Z,3\n",
-      stderr: "undecodable: a.slog in message 1 <a@site>: it's truncated (at byte 24)\n",
-    }
-  })
+  expect run_on(mailbox(messages)) == CommandResult {
+    exit_code: 1,
+    stdout: header + "pump,temp,1970-01-01T00:00:02.000Z,3\n",
+    stderr: "undecodable: a.slog in message 1 <a@site>: it's truncated (at byte 24)\n",
+  }
 }
 
 test "a logo and a log with a padded varint are named, and the log between is used" with scenarios {
@@ -199,20 +172,15 @@ test "a logo and a log with a padded varint are named, and the log between is us
     attachment("b.slog", padded),
   ]
 
-  with_mailbox([email("a", parts)], () => {
-    expect run_command("in") == CommandResult {
-      exit_code: 1,
-      stdout: header + lines([
-        "pump-7,temp,2027-01-07T08:00:00.000Z,20",
-        "pump-7,temp,2027-01-07T08:01:00.000Z,21",
-      ]),
-      stderr: lines([
-        "undecodable: logo.png in message 1 <a@site>: it isn't a sensor log (at byte 0)",
-        "undecodable: b.slog in message 1 <a@site>: "
-          + "a varint is non-minimal or has over 64 bits (at byte 29)",
-      ]),
-    }
-  })
+  expect run_on(mailbox([email("a", parts)])) == CommandResult {
+    exit_code: 1,
+    stdout: csv_at([0, 1]),
+    stderr: lines([
+      "undecodable: logo.png in message 1 <a@site>: it isn't a sensor log (at byte 0)",
+      "undecodable: b.slog in message 1 <a@site>: "
+        + "a varint is non-minimal or has over 64 bits (at byte 29)",
+    ]),
+  }
 }
 
 test "a gap names a log that's labeled as text, after a mail server's own message" with scenarios {
@@ -223,17 +191,11 @@ test "a gap names a log that's labeled as text, after a mail server's own messag
     log_at([9]).mailed("b"),
   ]
 
-  with_mailbox(messages, () => {
-    expect run_command("in") == CommandResult {
-      stdout: header + lines([
-        "pump-7,temp,2027-01-07T08:00:00.000Z,20",
-        "pump-7,temp,2027-01-07T08:01:00.000Z,21",
-        "pump-7,temp,2027-01-07T08:09:00.000Z,29",
-      ]),
-      stderr: "gap: pump-7 [temp] from 2027-01-07T08:01:00.000Z to 2027-01-07T08:09:00.000Z (8m0s), "
-        + "between attachment 1 in message 1 <a@site> and b.slog in message 2 <b@site>\n",
-    }
-  })
+  expect run_on(mailbox(messages)) == CommandResult {
+    stdout: csv_at([0, 1, 9]),
+    stderr: "gap: pump-7 [temp] from 2027-01-07T08:01:00.000Z to 2027-01-07T08:09:00.000Z (8m0s), "
+      + "between attachment 1 in message 1 <a@site> and b.slog in message 2 <b@site>\n",
+  }
 }
 
 // Returns an attachment called log.slog, with one sample.
@@ -248,52 +210,43 @@ test "an attachment in a forward is named with the message that it came in" with
     forward(email("2", [attachment("log.slog", cut)])),
   ]
 
-  with_mailbox([email("fw", forwards)], () => {
-    expect run_command("in") == CommandResult {
-      exit_code: 1,
-      stdout: header + "pump,temp,1970-01-01T00:00:00.000Z,1\n",
-      stderr: "undecodable: log.slog in attachment 2 <2@site> in message 1 <fw@site>: "
-        + "it's truncated (at byte 24)\n",
-    }
-  })
+  expect run_on(mailbox([email("fw", forwards)])) == CommandResult {
+    exit_code: 1,
+    stdout: header + "pump,temp,1970-01-01T00:00:00.000Z,1\n",
+    stderr: "undecodable: log.slog in attachment 2 <2@site> in message 1 <fw@site>: "
+      + "it's truncated (at byte 24)\n",
+  }
 }
 
 test "forwards are named from the innermost out" with scenarios {
   middle = email("mid", [forward(email("in", [log_part(9000, 2)]))])
-  with_mailbox([email("out", [log_part(0, 1), forward(middle)])], () => {
-    result = run_command("in")
-    expect result.exit_code == 0
-    expect result.stderr
-      == "gap: pump [temp] from 1970-01-01T00:00:00.000Z to 1970-01-01T00:00:09.000Z (9s), "
-        + "between log.slog in message 1 <out@site> and "
-        + "log.slog in attachment 1 <in@site> in attachment 2 <mid@site> in message 1 <out@site>\n"
-  })
+  result = run_on(mailbox([email("out", [log_part(0, 1), forward(middle)])]))
+  expect result.exit_code == 0
+  expect result.stderr
+    == "gap: pump [temp] from 1970-01-01T00:00:00.000Z to 1970-01-01T00:00:09.000Z (9s), "
+      + "between log.slog in message 1 <out@site> and "
+      + "log.slog in attachment 1 <in@site> in attachment 2 <mid@site> in message 1 <out@site>\n"
 }
 
 test "attachments that share a file name are told apart by their places" with scenarios {
   other = attachment("other.slog", Recording { samples: [(1000, [22])] }.encode())
-  with_mailbox([email("1", [log_part(0, 21), other, log_part(0, 71)])], () => {
-    result = run_command("in")
-    expect result.exit_code == 1
-    expect result.stderr.lines().last()
-      == "conflict: pump [temp] at 1970-01-01T00:00:00.000Z: "
-        + "21 from log.slog (attachment 1) in message 1 <1@site>; "
-        + "71 from log.slog (attachment 3) in message 1 <1@site>"
-  })
+  result = run_on(mailbox([email("1", [log_part(0, 21), other, log_part(0, 71)])]))
+  expect result.exit_code == 1
+  expect result.stderr.lines().last()
+    == "conflict: pump [temp] at 1970-01-01T00:00:00.000Z: "
+      + "21 from log.slog (attachment 1) in message 1 <1@site>; "
+      + "71 from log.slog (attachment 3) in message 1 <1@site>"
 }
 
 test "a malformed message is a failure, and one with no attachment isn't" with scenarios {
-  with_mailbox([email("a", [])], () => {
-    expect run_command("in")
-      == CommandResult { stdout: header, stderr: "no attachment: message 1 <a@site>\n" }
-    expect run_command("-", input: mailbox([email("a", []).trim_suffix("--=a=--\n")]))
-      == CommandResult {
-        exit_code: 1,
-        stdout: header,
-        stderr: "malformed: message 1 <a@site>: "
-          + "a message ends before its closing boundary, so its last part may be truncated\n",
-      }
-  })
+  expect run_on(mailbox([email("a", [])]))
+    == CommandResult { stdout: header, stderr: "no attachment: message 1 <a@site>\n" }
+  expect run_on(mailbox([email("a", []).trim_suffix("--=a=--\n")])) == CommandResult {
+    exit_code: 1,
+    stdout: header,
+    stderr: "malformed: message 1 <a@site>: "
+      + "a message ends before its closing boundary, so its last part may be truncated\n",
+  }
 }
 
 test "a message that the one before it swallows isn't lost silently" with scenarios {
@@ -306,14 +259,12 @@ test "a message that the one before it swallows isn't lost silently" with scenar
     "{headers}\nContent-Length: {both.size}\n\n{both}",
   )
 
-  with_mailbox([message], () => {
-    expect run_command("in") == CommandResult {
-      exit_code: 1,
-      stdout: header,
-      stderr: "malformed: message 1 <a@site>: another message seems to be in it\n"
-        + "malformed: message 1 <a@site>: it has a log that isn't in an attachment\n",
-    }
-  })
+  expect run_on(mailbox([message])) == CommandResult {
+    exit_code: 1,
+    stdout: header,
+    stderr: "malformed: message 1 <a@site>: another message seems to be in it\n"
+      + "malformed: message 1 <a@site>: it has a log that isn't in an attachment\n",
+  }
 }
 
 test "nor is one that a forward in Base64 swallows, after an odd From line" with scenarios {
@@ -323,19 +274,12 @@ test "nor is one that a forward in Base64 swallows, after an odd From line" with
     "Content-Transfer-Encoding: base64\n" + forward("{codec.base64(both)}\n"),
   ]
 
-  with_mailbox([email("a", parts)], () => {
-    expect run_command("in") == CommandResult {
-      exit_code: 1,
-      stdout: header + lines([
-        "pump-7,temp,2027-01-07T08:00:00.000Z,20",
-        "pump-7,temp,2027-01-07T08:01:00.000Z,21",
-        "pump-7,temp,2027-01-07T08:02:00.000Z,22",
-        "pump-7,temp,2027-01-07T08:03:00.000Z,23",
-      ]),
-      stderr: "malformed: message 1 <a@site>: another message seems to be in it\n"
-        + "malformed: message 1 <a@site>: it has a log that isn't in an attachment\n",
-    }
-  })
+  expect run_on(mailbox([email("a", parts)])) == CommandResult {
+    exit_code: 1,
+    stdout: csv_at([0, 1, 2, 3]),
+    stderr: "malformed: message 1 <a@site>: another message seems to be in it\n"
+      + "malformed: message 1 <a@site>: it has a log that isn't in an attachment\n",
+  }
 }
 
 test "removing a wrong Content-Length brings back the messages that it swallowed" with scenarios {
@@ -346,23 +290,19 @@ test "removing a wrong Content-Length brings back the messages that it swallowed
 
   length_line = "Content-Length: {"Text\n\n{mailbox(uploads)}".size - 1}\n"
   input = mailbox(["Message-ID: <a@site>\n{length_line}\nText\n"]) + mailbox(uploads)
-  with_mailbox([], () => {
-    swallowed = run_command("-", input)
-    expect swallowed.exit_code == 1 and swallowed.stdout == header
-    expect run_command("-", input.replace(length_line, "")) == CommandResult {
-      stdout: header
-        + lines(["pump,temp,1970-01-01T00:00:00.000Z,1", "pump,temp,1970-01-01T00:00:01.000Z,2"]),
-      stderr: "no attachment: message 1 <a@site>\n",
-    }
-  })
+  swallowed = run_on(input)
+  expect swallowed.exit_code == 1 and swallowed.stdout == header
+  expect run_on(input.replace(length_line, "")) == CommandResult {
+    stdout: header
+      + lines(["pump,temp,1970-01-01T00:00:00.000Z,1", "pump,temp,1970-01-01T00:00:01.000Z,2"]),
+    stderr: "no attachment: message 1 <a@site>\n",
+  }
 }
 
 test "mail that's marked as deleted is used" with scenarios {
   mark = each("X-Status: D\n", "X-Mozilla-Status: 0009\n")
-  with_mailbox([mark + Recording { samples: [(0, [1])] }.mailed("a")], () => {
-    expect run_command("in")
-      == CommandResult { stdout: header + "pump,temp,1970-01-01T00:00:00.000Z,1\n" }
-  })
+  expect run_on(mailbox([mark + Recording { samples: [(0, [1])] }.mailed("a")]))
+    == CommandResult { stdout: header + "pump,temp,1970-01-01T00:00:00.000Z,1\n" }
 }
 
 test "a log that's outside its message's attachments isn't lost silently" with scenarios {
@@ -381,41 +321,32 @@ test "a log that's outside its message's attachments isn't lost silently" with s
   label = "malformed: message 1 <a@site>"
   swallowing = if is_swallowed { "{label}: another message seems to be in it\n" } else { "" }
 
-  with_mailbox([], () => {
-    expect run_command("-", input) == CommandResult {
-      exit_code: 1,
-      stdout: header,
-      stderr: "{swallowing}{label}: it has a log that isn't in an attachment\n",
-    }
-  })
+  expect run_on(input) == CommandResult {
+    exit_code: 1,
+    stdout: header,
+    stderr: "{swallowing}{label}: it has a log that isn't in an attachment\n",
+  }
 }
 
 test "a mailbox that's cut short before an upload's body is reported" with scenarios {
   rest = each("From moni", "From monitor@site Thu Jan  7 08:00:00 2027\nReceived: by site\n")
-  with_mailbox([], () => {
-    result = run_command("-", mailbox([Recording { samples: [(0, [1])] }.mailed("a")]) + rest)
-    expect result.exit_code == 1
-    expect result.stdout == header + "pump,temp,1970-01-01T00:00:00.000Z,1\n"
-    expect result.stderr.lines().last() == "cut short: the mailbox ends inside a line or a header"
-  })
+  result = run_on(mailbox([Recording { samples: [(0, [1])] }.mailed("a")]) + rest)
+  expect result.exit_code == 1
+  expect result.stdout == header + "pump,temp,1970-01-01T00:00:00.000Z,1\n"
+  expect result.stderr.lines().last() == "cut short: the mailbox ends inside a line or a header"
 }
 
 test "so is one with CR LF that's cut in a header's line" with scenarios {
   input = mailbox([log_at([0, 1]).mailed("a"), "Message-ID: <b@site>\nSubj"]).trim_end()
-  with_mailbox([], () => {
-    expect run_command("-", input.replace("\n", "\r\n")) == CommandResult {
-      exit_code: 1,
-      stdout: header + lines([
-        "pump-7,temp,2027-01-07T08:00:00.000Z,20",
-        "pump-7,temp,2027-01-07T08:01:00.000Z,21",
-      ]),
-      stderr: lines([
-        "malformed: message 2 <b@site>: "
-          + "a header has a bare CR or a line that isn't a field, so where it ends is in doubt",
-        "cut short: the mailbox ends inside a line or a header",
-      ]),
-    }
-  })
+  expect run_on(input.replace("\n", "\r\n")) == CommandResult {
+    exit_code: 1,
+    stdout: csv_at([0, 1]),
+    stderr: lines([
+      "malformed: message 2 <b@site>: "
+        + "a header has a bare CR or a line that isn't a field, so where it ends is in doubt",
+      "cut short: the mailbox ends inside a line or a header",
+    ]),
+  }
 }
 
 test "a mailbox that's cut anywhere but between messages is a failure" with scenarios {
@@ -424,21 +355,17 @@ test "a mailbox that's cut anywhere but between messages is a failure" with scen
     "Received: by site\n" + each(recording.mailed("a"), attachment("a.slog", recording.encode()))
   line_ending = each("\n", "\r\n")
   one = mailbox([upload]).replace("\n", line_ending)
-  with_mailbox([], () => {
-    for size in 0..=one.size {
-      // The empty line after a message is optional.
-      is_between = [0, one.size - line_ending.size, one.size].has(size)
-      expect run_command("-", one + one[..size]).exit_code == if is_between { 0 } else { 1 }
-    }
-  })
+  for size in 0..=one.size {
+    // The empty line after a message is optional.
+    is_between = [0, one.size - line_ending.size, one.size].has(size)
+    expect run_on(one + one[..size]).exit_code == if is_between { 0 } else { 1 }
+  }
 }
 
 test "a whole message may have no body" with scenarios {
   input = mailbox(["Message-ID: <a@site>\n"]).replace("\n", each("\n", "\r\n"))
-  with_mailbox([], () => {
-    expect run_command("-", input)
-      == CommandResult { stdout: header, stderr: "no attachment: message 1 <a@site>\n" }
-  })
+  expect run_on(input)
+    == CommandResult { stdout: header, stderr: "no attachment: message 1 <a@site>\n" }
 }
 
 test "a line that begins with From doesn't make a message malformed" with scenarios {
@@ -447,61 +374,50 @@ test "a line that begins with From doesn't make a message malformed" with scenar
     "Content-Type: text/plain\n\nFrom pump 7\n",
   ]
 
-  with_mailbox(messages, () => {
-    expect run_command("in")
-      == CommandResult { stdout: header, stderr: "no attachment: message 2\n" }
-  })
+  expect run_on(mailbox(messages))
+    == CommandResult { stdout: header, stderr: "no attachment: message 2\n" }
 }
 
 test "names can't break a row, run as a formula or merge" with scenarios {
   recording = Recording { device: "a,\"b\"", channels: ["'=1+1", "=1+1"], samples: [(0, [1, -2])] }
-  with_mailbox([recording.mailed("a")], () => {
-    expect csv.rows(run_command("in").stdout, ',')[1..] == [
-      ["a,\"b\"", "''=1+1", "1970-01-01T00:00:00.000Z", "1"],
-      ["a,\"b\"", "'=1+1", "1970-01-01T00:00:00.000Z", "-2"],
-    ]
-  })
+  expect csv.rows(run_on(mailbox([recording.mailed("a")])).stdout, ',')[1..] == [
+    ["a,\"b\"", "''=1+1", "1970-01-01T00:00:00.000Z", "1"],
+    ["a,\"b\"", "'=1+1", "1970-01-01T00:00:00.000Z", "-2"],
+  ]
 }
 
 test "a file's name or a message's ID can't act on the terminal" with scenarios {
   message = "Message-ID: <a\u{1b}[2J@site>\n" + attachment("b\u{202e}.png", "PNG")
-  with_mailbox([message], () => {
-    expect run_command("in").stderr
-      == "undecodable: b\u{fffd}.png in message 1 <a\u{fffd}[2J@site>: "
-        + "it isn't a sensor log (at byte 0)\n"
-  })
+  expect run_on(mailbox([message])).stderr
+    == "undecodable: b\u{fffd}.png in message 1 <a\u{fffd}[2J@site>: "
+      + "it isn't a sensor log (at byte 0)\n"
 }
 
 const example: [u8] = embed "../examples/site.mbox"
 
 test "the README's example" with scenarios {
-  with_mailbox([], () => {
-    result = run_command("-", input: example)
-    expect result.exit_code == 1
-    expect result.stderr.lines().map(line => line.cut(':').0)
-      == ["undecodable", "overlap", "gap", "conflict"]
-    expect result.stdout.lines()[1..4] == [
-      "pump-7,temp,2027-01-07T08:00:00.000Z,21",
-      "pump-7,temp,2027-01-07T08:01:00.000Z,22",
-      "pump-7,temp,2027-01-07T08:03:00.000Z,23",
-    ]
-  })
+  result = run_on(example)
+  expect result.exit_code == 1
+  expect reported(result) == ["undecodable", "overlap", "gap", "conflict"]
+  expect result.stdout.lines()[1..4] == [
+    "pump-7,temp,2027-01-07T08:00:00.000Z,21",
+    "pump-7,temp,2027-01-07T08:01:00.000Z,22",
+    "pump-7,temp,2027-01-07T08:03:00.000Z,23",
+  ]
 }
 
 test "the README's table" with scenarios {
-  with_mailbox([], () => {
-    expect run_command("- --every 2m", input: example).stdout == lines([
-      "time,pump-7 [temp],pump-7 [volts],incomplete",
-      "2027-01-07T08:00:00.000Z,21.5,12,",
-      "2027-01-07T08:02:00.000Z,23,11,pump-7 [temp]",
-      "2027-01-07T08:04:00.000Z,,,pump-7 [temp] and pump-7 [volts]",
-      "2027-01-07T08:30:00.000Z,-4,12,",
-    ])
-  })
+  expect run_on(example, "--every 2m").stdout == lines([
+    "time,pump-7 [temp],pump-7 [volts],incomplete",
+    "2027-01-07T08:00:00.000Z,21.5,12,",
+    "2027-01-07T08:02:00.000Z,23,11,pump-7 [temp]",
+    "2027-01-07T08:04:00.000Z,,,pump-7 [temp] and pump-7 [volts]",
+    "2027-01-07T08:30:00.000Z,-4,12,",
+  ])
 }
 
 test "an empty mailbox, and input that isn't one" with scenarios {
-  with_mailbox([], () => {
+  scenarios.run(main, autostart: false, files: [("in", "")], () => {
     expect run_command("in") == CommandResult { stdout: header }
     expect run_command("x")
       == CommandResult { exit_code: 2, stderr: "sensorlog: \"x\": no such file or folder\n" }
@@ -517,7 +433,7 @@ test "an empty mailbox, and input that isn't one" with scenarios {
 }
 
 test "a reader that goes away ends the tool with 141" with scenarios {
-  with_mailbox([], () => {
+  scenarios.run(main, autostart: false, files: [("in", "")], () => {
     process = start_command("in")
     process.close_output()
     expect process.wait_for_exit(1m) == 141

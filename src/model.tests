@@ -1,7 +1,7 @@
 // Compares the whole program with a slow model of the spec, on small and crowded mailboxes.
 import random
-import server/scenarios { CommandResult, run_command }
-import ./main
+import server/scenarios { CommandResult }
+import ./command { run_on }
 import ./monitor { Recording, attachment, email, mailbox }
 
 type Device = fan | pump
@@ -344,14 +344,12 @@ fn expected_result(messages: Mailbox, asked: Asked) -> CommandResult {
 }
 
 fn expect_match(messages: Mailbox, asked: Asked = Asked {}) {
-  scenarios.run(main.main, autostart: false, () => {
-    result = run_command("- {asked.options()}", input: mbox_of(messages))
-    if asked.from is some(start) and asked.to is some(end) and start >= end {
-      expect result.exit_code == 2 and result.stdout == ""
-    } else {
-      expect result == expected_result(messages, asked)
-    }
-  })
+  result = run_on(mbox_of(messages), asked.options())
+  if asked.from is some(start) and asked.to is some(end) and start >= end {
+    expect result.exit_code == 2 and result.stdout == ""
+  } else {
+    expect result == expected_result(messages, asked)
+  }
 }
 
 test "the CSV, the report and the exit code match the model" (messages: Mailbox) with scenarios {
@@ -394,7 +392,7 @@ test "so does a table of a wide window" (
 
 // Returns the table, and the gaps' lines without the logs that they name.
 fn table_and_gaps(messages: Mailbox, asked: Asked) -> (Text, List<Text>) {
-  result = run_command("- {asked.options()}", input: mbox_of(messages))
+  result = run_on(mbox_of(messages), asked.options())
   gaps = result.stderr.lines().filter(line => line.starts_with("gap: "))
   (result.stdout, gaps.map(line => copy line.cut(')').0))
 }
@@ -412,9 +410,7 @@ test "the mailbox's order never changes the table, or the gaps' spans" (
   rng.shuffle(edit shuffled)
 
   asked = Asked { to: end, every: length }
-  scenarios.run(main.main, autostart: false, () => {
-    expect table_and_gaps(in_messages(shuffled), asked) == table_and_gaps(in_messages(logs), asked)
-  })
+  expect table_and_gaps(in_messages(shuffled), asked) == table_and_gaps(in_messages(logs), asked)
 }
 
 fn in_messages(logs: [Sent]) -> Mailbox { logs.chunks(3).map(chunk => copy chunk) }

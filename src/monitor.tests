@@ -96,6 +96,11 @@ pub fn mailbox(messages: [Text]) -> Text {
   messages.map(text => "From monitor@site Thu Jan  7 08:00:00 2027\n{text}\n").join("")
 }
 
+// Returns an mbox file with a message for each log. They're called a.slog, b.slog and so on.
+pub fn mailbox_of(logs: [Recording]) -> Text {
+  mailbox(List.filled_by(logs.size, i => logs[i].mailed("abcd"[i..i + 1])))
+}
+
 pub fn read_inbox(file: [u8]) -> Inbox {
   var unread: List<u8>? = copy file
   Inbox.read(() => unread.take())

@@ -1,22 +1,12 @@
 // Runs the real main on logs that have silences inside them.
-import server/scenarios { CommandResult, run_command }
-import ./main
+import server/scenarios
+import ./command { expect_listed, run_on }
 import ./monitor { Recording, eight_o_clock, log_at, mailbox, minute }
-
-// Mails the logs as a.slog, b.slog and so on, and checks the exit code and the lines for gaps.
-fn expect_gaps(logs: [Recording], gaps: [Text], exit_code: Int = 0) {
-  messages = List.filled_by(logs.size, i => logs[i].mailed("abcd"[i..i + 1]))
-  scenarios.run(main.main, autostart: false, () => {
-    result = run_command("-", input: mailbox(messages))
-    listed = result.stderr.lines().filter(line => line.starts_with("gap: "))
-    expect listed.join("\n") == gaps.join("\n")
-    expect result.exit_code == exit_code
-  })
-}
 
 test "a power cut is listed when old readings are resent with new ones" with scenarios {
   both: List<Text> = ["temp", "volts"]
-  expect_gaps(
+  expect_listed(
+    :gap,
     [log_at([0, 1, 2], both), log_at([0, 1, 2, 30, 31], both)],
     [
       "gap: pump-7 [temp, volts] from 2027-01-07T08:02:00.000Z to 2027-01-07T08:30:00.000Z (28m0s), "
@@ -27,7 +17,8 @@ test "a power cut is listed when old readings are resent with new ones" with sce
 
 test "a silence inside a log is a gap after one and a half intervals" with scenarios {
   samples = [0, 90_000, 180_001].map(time => (eight_o_clock + time, List.filled(1, 20)))
-  expect_gaps(
+  expect_listed(
+    :gap,
     [Recording { device: "pump-7", interval: minute, samples }],
     [
       "gap: pump-7 [temp] from 2027-01-07T08:01:30.000Z to 2027-01-07T08:03:00.001Z (1m30.001s), "
@@ -37,7 +28,8 @@ test "a silence inside a log is a gap after one and a half intervals" with scena
 }
 
 test "another upload can shorten a silence" with scenarios {
-  expect_gaps(
+  expect_listed(
+    :gap,
     [log_at([0, 1, 10, 11]), log_at([2, 3, 4])],
     [
       "gap: pump-7 [temp] from 2027-01-07T08:04:00.000Z to 2027-01-07T08:10:00.000Z (6m0s), "
@@ -47,8 +39,9 @@ test "another upload can shorten a silence" with scenarios {
 }
 
 test "another upload can split a silence, or fill it" with scenarios {
-  expect_gaps([log_at([0, 4]), log_at([1, 2, 3])], [])
-  expect_gaps(
+  expect_listed(:gap, [log_at([0, 4]), log_at([1, 2, 3])], [])
+  expect_listed(
+    :gap,
     [log_at([0, 4]), log_at([2], interval: 60 * minute)],
     [
       "gap: pump-7 [temp] from 2027-01-07T08:00:00.000Z to 2027-01-07T08:02:00.000Z (2m0s), "
@@ -60,7 +53,8 @@ test "another upload can split a silence, or fill it" with scenarios {
 }
 
 test "a gap is listed once, with the first of the fastest logs that qualify" with scenarios {
-  expect_gaps(
+  expect_listed(
+    :gap,
     [log_at([0, 20], interval: 20 * minute), log_at([1, 20]), log_at([0, 1, 20])],
     [
       "gap: pump-7 [temp] from 2027-01-07T08:01:00.000Z to 2027-01-07T08:20:00.000Z (19m0s), "
@@ -73,27 +67,25 @@ test "a gap inside two logs goes by the shorter interval, wherever it is" with s
   slow = log_at([0, 30], interval: 10 * minute).mailed("slow")
   fast = log_at([0, 30]).mailed("fast")
   (messages, position) = each(([slow, fast], 2), ([fast, slow], 1))
-  scenarios.run(main.main, autostart: false, () => {
-    result = run_command("- --every 5m --to 2027-01-07T08:05:00Z", input: mailbox(messages))
-    expect result.exit_code == 0
-    expect result.stdout
-      == "time,pump-7 [temp],incomplete\n2027-01-07T08:00:00.000Z,20,pump-7 [temp]\n"
-    expect result.stderr.lines().last()
-      == "gap: pump-7 [temp] from 2027-01-07T08:00:00.000Z to 2027-01-07T08:30:00.000Z (30m0s), "
-        + "inside fast.slog in message {position} <fast@site>"
-  })
+  result = run_on(mailbox(messages), "--every 5m --to 2027-01-07T08:05:00Z")
+  expect result.exit_code == 0
+  expect result.stdout
+    == "time,pump-7 [temp],incomplete\n2027-01-07T08:00:00.000Z,20,pump-7 [temp]\n"
+  expect result.stderr.lines().last()
+    == "gap: pump-7 [temp] from 2027-01-07T08:00:00.000Z to 2027-01-07T08:30:00.000Z (30m0s), "
+      + "inside fast.slog in message {position} <fast@site>"
 }
 
 test "a sample in a conflict ends a silence" with scenarios {
   disputed = Recording { ..log_at([]), samples: [(eight_o_clock + minute, [71])] }
   gap = "gap: pump-7 [temp] from 2027-01-07T08:01:00.000Z to 2027-01-07T08:09:00.000Z (8m0s), "
     + "inside a.slog in message 1 <a@site>"
-  expect_gaps([log_at([0, 1, 9]), disputed], [gap], exit_code: 1)
+  expect_listed(:gap, [log_at([0, 1, 9]), disputed], [gap], exit_code: 1)
 }
 
 test "gaps inside logs follow other lines with the same start, by channel" with scenarios {
   logs = [log_at([0, 5], ["c"]), log_at([0, 9], ["d", "a"]), log_at([0], ["e"]), log_at([7], ["e"])]
-  expect_gaps(logs, [
+  expect_listed(:gap, logs, [
     "gap: pump-7 [e] from 2027-01-07T08:00:00.000Z to 2027-01-07T08:07:00.000Z (7m0s), "
       + "between c.slog in message 3 <c@site> and d.slog in message 4 <d@site>",
     "gap: pump-7 [a, d] from 2027-01-07T08:00:00.000Z to 2027-01-07T08:09:00.000Z (9m0s), "

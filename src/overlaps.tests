@@ -1,18 +1,7 @@
 // Runs the real main on logs that overlap, and have silences inside them.
-import server/scenarios { run_command }
-import ./main
-import ./monitor { Recording, eight_o_clock, log_at, mailbox, minute }
-
-// Mails the logs as a.slog, b.slog and so on, and checks the lines for overlaps.
-fn expect_overlaps(logs: [Recording], overlaps: [Text]) {
-  messages = List.filled_by(logs.size, i => logs[i].mailed("abcd"[i..i + 1]))
-  scenarios.run(main.main, autostart: false, () => {
-    result = run_command("-", input: mailbox(messages))
-    listed = result.stderr.lines().filter(line => line.starts_with("overlap: "))
-    expect listed.join("\n") == overlaps.join("\n")
-    expect result.exit_code == 0
-  })
-}
+import server/scenarios
+import ./command { expect_listed }
+import ./monitor { Recording, eight_o_clock, log_at, minute }
 
 const a_and_b = "between a.slog in message 1 <a@site> and b.slog in message 2 <b@site>"
 
@@ -20,7 +9,8 @@ test "a sample from a wrong clock neither hides an overlap nor makes one" with s
   right = eight_o_clock + 40 * minute
   (first, last) = each((0, right), (eight_o_clock - minute, 2 * right))
   wrong = Recording { ..log_at([]), samples: [(first, [19]), (last, [60])] }
-  expect_overlaps(
+  expect_listed(
+    :overlap,
     [log_at([0, 1, 2]), log_at([1, 2, 3]), log_at([30, 31]), wrong],
     [
       "overlap: pump-7 [temp] from 2027-01-07T08:01:00.000Z to 2027-01-07T08:02:00.000Z (1m0s), {a_and_b}",
@@ -29,7 +19,8 @@ test "a sample from a wrong clock neither hides an overlap nor makes one" with s
 }
 
 test "a log with an outage, sent twice, has an overlap on each side of it" with scenarios {
-  expect_overlaps(
+  expect_listed(
+    :overlap,
     [log_at([0, 1, 30]), log_at([0, 1, 30])],
     [
       "overlap: pump-7 [temp] from 2027-01-07T08:00:00.000Z to 2027-01-07T08:01:00.000Z (1m0s), {a_and_b}",
@@ -40,7 +31,8 @@ test "a log with an outage, sent twice, has an overlap on each side of it" with 
 
 test "a stretch ends after one and a half of its own log's intervals" with scenarios {
   slow = log_at([0, 3, 7], interval: 2 * minute)
-  expect_overlaps(
+  expect_listed(
+    :overlap,
     [slow, log_at([2]), log_at([5])],
     [
       "overlap: pump-7 [temp] from 2027-01-07T08:02:00.000Z to 2027-01-07T08:02:00.000Z (0s), {a_and_b}",

@@ -1,26 +1,10 @@
 // Tests plain times, mostly by running the real main.
-import server/scenarios { CommandResult, run_command }
+import server/scenarios { CommandResult }
 import ./arguments { Time }
-import ./main
-import ./monitor { Recording, mailbox }
+import ./command { header, lines, run_on }
+import ./monitor { Recording, eight_o_clock, mailbox_of, minute }
 
-const header = "device,channel,time,value\n"
-const minute = 60_000
 const hour = 60 * minute
-const eight_o_clock = 1_799_308_800_000  // on 2027-01-07
-
-fn lines(texts: [Str]) -> Text { texts.map(text => "{text}\n").join("") }
-
-// Mails the logs as a.slog, b.slog and so on.
-fn run_on(logs: [Recording], options: Str) -> CommandResult {
-  messages = List.filled_by(logs.size, i => logs[i].mailed("abc"[i..i + 1]))
-  var result = CommandResult {}
-  scenarios.run(main.main, autostart: false, () => {
-    result = run_command("- {options}", input: mailbox(messages))
-  })
-
-  result
-}
 
 // Returns a log with one reading in each interval.
 fn fan(start: Int, interval: Int, speeds: [Int]) -> Recording {
@@ -59,7 +43,7 @@ test "a plain time has a fraction only if it isn't a whole second" {
 }
 
 test "the CSV's plain times are on a 24-hour clock, with leading zeros" with scenarios {
-  expect run_on([fan_at_midnight()], "--plain-times") == CommandResult {
+  expect run_on(mailbox_of([fan_at_midnight()]), "--plain-times") == CommandResult {
     stdout: header + lines([
       "fan,rpm,2027-01-07 23:59:50,900",
       "fan,rpm,2027-01-07 23:59:55,905",
@@ -70,7 +54,7 @@ test "the CSV's plain times are on a 24-hour clock, with leading zeros" with sce
 }
 
 test "the report keeps its own times" with scenarios {
-  result = run_on(pump_logs(), "--plain-times --channel temp")
+  result = run_on(mailbox_of(pump_logs()), "--plain-times --channel temp")
   expect result.stderr.contains("conflict: pump-7 [temp] at 2027-01-07T08:02:00.000Z: 22 from")
   expect result == CommandResult {
     exit_code: 1,
@@ -81,12 +65,12 @@ test "the report keeps its own times" with scenarios {
       "pump-7,temp,2027-01-07 08:30:00,-4",
       "pump-7,temp,2027-01-07 08:31:00,-3",
     ]),
-    stderr: run_on(pump_logs(), "--channel temp").stderr,
+    stderr: run_on(mailbox_of(pump_logs()), "--channel temp").stderr,
   }
 }
 
 test "the table has plain times too" with scenarios {
-  expect run_on(pump_logs(), "--every 2m --plain-times") == CommandResult {
+  expect run_on(mailbox_of(pump_logs()), "--every 2m --plain-times") == CommandResult {
     exit_code: 1,
     stdout: lines([
       "time,pump-7 [temp],pump-7 [volts],incomplete",
@@ -95,13 +79,13 @@ test "the table has plain times too" with scenarios {
       "2027-01-07 08:04:00,,,pump-7 [temp] and pump-7 [volts]",
       "2027-01-07 08:30:00,-3.5,120,",
     ]),
-    stderr: run_on(pump_logs(), "").stderr,
+    stderr: run_on(mailbox_of(pump_logs())).stderr,
   }
 }
 
 test "a table of days keeps each row's time of day" with scenarios {
   logs = [fan(eight_o_clock + 4 * hour, hour, [900, 905]), fan(0, hour, [7, 8])]
-  expect run_on(logs, "--plain-times --every 1d --stat max") == CommandResult {
+  expect run_on(mailbox_of(logs), "--plain-times --every 1d --stat max") == CommandResult {
     stdout: lines([
       "time,fan [rpm],incomplete",
       "1970-01-01 00:00:00,8,fan [rpm]",
@@ -115,14 +99,14 @@ test "a table of days keeps each row's time of day" with scenarios {
 
 test "readings and periods within one second don't look like repeats" with scenarios {
   logs = [fan(eight_o_clock, 250, [900, 900, 910])]
-  expect run_on(logs, "--plain-times").stdout
+  expect run_on(mailbox_of(logs), "--plain-times").stdout
     == header + lines([
       "fan,rpm,2027-01-07 08:00:00,900",
       "fan,rpm,2027-01-07 08:00:00.250,900",
       "fan,rpm,2027-01-07 08:00:00.500,910",
     ])
 
-  expect run_on(logs, "--plain-times --every 500ms").stdout == lines([
+  expect run_on(mailbox_of(logs), "--plain-times --every 500ms").stdout == lines([
     "time,fan [rpm],incomplete",
     "2027-01-07 08:00:00,900,",
     "2027-01-07 08:00:00.500,910,",
@@ -131,12 +115,12 @@ test "readings and periods within one second don't look like repeats" with scena
 
 test "a name that looks like a time isn't rewritten" with scenarios {
   log = Recording { device: "1970-01-01T00:00:00.000Z", samples: [(0, [1])] }
-  expect run_on([log], "--plain-times").stdout
+  expect run_on(mailbox_of([log]), "--plain-times").stdout
     == header + "1970-01-01T00:00:00.000Z,temp,1970-01-01 00:00:00,1\n"
 }
 
 test "--plain-times takes no value" with scenarios {
-  result = run_on([fan_at_midnight()], each("--plain-times=true", "--plain-times true"))
+  result = run_on(mailbox_of([fan_at_midnight()]), each("--plain-times=true", "--plain-times true"))
   expect result.exit_code == 2 and result.stdout == ""
 }
 
@@ -145,7 +129,7 @@ test "any time that's written can be pasted back" (millis: Millis, form: TimeFor
 }
 
 test "a window can have plain times without the option" with scenarios {
-  expect run_on(pump_logs(), "--from '2027-01-07 08:03:00' --to '2027-01-07 08:31:00'")
+  expect run_on(mailbox_of(pump_logs()), "--from '2027-01-07 08:03:00' --to '2027-01-07 08:31:00'")
     == CommandResult {
       stdout: header + lines([
         "pump-7,temp,2027-01-07T08:03:00.000Z,23",
@@ -160,7 +144,10 @@ test "a window can have plain times without the option" with scenarios {
 
 test "a window's plain times can have milliseconds" with scenarios {
   window = "--from '2027-01-07 08:00:00.250' --to '2027-01-07 08:00:01.250'"
-  expect run_on([fan(eight_o_clock, 250, [900, 901, 902, 903, 904, 905])], "--plain-times {window}")
+  expect run_on(
+    mailbox_of([fan(eight_o_clock, 250, [900, 901, 902, 903, 904, 905])]),
+    "--plain-times {window}",
+  )
     == CommandResult {
       stdout: header + lines([
         "fan,rpm,2027-01-07 08:00:00.250,901",
@@ -172,17 +159,19 @@ test "a window's plain times can have milliseconds" with scenarios {
 }
 
 test "a window's ends needn't have the same form" with scenarios {
-  expect run_on([fan_at_midnight()], "--plain-times --from '2027-01-07 23:59:55' --to 2027-01-08")
-    == CommandResult { stdout: header + "fan,rpm,2027-01-07 23:59:55,905\n" }
+  expect run_on(
+    mailbox_of([fan_at_midnight()]),
+    "--plain-times --from '2027-01-07 23:59:55' --to 2027-01-08",
+  ) == CommandResult { stdout: header + "fan,rpm,2027-01-07 23:59:55,905\n" }
 }
 
 test "a plain time that doesn't exist gives no CSV" with scenarios {
   option = each("--from", "--to")
-  result = run_on([fan_at_midnight()], "--plain-times {option} '2027-02-30 08:00:00'")
+  result = run_on(mailbox_of([fan_at_midnight()]), "--plain-times {option} '2027-02-30 08:00:00'")
   expect result.exit_code == 2 and result.stdout == "" and result.stderr.contains(option)
 }
 
 test "the help describes the option and the form" with scenarios {
-  help = run_on([], "--help").stdout
+  help = run_on(mailbox_of([]), "--help").stdout
   expect help.contains("--plain-times") and help.contains("\"2027-01-07 08:00:00\"")
 }
