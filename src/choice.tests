@@ -1,20 +1,13 @@
 // Runs the real main with options that choose readings.
 import server/scenarios { CommandResult }
 import ./command { header, reported, run_on }
-import ./monitor { Recording, attachment, eight_o_clock, email, mailbox, minute }
-
-// Returns a log of temp and volts. Each sample is its minutes past eight, and its two readings.
-fn log_of(device: Str, samples: [(Int, Int, Int)]) -> Recording {
-  Recording {
-    device,
-    interval: minute,
-    channels: ["temp", "volts"],
-    samples: samples.map(((at, temp, volts)) => (eight_o_clock + at * minute, [temp, volts])),
-  }
-}
+import ./monitor { Recording, attachment, email, log_of, mailbox, minute, temp_and_volts }
 
 fn two_pumps() -> List<Text> {
-  [log_of("pump-7", [(0, 20, 120)]).mailed("a"), log_of("pump-8", [(0, 30, 130)]).mailed("b")]
+  [
+    log_of("pump-7", [(0, [20, 120])], temp_and_volts).mailed("a"),
+    log_of("pump-8", [(0, [30, 130])], temp_and_volts).mailed("b"),
+  ]
 }
 
 test "names keep only their own series, in the usual order" with scenarios {
@@ -63,7 +56,7 @@ test "a name may begin with a dash, and can't act on the terminal" with scenario
 }
 
 test "another series' conflict is left out, but a damaged upload never is" with scenarios {
-  messages = two_pumps() + [log_of("pump-7", [(0, 20, 999)]).mailed("c")]
+  messages = two_pumps() + [log_of("pump-7", [(0, [20, 999])], temp_and_volts).mailed("c")]
   expect run_on(mailbox(messages), "--device pump-7 --channel temp") == CommandResult {
     stdout: header + "pump-7,temp,2027-01-07T08:00:00.000Z,20\n",
     stderr: "overlap: pump-7 [temp] from 2027-01-07T08:00:00.000Z to 2027-01-07T08:00:00.000Z (0s), "
@@ -78,10 +71,11 @@ test "another series' conflict is left out, but a damaged upload never is" with 
 
 test "a window keeps its own readings, and a gap whose span is printed whole" with scenarios {
   messages = [
-    log_of("pump-7", [(0, 20, 120), (1, 21, 121), (2, 22, 122)]).mailed("a"),
-    log_of("pump-7", [(0, 99, 120), (30, 50, 150), (31, 51, 999)]).mailed("b"),
-    log_of("pump-7", [(31, 51, 151), (32, 52, 152)]).mailed("c"),
-    log_of("pump-8", [(2, 7, 0), (2, 8, 0)]).mailed("d"),
+    log_of("pump-7", [(0, [20, 120]), (1, [21, 121]), (2, [22, 122])], temp_and_volts).mailed("a"),
+    log_of("pump-7", [(0, [99, 120]), (30, [50, 150]), (31, [51, 999])], temp_and_volts)
+      .mailed("b"),
+    log_of("pump-7", [(31, [51, 151]), (32, [52, 152])], temp_and_volts).mailed("c"),
+    log_of("pump-8", [(2, [7, 0]), (2, [8, 0])], temp_and_volts).mailed("d"),
   ]
 
   options =
@@ -98,8 +92,8 @@ test "a window keeps its own readings, and a gap whose span is printed whole" wi
 }
 
 test "a gap's missing time goes by the first log that it names" with scenarios {
-  later = Recording { ..log_of("pump-7", [(10, 0, 0)]), interval: 5 * minute }
-  messages = [later.mailed("a"), log_of("pump-7", [(0, 0, 0)]).mailed("b")]
+  later = log_of("pump-7", [(10, [0, 0])], temp_and_volts, 5 * minute)
+  messages = [later.mailed("a"), log_of("pump-7", [(0, [0, 0])], temp_and_volts).mailed("b")]
   expect reported(run_on(mailbox(messages), "--to 2027-01-07T08:01:00.000Z")) == []
   expect reported(run_on(mailbox(messages), "--to 2027-01-07T08:01:00.001Z")) == ["gap"]
   expect reported(run_on(mailbox(messages), "--from 2027-01-07T08:09:59.999Z")) == ["gap"]
@@ -108,8 +102,8 @@ test "a gap's missing time goes by the first log that it names" with scenarios {
 
 test "an overlap includes both its ends, and a conflict is one moment" with scenarios {
   messages = [
-    log_of("pump-7", [(0, 0, 0), (1, 0, 0)]).mailed("a"),
-    log_of("pump-7", [(0, 0, 0), (1, 9, 0)]).mailed("b"),
+    log_of("pump-7", [(0, [0, 0]), (1, [0, 0])], temp_and_volts).mailed("a"),
+    log_of("pump-7", [(0, [0, 0]), (1, [9, 0])], temp_and_volts).mailed("b"),
   ]
 
   expect reported(run_on(mailbox(messages), "--to 2027-01-07T08:00:00.000Z")) == []

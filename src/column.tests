@@ -2,29 +2,20 @@
 import csv
 import server/scenarios { CommandResult }
 import ./command { run_on }
-import ./monitor { Recording, eight_o_clock, mailbox_of, minute }
-
-// Returns a log of temp. Each sample is its minutes past eight, and its reading.
-fn log_of(device: Str, minutes_apart: Int, samples: [(Int, Int)]) -> Recording {
-  Recording {
-    device,
-    interval: minutes_apart * minute,
-    samples: samples.map(((at, temp)) => (eight_o_clock + at * minute, [temp])),
-  }
-}
+import ./monitor { Recording, eight_o_clock, log_of, mailbox_of, minute, temp_and_volts }
 
 // Adds a second channel, whose reading never changes.
 fn Recording.with_volts(self, volts: Int) -> Recording {
   samples = @samples.map(((at, values)) => (at, values + [volts]))
-  Recording { ..self, channels: ["temp", "volts"], samples }
+  Recording { ..self, channels: temp_and_volts, samples }
 }
 
-test "the ticket's table, which has the same report" with scenarios {
+test "a table has means, marks conflicts and gaps, and has the CSV's report" with scenarios {
   logs = [
-    log_of("pump-7", 5, [(0, 20), (5, 21), (10, 23)]).with_volts(120),
-    log_of("pump-7", 5, [(10, 23), (12, 30)]).with_volts(120),
-    log_of("pump-7", 5, [(12, 31)]).with_volts(120),
-    log_of("pump-7", 5, [(60, 24), (65, 25)]).with_volts(121),
+    log_of("pump-7", [(0, [20]), (5, [21]), (10, [23])], interval: 5 * minute).with_volts(120),
+    log_of("pump-7", [(10, [23]), (12, [30])], interval: 5 * minute).with_volts(120),
+    log_of("pump-7", [(12, [31])], interval: 5 * minute).with_volts(120),
+    log_of("pump-7", [(60, [24]), (65, [25])], interval: 5 * minute).with_volts(121),
   ]
 
   expect run_on(mailbox_of(logs), "--every 15m") == CommandResult {
@@ -39,9 +30,13 @@ test "the ticket's table, which has the same report" with scenarios {
 
 test "a period is whole if the next sample wasn't due in it" with scenarios {
   logs = [
-    log_of("pump-7", 20, [(0, 10), (20, 11), (40, 12)]),
-    log_of("pump-7", 20, [(120, 13), (140, 14), (160, 19)]),
-    log_of("pump-8", 20, [(5, 1), (25, 2), (45, 2), (65, 4), (105, 7), (125, 8)]),
+    log_of("pump-7", [(0, [10]), (20, [11]), (40, [12])], interval: 20 * minute),
+    log_of("pump-7", [(120, [13]), (140, [14]), (160, [19])], interval: 20 * minute),
+    log_of(
+      "pump-8",
+      [(5, [1]), (25, [2]), (45, [2]), (65, [4]), (105, [7]), (125, [8])],
+      interval: 20 * minute,
+    ),
   ]
 
   result = run_on(mailbox_of(logs), "--every 1h")
@@ -55,13 +50,13 @@ test "a period is whole if the next sample wasn't due in it" with scenarios {
 }
 
 test "a long period is incomplete even if its first part isn't" with scenarios {
-  expect run_on(mailbox_of([log_of("pump", 20, [(0, 1), (60, 2)])]), "--every 1m").stdout.lines()
-    == [
-      "time,pump [temp],incomplete",
-      "2027-01-07T08:00:00.000Z,1,",
-      "2027-01-07T08:01:00.000Z,,pump [temp]",
-      "2027-01-07T09:00:00.000Z,2,",
-    ]
+  log = log_of("pump", [(0, [1]), (60, [2])], interval: 20 * minute)
+  expect run_on(mailbox_of([log]), "--every 1m").stdout.lines() == [
+    "time,pump [temp],incomplete",
+    "2027-01-07T08:00:00.000Z,1,",
+    "2027-01-07T08:01:00.000Z,,pump [temp]",
+    "2027-01-07T09:00:00.000Z,2,",
+  ]
 }
 
 test "a mean is exact for any readings, and is never -0" with scenarios {
@@ -87,8 +82,8 @@ test "a clock that restarted from 1970 costs one row" with scenarios {
   late = 15 * 60 + 58  // two minutes before midnight
   logs = [
     Recording { device: "pump-7", interval: minute, samples: [(0, [-5]), (minute, [-3])] },
-    log_of("pump-7", 1, [(late, 20), (late + 1, 90), (late + 2, 95)]),
-    log_of("pump-8", 1, [(late + 42, 1)]),
+    log_of("pump-7", [(late, [20]), (late + 1, [90]), (late + 2, [95])]),
+    log_of("pump-8", [(late + 42, [1])]),
   ]
 
   result = run_on(mailbox_of(logs), "--every 1d --stat max --to 2027-01-08")
@@ -102,7 +97,16 @@ test "a clock that restarted from 1970 costs one row" with scenarios {
 }
 
 test "samples and missing time before the window don't count in its first row" with scenarios {
-  log = log_of("pump-7", 1, [(0, 1), (1, 2), (6, 9), (7, 8), (8, 7), (9, 6), (10, 5), (11, 4)])
+  log = log_of("pump-7", [
+    (0, [1]),
+    (1, [2]),
+    (6, [9]),
+    (7, [8]),
+    (8, [7]),
+    (9, [6]),
+    (10, [5]),
+    (11, [4]),
+  ])
   expect run_on(
     mailbox_of([log]),
     "--device pump-7 --from 2027-01-07T08:06:00.000Z --every 10m --stat min",
@@ -117,19 +121,19 @@ test "samples and missing time before the window don't count in its first row" w
 test "each stat takes the most extreme readings" with scenarios {
   (stat, cell) =
     each(("min", "-9223372036854775808"), ("max", "9223372036854775807"), ("mean", "-0.5"))
-  log = log_of("pump", 1, [(0, Int.max_value()), (1, Int.min_value())])
+  log = log_of("pump", [(0, [Int.max_value()]), (1, [Int.min_value()])])
   expect run_on(mailbox_of([log]), "--every 1h --stat {stat}").stdout.lines()[1]
     == "2027-01-07T08:00:00.000Z,{cell},"
 }
 
 test "the header is printed when there are no rows, or no series" with scenarios {
   expect run_on(mailbox_of([]), "--every 1h") == CommandResult { stdout: "time,incomplete\n" }
-  expect run_on(mailbox_of([log_of("pump", 1, [(0, 1)])]), "--every 1h --from 2027-01-08")
+  expect run_on(mailbox_of([log_of("pump", [(0, [1])])]), "--every 1h --from 2027-01-08")
     == CommandResult { stdout: "time,pump [temp],incomplete\n" }
 }
 
 test "headings and incomplete can't break a row or run as a formula" with scenarios {
-  logs = [log_of("=1+1", 1, [(0, -1), (9, -2)]), log_of("a,\"b\";@c", 1, [(0, 1), (9, 1)])]
+  logs = [log_of("=1+1", [(0, [-1]), (9, [-2])]), log_of("a,\"b\";@c", [(0, [1]), (9, [1])])]
   printed = run_on(mailbox_of(logs), "--every 1h").stdout
   expect printed.lines()[1].starts_with("2027-01-07T08:00:00.000Z,-1.5,1,\"")
   expect csv.rows(printed, ',') == [

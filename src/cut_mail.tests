@@ -1,7 +1,9 @@
 // Cuts an upload at every byte, and checks that the cut is reported and its whole logs are used.
 import codec
 import ./inbox { Inbox }
-import ./monitor { Recording, attachment, email, forward, mailbox, read_inbox }
+import ./monitor {
+  attachment, base64_forward, devices, email, forward, good_log, inbox_of, read_inbox, sources,
+}
 
 table Ending | text: Str {
   lf         | "\n"
@@ -10,23 +12,19 @@ table Ending | text: Str {
 
 fn Ending.apply(self, text: Str) -> Text { text.replace("\r\n", "\n").replace("\n", @text) }
 
-// A log's device is its file's name, too. With five letters, its Base64 has no padding.
-fn log_of(device: Str) -> List<u8> { Recording { device, samples: [(0, [7])] }.encode() }
-
-fn log_part(device: Str) -> Text { attachment(device, log_of(device)) }
+// Returns a log that's named for its device. With five letters, its Base64 has no padding.
+fn part_from(device: Str) -> Text { attachment(device, good_log(device)) }
 
 // The upload that's cut. Its last line has no ending, so every shorter piece of it lacks something.
 fn victim() -> Text {
   "Received: from <pump@site>\n by site\n"
-    + email("cut", [log_part("first"), log_part("other")]).trim_end()
+    + email("cut", [part_from("first"), part_from("other")]).trim_end()
 }
 
 fn whole_logs(piece: Str) -> List<Text> {
-  devices: List<Text> = ["first", "other"]
-  devices.filter(device => piece.contains(codec.base64(log_of(device))))
+  both: List<Text> = ["first", "other"]
+  both.filter(device => piece.contains(codec.base64(good_log(device))))
 }
-
-fn Inbox.devices(self) -> List<Text> { @uploads.map(upload => upload.log.device) }
 
 // The messages that are called malformed, once each.
 fn Inbox.malformed(self) -> List<Text> {
@@ -41,7 +39,7 @@ type Forwards = List<Forward> where it.size <= 2
 fn Forward.part(self, message: Str, id: Str) -> Text {
   match self {
     :attached => forward("{message}\n")
-    :in_base64 => "Content-Transfer-Encoding: base64\n" + forward("{codec.base64(message)}\n")
+    :in_base64 => base64_forward(message)
     :in_digest =>
       "Content-Type: multipart/digest; boundary=d{id}\n\n--d{id}\n\n{message}\n--d{id}--\n"
   }
@@ -57,21 +55,21 @@ test "a forward that's cut anywhere, at any depth, makes the outer message malfo
     var message = copy whole[..size]
     for depth, way in [innermost] + others {
       id = if depth == others.size { "outer" } else { "{depth}" }
-      message = ending.apply(email(id, [way.part(message, id), log_part("after")]))
+      message = ending.apply(email(id, [way.part(message, id), part_from("after")]))
     }
 
-    inbox = read_inbox(mailbox([message]))
+    inbox = inbox_of([message])
     expect inbox.malformed() == if size < whole.size { ["message 1 <outer@site>"] } else { [] }
-    expect inbox.devices() == whole_logs(whole[..size]) + List.filled(others.size + 1, "after")
+    expect devices(inbox) == whole_logs(whole[..size]) + List.filled(others.size + 1, "after")
   }
 }
 
 test "so does an upload that's cut short and then wrapped, as a mailing list does" {
-  (header, some(body)) = victim().cut_text("\n\n") else panic("it has a body")
+  (headers, some(body)) = victim().cut_text("\n\n") else panic("it has a body")
   for size in 0..body.size {
-    inbox = read_inbox(mailbox([email("outer", ["{header}\n\n{body[..size]}\n", "\nFooter\n"])]))
+    inbox = inbox_of([email("outer", ["{headers}\n\n{body[..size]}\n", "\nFooter\n"])])
     expect inbox.malformed() == ["message 1 <outer@site>"]
-    expect inbox.devices() == whole_logs(body[..size])
+    expect devices(inbox) == whole_logs(body[..size])
   }
 }
 
@@ -83,7 +81,7 @@ table FromLine | text: Str {
 
 // Returns a whole upload as a mailbox stores it. Its log and its Message-ID are both called `id`.
 fn FromLine.upload(self, id: Str, boundary: Str) -> Text {
-  "{@text}{email(id, [log_part(id)]).replace("={id}=", "={boundary}=")}\n"
+  "{@text}{email(id, [part_from(id)], boundary)}\n"
 }
 
 test "an upload that's cut anywhere, with mail after it, is malformed and names no other's log" (
@@ -105,14 +103,14 @@ test "an upload that's cut anywhere, with mail after it, is malformed and names 
     position = if size < "From ".size or piece == from.text.replace("\n", "\r") { 1 } else { 2 }
     expect inbox.malformed() is [label] and label.starts_with("message {position}")
 
-    var sources: List<Text> = ["one in message 1 <one@site>"]
-    sources.append(whole_logs(piece).map(name => "{name} in message 2 <cut@site>"))
+    var expected: List<Text> = ["one in message 1 <one@site>"]
+    expected.append(whole_logs(piece).map(name => "{name} in message 2 <cut@site>"))
     unswallowed: List<Text> = if piece.ends_with("\n") { ["next", "last"] } else { ["last"] }
     for i, id in unswallowed {
-      sources.push("{id} in message {position + 1 + i} <{id}@site>")
+      expected.push("{id} in message {position + 1 + i} <{id}@site>")
     }
 
-    expect inbox.uploads.map(upload => upload.source) == sources
+    expect sources(inbox) == expected
     expect not inbox.skipped.any(one => one is :no_attachment(_) or "{one}".contains("next"))
   }
 }
@@ -120,21 +118,21 @@ test "an upload that's cut anywhere, with mail after it, is malformed and names 
 test "a message in a Base64 forward can have swallowed another, too" {
   piece = victim().trim_suffix("=cut=--")
   part = Forward.in_base64.part(piece + FromLine.usual.upload("next", "cut"), "outer")
-  inbox = read_inbox(mailbox([email("outer", [part, log_part("after")])]))
+  inbox = inbox_of([email("outer", [part, part_from("after")])])
   expect inbox.malformed() == ["message 1 <outer@site>"]
-  expect inbox.devices() == ["first", "other", "after"]
+  expect devices(inbox) == ["first", "other", "after"]
 }
 
 test "a whole forward may begin with its own From line" {
   way = each(Forward.all)
   part = way.part(FromLine.usual.upload("first", "in"), "outer").replace("\nFrom ", "\n>From ")
-  inbox = read_inbox(mailbox([email("outer", [part])]))
-  expect inbox.skipped == [] and inbox.devices() == ["first"]
+  inbox = inbox_of([email("outer", [part])])
+  expect inbox.skipped == [] and devices(inbox) == ["first"]
 }
 
 test "a header that only mentions a From line isn't a cut" {
   subject =
     each("From pump-7", "From m@site", "From Thu Jan  7 08:00:00 2027", "From us Mon to Fri")
-  inbox = read_inbox(mailbox(["Subject: Logs {subject}\n{email("a", [log_part("first")])}"]))
-  expect inbox.skipped == [] and inbox.devices() == ["first"]
+  inbox = inbox_of(["Subject: Logs {subject}\n{email("a", [part_from("first")])}"])
+  expect inbox.skipped == [] and devices(inbox) == ["first"]
 }

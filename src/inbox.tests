@@ -1,19 +1,14 @@
 import codec
 import extra/mime
-import ./monitor { Recording, attachment, email, forward, mailbox, read_inbox }
-
-fn inbox_of(messages: [Text]) -> Inbox { read_inbox(mailbox(messages)) }
-
-fn Inbox.sources(self) -> List<Text> { @uploads.map(upload => upload.source) }
-
-fn good_log() -> List<u8> { Recording { samples: [(0, [7])] }.encode() }
-
-fn good_part(name: Str) -> Text { attachment(name, good_log()) }
+import ./monitor {
+  attachment, base64_forward, base64_part, email, forward, good_log, good_part, inbox_of, sources,
+  unclosed,
+}
 
 test "each log is found, whatever it's called and however lines end" {
   text = email("a", [good_part("one.slog"), good_part("two.txt")]).replace("\n", each("\n", "\r\n"))
   inbox = inbox_of([text])
-  expect inbox.sources() == ["one.slog in message 1 <a@site>", "two.txt in message 1 <a@site>"]
+  expect sources(inbox) == ["one.slog in message 1 <a@site>", "two.txt in message 1 <a@site>"]
   expect inbox.uploads[0].log.channels[0].values == [7]
   expect inbox.skipped == []
 }
@@ -21,18 +16,13 @@ test "each log is found, whatever it's called and however lines end" {
 test "a message can have more parts than the parser keeps by default" {
   count = mime.Limits {}.max_parts + 1
   inbox = inbox_of([email("a", List.filled(count, "\nText\n") + [good_part("last.slog")])])
-  expect inbox.sources() == ["last.slog in message 1 <a@site>"]
+  expect sources(inbox) == ["last.slog in message 1 <a@site>"]
   expect inbox.skipped == []
 }
 
 test "a log can be the whole message, with no name" {
   headers = "Content-Type: application/octet-stream\nContent-Transfer-Encoding: base64\n\n"
-  expect inbox_of([headers + codec.base64(good_log())]).sources() == ["attachment 1 in message 1"]
-}
-
-// Returns a part that has no file name, and no content type unless `headers` has one.
-fn bare_part(bytes: [u8], headers: Str = "") -> Text {
-  "{headers}Content-Transfer-Encoding: base64\n\n{codec.base64(bytes)}\n"
+  expect sources(inbox_of([headers + codec.base64(good_log())])) == ["attachment 1 in message 1"]
 }
 
 fn alternatives(parts: [Text]) -> Text {
@@ -43,19 +33,19 @@ fn alternatives(parts: [Text]) -> Text {
 
 test "a log that's labeled as text is found, in its place" {
   part = each(
-    bare_part(good_log()),
-    bare_part(good_log(), "Content-Type: text/plain\n"),
-    bare_part(good_log(), "Content-Type: text/html\n"),
-    bare_part(good_log(), "Content-Type: text/plain; charset=utf-16\n"),
-    bare_part(good_log(), "Content-Type: nonsense\n"),
+    base64_part(good_log()),
+    base64_part(good_log(), "Content-Type: text/plain\n"),
+    base64_part(good_log(), "Content-Type: text/html\n"),
+    base64_part(good_log(), "Content-Type: text/plain; charset=utf-16\n"),
+    base64_part(good_log(), "Content-Type: nonsense\n"),
     "Content-Transfer-Encoding: quoted-printable\n\n"
       + good_log().map(byte => "={byte.hex(2)}").join("")
       + "=\n",
-    alternatives([bare_part(good_log()), "\nText\n"]),
+    alternatives([base64_part(good_log()), "\nText\n"]),
   )
 
   inbox = inbox_of([email("a", [part, good_part("b.slog")]), part])
-  expect inbox.sources() == [
+  expect sources(inbox) == [
     "attachment 1 in message 1 <a@site>",
     "b.slog in message 1 <a@site>",
     "attachment 1 in message 2",
@@ -65,9 +55,9 @@ test "a log that's labeled as text is found, in its place" {
 }
 
 test "so is one that's the whole of a forward" {
-  part = forward(bare_part(good_log()))
+  part = forward(base64_part(good_log()))
   inbox = inbox_of([email("a", [part, good_part("b.slog")]), part])
-  expect inbox.sources() == [
+  expect sources(inbox) == [
     "attachment 1 in attachment 1 in message 1 <a@site>",
     "b.slog in message 1 <a@site>",
     "attachment 1 in attachment 1 in message 2",
@@ -78,34 +68,34 @@ test "so is one that's the whole of a forward" {
 
 test "a damaged log that's labeled as text is named" {
   part = each(
-    bare_part(good_log()[..12]),
-    bare_part(good_log()[2..]),
-    bare_part(good_log()).replace("U0xP", "U0*P"),
-    bare_part(good_log()).replace("base64", "base-64"),
+    base64_part(good_log()[..12]),
+    base64_part(good_log()[2..]),
+    base64_part(good_log()).replace("U0xP", "U0*P"),
+    base64_part(good_log()).replace("base64", "base-64"),
   )
 
   inbox = inbox_of([email("a", [good_part("a.slog"), part])])
-  expect inbox.sources() == ["a.slog in message 1 <a@site>"]
+  expect sources(inbox) == ["a.slog in message 1 <a@site>"]
   expect inbox.skipped is [:undecodable("attachment 2 in message 1 <a@site>", _)]
 }
 
 test "text isn't taken for a damaged log" {
   part = each(
-    bare_part("SLOG upload\r\n\tfrom pompe n°7\u{c}\u{1b}[0m"),
-    bare_part([0xff, 0xfe, 'h', 0, 'i', 0], "Content-Type: text/plain; charset=utf-16\n"),
-    bare_part([]),
+    base64_part("SLOG upload\r\n\tfrom pompe n°7\u{c}\u{1b}[0m"),
+    base64_part([0xff, 0xfe, 'h', 0, 'i', 0], "Content-Type: text/plain; charset=utf-16\n"),
+    base64_part([]),
     "Content-Transfer-Encoding: quoted-printable\n\nsloppy =Z\n",
     alternatives(["\nText\n", "Content-Type: text/html\n\n<p>Text\n"]),
   )
 
   inbox = inbox_of([email("a", [part, good_part("a.slog")])])
-  expect inbox.sources() == ["a.slog in message 1 <a@site>"]
+  expect sources(inbox) == ["a.slog in message 1 <a@site>"]
   expect inbox.skipped == []
 }
 
 test "a log that's both text and an attachment is used once" {
-  part = bare_part(good_log(), "Content-Disposition: inline; filename=a.slog\n")
-  expect inbox_of([email("a", [part])]).sources() == ["a.slog in message 1 <a@site>"]
+  part = base64_part(good_log(), "Content-Disposition: inline; filename=a.slog\n")
+  expect sources(inbox_of([email("a", [part])])) == ["a.slog in message 1 <a@site>"]
 }
 
 test "a bad attachment is named with its message, and the others are still decoded" {
@@ -115,7 +105,7 @@ test "a bad attachment is named with its message, and the others are still decod
     email("b", [attachment("b.slog", good_log()[..12]), bad_base64]),
   ])
 
-  expect inbox.sources() == ["a.slog in message 1 <a@site>"]
+  expect sources(inbox) == ["a.slog in message 1 <a@site>"]
   expect inbox.skipped == [
     :undecodable("logo.png in message 1 <a@site>", "it isn't a sensor log (at byte 0)"),
     :undecodable("b.slog in message 2 <b@site>", "it's truncated (at byte 12)"),
@@ -129,7 +119,7 @@ test "a bad attachment is named with its message, and the others are still decod
 table BadPart      | text: Text {
   not_a_log        | attachment("logo.png", "PNG")
   bad_base64       | attachment("c.slog", "abc").replace("YWJj", "YW*j")
-  unknown_encoding | bare_part(good_log()).replace("base64", "base-64")
+  unknown_encoding | base64_part(good_log()).replace("base64", "base-64")
   pasted_log       | "\n{codec.base64(good_log())}\n"
   no_boundary      | "Content-Type: multipart/mixed; boundary=none\n\nText\n"
   deep_parts       | List.filled_by(300, i => "Content-Type: multipart/mixed; boundary=b{i}x\n\n--b{i}x\n").join("")
@@ -145,32 +135,28 @@ test "no bad part keeps a good log beside it from being used" {
   )
 
   inbox = inbox_of([message])
-  expect inbox.sources() == ["a.slog in {label}", "b.slog in {label}"]
+  expect sources(inbox) == ["a.slog in {label}", "b.slog in {label}"]
   expect inbox.skipped.any(one => one.is_damage())
 }
 
 test "a forwarded upload is opened" {
   inner = email("inner", [good_part("a.slog")])
-  part = "Content-Type: message/rfc822\n"
-    + each("\n{inner}", "Content-Transfer-Encoding: base64\n\n{codec.base64(inner)}\n")
+  part = each(forward(inner), base64_forward(inner))
   inbox = inbox_of([email("outer", [part])])
-  expect inbox.sources() == ["a.slog in attachment 1 <inner@site> in message 1 <outer@site>"]
+  expect sources(inbox) == ["a.slog in attachment 1 <inner@site> in message 1 <outer@site>"]
   expect inbox.skipped == []
 }
 
 test "an upload is still opened after 90 forwards" {
   layers = "Content-Type: message/rfc822\n\n".repeat(90)
   inbox = inbox_of([layers + good_part("a.slog")])
-  expect inbox.sources() == ["a.slog{" in attachment 1".repeat(90)} in message 1"]
+  expect sources(inbox) == ["a.slog{" in attachment 1".repeat(90)} in message 1"]
   expect inbox.skipped == []
 }
 
 test "only the outer message is called malformed, or said to have no attachment" {
-  cut = email("in", []).trim_suffix("--=in=--\n")
-  part = each(
-    forward(email("in", [BadPart.pasted_log.text])),
-    "Content-Transfer-Encoding: base64\n" + forward("{codec.base64(cut)}\n"),
-  )
+  cut = unclosed(email("in", []))
+  part = each(forward(email("in", [BadPart.pasted_log.text])), base64_forward(cut))
 
   expect inbox_of([email("a", [part]), email("b", [forward(email("in", []))])]).skipped
     is [:malformed("message 1 <a@site>", _), :no_attachment("message 2 <b@site>")]
@@ -182,22 +168,23 @@ test "a group of parts isn't a forward, and the messages in a digest are" {
   digest = "Content-Type: multipart/digest; boundary=d\n\n--d\n\n"
     + email("in", [good_part("a.slog")])
     + "--d--\n"
-  expect inbox_of([email("a", [group, digest])]).sources()
+  expect sources(inbox_of([email("a", [group, digest])]))
     == ["a.slog in message 1 <a@site>", "a.slog in attachment 2 <in@site> in message 1 <a@site>"]
 }
 
 test "a forward that can't be opened is named as any attachment is" {
-  headers = "Content-Disposition: attachment; filename=fw.eml\nContent-Transfer-Encoding: base64\n"
-  inner = codec.base64(email("in", [good_part("a.slog")]))
-  inbox = inbox_of([email("a", [headers + forward("{inner}\n"), headers + forward("YW*j\n")])])
-  expect inbox.sources() == ["a.slog in attachment 1 <in@site> in message 1 <a@site>"]
+  headers = "Content-Disposition: attachment; filename=fw.eml\n"
+  whole = base64_forward(email("in", [good_part("a.slog")]))
+  damaged = base64_forward("abc").replace("YWJj", "YW*j")
+  inbox = inbox_of([email("a", [headers + whole, headers + damaged])])
+  expect sources(inbox) == ["a.slog in attachment 1 <in@site> in message 1 <a@site>"]
   expect inbox.skipped is [:undecodable("fw.eml (attachment 2) in message 1 <a@site>", _)]
 }
 
 test "a forward's subject can't forge a line, and names that print alike get their places" {
   inner = email("in", [good_part("a\u{202d}"), good_part("a\u{202e}")])
     .replace("Message-ID: <in@site>", "Subject: =?utf-8?Q?hi=0Agap?=")
-  expect inbox_of([email("a", [forward(inner)])]).sources() == [
+  expect sources(inbox_of([email("a", [forward(inner)])])) == [
     "a\u{fffd} (attachment 1) in attachment 1 \"hi\u{fffd}gap\" in message 1 <a@site>",
     "a\u{fffd} (attachment 2) in attachment 1 \"hi\u{fffd}gap\" in message 1 <a@site>",
   ]
@@ -213,7 +200,7 @@ test "messages that nest without end are reported" {
 test "a log after messages that nest without end is still used" {
   deep = "Content-Type: message/rfc822\n\n".repeat(300)
   inbox = inbox_of([email("a", [deep, good_part("a.slog")])])
-  expect inbox.sources() == ["a.slog in message 1 <a@site>"]
+  expect sources(inbox) == ["a.slog in message 1 <a@site>"]
   expect inbox.skipped.last()
     == :malformed("message 1 <a@site>", "attached messages nest too deeply")
 }
@@ -225,8 +212,8 @@ test "parts that nest without end are reported" {
 }
 
 test "a message that's cut short is reported, and its whole logs are used" {
-  inbox = inbox_of([email("a", [good_part("a.slog")]).trim_suffix("--=a=--\n")])
-  expect inbox.sources() == ["a.slog in message 1 <a@site>"]
+  inbox = inbox_of([unclosed(email("a", [good_part("a.slog")]))])
+  expect sources(inbox) == ["a.slog in message 1 <a@site>"]
   expect inbox.skipped is [:malformed("message 1 <a@site>", _)]
 }
 
@@ -255,13 +242,13 @@ test "a later message with the same headers is ordinary mail" {
     folder_headers + email("c", []),
   ])
 
-  expect inbox.sources() == ["b.slog in message 2 <b@site>"]
+  expect sources(inbox) == ["b.slog in message 2 <b@site>"]
   expect inbox.skipped
     == [:no_attachment("message 1 <a@site>"), :no_attachment("message 3 <c@site>")]
 }
 
 test "so is a first one that has an attachment" {
   inbox = inbox_of([folder_headers + email("a", [good_part("a.slog")]), email("b", [])])
-  expect inbox.sources() == ["a.slog in message 1 <a@site>"]
+  expect sources(inbox) == ["a.slog in message 1 <a@site>"]
   expect inbox.skipped == [:no_attachment("message 2 <b@site>")]
 }

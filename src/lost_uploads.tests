@@ -1,19 +1,11 @@
 // Runs the real main on mail in which an upload could be lost without a word.
 import server/scenarios { CommandResult }
 import ./command { csv_at, lines, run_on }
-import ./monitor { attachment, forward, log_at, mailbox, uuencoded }
+import ./monitor { base64_forward, email, forward, log_at, mailbox, unclosed, uuencoded }
 
-// Returns a message's header and its text. Every message has the same boundary, as a monitor's do.
-fn opening(id: Str) -> Text {
-  "Message-ID: <{id}@s>\nContent-Type: multipart/mixed; boundary=b\n\n--b\n\nReadings.\n"
-}
-
-fn log_part(name: Str, minutes: [Int]) -> Text {
-  "--b\n" + attachment("{name}.slog", log_at(minutes).encode())
-}
-
-fn upload(id: Str, name: Str, minutes: [Int]) -> Text {
-  opening(id) + log_part(name, minutes) + "--b--\n"
+// Every upload has the same boundary, as a monitor's do.
+fn upload(id: Str, name: Str, minutes: [Int], parts: List<Text> = []) -> Text {
+  email(id, [log_at(minutes).attached("{name}.slog")] + parts, boundary: "b")
 }
 
 // Cuts each line of the report down to its kind and its message, if it has one, and drops repeats.
@@ -28,30 +20,29 @@ fn in_brief(result: CommandResult) -> CommandResult {
 }
 
 test "a forwarded upload that stops before its log is reported" with scenarios {
-  message = "Message-ID: <fw@s>\nContent-Type: multipart/mixed; boundary=out\n\n"
-    + "--out\n{forward(upload("1", "a", [0, 1, 2]))}--out\n{forward(opening("2"))}--out--\n"
+  cut = unclosed(email("2", [], boundary: "b"))
+  message = email("fw", [forward(upload("1", "a", [0, 1, 2])), forward(cut)])
   expect in_brief(run_on(mailbox([message]))) == CommandResult {
     exit_code: 1,
     stdout: csv_at([0, 1, 2]),
-    stderr: lines(["malformed: message 1 <fw@s>"]),
+    stderr: lines(["malformed: message 1 <fw@site>"]),
   }
 }
 
 test "so is an empty forward in Base64" with scenarios {
-  empty = "--b\nContent-Type: message/rfc822; name=\"upload.eml\"\n"
-    + "Content-Transfer-Encoding: base64\n\n\n"
-  message = opening("1") + log_part("a", [0, 1, 2]) + empty + "--b--\n"
+  empty = base64_forward("").replace("rfc822", "rfc822; name=\"upload.eml\"")
+  message = upload("1", "a", [0, 1, 2], [empty])
   expect in_brief(run_on(mailbox([message]))) == CommandResult {
     exit_code: 1,
     stdout: csv_at([0, 1, 2]),
-    stderr: lines(["malformed: message 1 <1@s>"]),
+    stderr: lines(["malformed: message 1 <1@site>"]),
   }
 }
 
 test "an upload that stops in mid-line swallows the next, and is reported" with scenarios {
   (cut, minutes) = each(
-    (opening("2") + log_part("b", [3, 4]) + "--b\n\nOne more log fol", List.filled_by(5, m => m)),
-    ("Subject: Upload 2\nMessage-ID: <2@s>", List.filled_by(3, m => m)),
+    (unclosed(upload("2", "b", [3, 4], ["\nOne more log fol\n"])), List.filled_by(5, m => m)),
+    ("Subject: Upload 2\nMessage-ID: <2@site>", List.filled_by(3, m => m)),
   )
 
   input = mailbox([upload("1", "a", [0, 1, 2]), cut]).trim_end()
@@ -59,27 +50,27 @@ test "an upload that stops in mid-line swallows the next, and is reported" with 
   expect in_brief(run_on(input)) == CommandResult {
     exit_code: 1,
     stdout: csv_at(minutes + [40]),
-    stderr: lines(["malformed: message 2 <2@s>", "gap"]),
+    stderr: lines(["malformed: message 2 <2@site>", "gap"]),
   }
 }
 
 test "one that stops after a line of its header is reported, and the next is used" with scenarios {
-  input = mailbox([upload("1", "a", [0, 1, 2]), "Subject: Upload 2\nMessage-ID: <2@s>"])
+  input = mailbox([upload("1", "a", [0, 1, 2]), "Subject: Upload 2\nMessage-ID: <2@site>"])
     + mailbox([upload("3", "c", [30, 31])])
   expect in_brief(run_on(input)) == CommandResult {
     exit_code: 1,
     stdout: csv_at([0, 1, 2, 30, 31]),
-    stderr: lines(["malformed: message 2 <2@s>", "gap"]),
+    stderr: lines(["malformed: message 2 <2@site>", "gap"]),
   }
 }
 
 fn plain_upload(id: Str, text: Str, name: Str, minutes: [Int]) -> Text {
-  "Message-ID: <{id}@s>\n\n{text}{uuencoded("{name}.slog", log_at(minutes).encode())}"
+  "Message-ID: <{id}@site>\n\n{text}{uuencoded("{name}.slog", log_at(minutes).encode())}"
 }
 
 test "a swallowed upload in uuencode is reported, and isn't used" with scenarios {
   (first, second) = (plain_upload("1", "", "a", [0, 1, 2]), plain_upload("2", "", "b", [3, 4]))
-  length = first.trim_prefix("Message-ID: <1@s>\n\n").size + mailbox([second]).size
+  length = first.trim_prefix("Message-ID: <1@site>\n\n").size + mailbox([second]).size
   input = each(mailbox([first]) + "From root\n{second}\n", mailbox([
     "Content-Length: {length}\n{first}",
     second,
@@ -88,23 +79,23 @@ test "a swallowed upload in uuencode is reported, and isn't used" with scenarios
   expect in_brief(run_on(input)) == CommandResult {
     exit_code: 1,
     stdout: csv_at([0, 1, 2]),
-    stderr: lines(["malformed: message 1 <1@s>"]),
+    stderr: lines(["malformed: message 1 <1@site>"]),
   }
 }
 
 test "whole mail may have no attachment, begin a line with From, or quote one" with scenarios {
   quote = "Here it is again. You wrote:\n> From m@site Thu Jan  7 08:00:00 2027\n"
-    + "> Message-ID: <0@s>\n> Content-Type: text/plain\n>\n> Please resend."
-  forwarded = forward(upload("in", "c", [5]).replace("=b\n", "=fb\n").replace("--b", "--fb"))
+    + "> Message-ID: <0@site>\n> Content-Type: text/plain\n>\n> Please resend."
+  forwarded = forward(email("in", [log_at([5]).attached("c.slog")]))
   input = mailbox([
     plain_upload("1", "From the roof, as asked.\n\n", "a", [0, 1, 2]),
-    upload("2", "b", [3, 4]).replace("Readings.", quote),
-    "{opening("3")}--b\n{forwarded}--b--\n",
-    "Message-ID: <4@s>\n\nThanks.\n",
+    upload("2", "b", [3, 4]).replace("Here are my readings.", quote),
+    email("3", [forwarded], boundary: "b"),
+    "Message-ID: <4@site>\n\nThanks.\n",
   ])
 
   expect in_brief(run_on(input)) == CommandResult {
     stdout: csv_at([0, 1, 2, 3, 4, 5]),
-    stderr: lines(["no attachment: message 4 <4@s>"]),
+    stderr: lines(["no attachment: message 4 <4@site>"]),
   }
 }

@@ -1,10 +1,12 @@
 // These tests run the real main on a simulated machine.
-import codec
 import crc
 import csv
 import server/scenarios { CommandResult, run_command, start_command }
 import ./command { csv_at, header, lines, reported, run_on }
-import ./monitor { Recording, attachment, email, forward, log_at, log_with, mailbox }
+import ./monitor {
+  Recording, attachment, base64_forward, base64_part, email, forward, log_at, log_of, mailbox,
+  mailbox_of, temp_and_volts, unclosed,
+}
 
 test "uploads become one series for each device and channel" with scenarios {
   messages = [
@@ -54,25 +56,24 @@ test "gaps and overlaps are listed in order of time, with their channels" with s
 
 test "an outage in a log that's sent twice is listed once, between its overlaps" with scenarios {
   a_and_b = "between a.slog in message 1 <a@site> and b.slog in message 2 <b@site>"
-  expect run_on(mailbox([log_at([0, 1, 30]).mailed("a"), log_at([0, 1, 30]).mailed("b")]))
-    == CommandResult {
-      stdout: csv_at([0, 1, 30]),
-      stderr: lines([
-        "overlap: pump-7 [temp] from 2027-01-07T08:00:00.000Z to 2027-01-07T08:01:00.000Z (1m0s), "
-          + a_and_b,
-        "gap: pump-7 [temp] from 2027-01-07T08:01:00.000Z to 2027-01-07T08:30:00.000Z (29m0s), "
-          + "inside a.slog in message 1 <a@site>",
-        "overlap: pump-7 [temp] from 2027-01-07T08:30:00.000Z to 2027-01-07T08:30:00.000Z (0s), "
-          + a_and_b,
-      ]),
-    }
+  expect run_on(mailbox_of([log_at([0, 1, 30]), log_at([0, 1, 30])])) == CommandResult {
+    stdout: csv_at([0, 1, 30]),
+    stderr: lines([
+      "overlap: pump-7 [temp] from 2027-01-07T08:00:00.000Z to 2027-01-07T08:01:00.000Z (1m0s), "
+        + a_and_b,
+      "gap: pump-7 [temp] from 2027-01-07T08:01:00.000Z to 2027-01-07T08:30:00.000Z (29m0s), "
+        + "inside a.slog in message 1 <a@site>",
+      "overlap: pump-7 [temp] from 2027-01-07T08:30:00.000Z to 2027-01-07T08:30:00.000Z (0s), "
+        + a_and_b,
+    ]),
+  }
 }
 
 test "a channel that an upload lacks has a gap of its own" with scenarios {
   messages = [
-    log_with(["temp", "volts"], [(0, [20, 12]), (1, [21, 12])]).mailed("a"),
-    log_with(["temp"], [(1, [21]), (2, [22])]).mailed("b"),
-    log_with(["volts", "temp"], [(10, [11, 30])]).mailed("c"),
+    log_of("pump-7", [(0, [20, 12]), (1, [21, 12])], temp_and_volts).mailed("a"),
+    log_of("pump-7", [(1, [21]), (2, [22])]).mailed("b"),
+    log_of("pump-7", [(10, [11, 30])], ["volts", "temp"]).mailed("c"),
   ]
 
   expect run_on(mailbox(messages)) == CommandResult {
@@ -168,7 +169,7 @@ test "a logo and a log with a padded varint are named, and the log between is us
   padded.put_le32(crc.crc32(0, padded))
   parts = [
     attachment("logo.png", "PNG"),
-    attachment("a.slog", log_at([0, 1]).encode()),
+    log_at([0, 1]).attached("a.slog"),
     attachment("b.slog", padded),
   ]
 
@@ -184,10 +185,9 @@ test "a logo and a log with a padded varint are named, and the log between is us
 }
 
 test "a gap names a log that's labeled as text, after a mail server's own message" with scenarios {
-  as_text = "Content-Type: text/plain\nContent-Transfer-Encoding: base64\n\n"
   messages = [
     "Subject: DON'T DELETE THIS MESSAGE -- FOLDER INTERNAL DATA\nX-IMAP: 1 2\n\nText\n",
-    email("a", ["{as_text}{codec.base64(log_at([0, 1]).encode())}\n"]),
+    email("a", [base64_part(log_at([0, 1]).encode(), "Content-Type: text/plain\n")]),
     log_at([9]).mailed("b"),
   ]
 
@@ -199,14 +199,14 @@ test "a gap names a log that's labeled as text, after a mail server's own messag
 }
 
 // Returns an attachment called log.slog, with one sample.
-fn log_part(time: Int, value: Int) -> Text {
-  attachment("log.slog", Recording { samples: [(time, [value])] }.encode())
+fn same_name_part(time: Int, value: Int) -> Text {
+  Recording { samples: [(time, [value])] }.attached("log.slog")
 }
 
 test "an attachment in a forward is named with the message that it came in" with scenarios {
   cut = Recording { samples: [(0, [1]), (1000, [2])] }.encode()[..24]
   forwards = [
-    forward(email("1", [log_part(0, 1)])),
+    forward(email("1", [same_name_part(0, 1)])),
     forward(email("2", [attachment("log.slog", cut)])),
   ]
 
@@ -219,8 +219,8 @@ test "an attachment in a forward is named with the message that it came in" with
 }
 
 test "forwards are named from the innermost out" with scenarios {
-  middle = email("mid", [forward(email("in", [log_part(9000, 2)]))])
-  result = run_on(mailbox([email("out", [log_part(0, 1), forward(middle)])]))
+  middle = email("mid", [forward(email("in", [same_name_part(9000, 2)]))])
+  result = run_on(mailbox([email("out", [same_name_part(0, 1), forward(middle)])]))
   expect result.exit_code == 0
   expect result.stderr
     == "gap: pump [temp] from 1970-01-01T00:00:00.000Z to 1970-01-01T00:00:09.000Z (9s), "
@@ -229,8 +229,8 @@ test "forwards are named from the innermost out" with scenarios {
 }
 
 test "attachments that share a file name are told apart by their places" with scenarios {
-  other = attachment("other.slog", Recording { samples: [(1000, [22])] }.encode())
-  result = run_on(mailbox([email("1", [log_part(0, 21), other, log_part(0, 71)])]))
+  other = Recording { samples: [(1000, [22])] }.attached("other.slog")
+  result = run_on(mailbox([email("1", [same_name_part(0, 21), other, same_name_part(0, 71)])]))
   expect result.exit_code == 1
   expect result.stderr.lines().last()
     == "conflict: pump [temp] at 1970-01-01T00:00:00.000Z: "
@@ -241,7 +241,7 @@ test "attachments that share a file name are told apart by their places" with sc
 test "a malformed message is a failure, and one with no attachment isn't" with scenarios {
   expect run_on(mailbox([email("a", [])]))
     == CommandResult { stdout: header, stderr: "no attachment: message 1 <a@site>\n" }
-  expect run_on(mailbox([email("a", []).trim_suffix("--=a=--\n")])) == CommandResult {
+  expect run_on(mailbox([unclosed(email("a", []))])) == CommandResult {
     exit_code: 1,
     stdout: header,
     stderr: "malformed: message 1 <a@site>: "
@@ -269,10 +269,7 @@ test "a message that the one before it swallows isn't lost silently" with scenar
 
 test "nor is one that a forward in Base64 swallows, after an odd From line" with scenarios {
   both = "{log_at([2, 3]).mailed("in")}\nFrom root\n{log_at([4]).mailed("lost")}"
-  parts = [
-    attachment("a.slog", log_at([0, 1]).encode()),
-    "Content-Transfer-Encoding: base64\n" + forward("{codec.base64(both)}\n"),
-  ]
+  parts = [log_at([0, 1]).attached("a.slog"), base64_forward(both)]
 
   expect run_on(mailbox([email("a", parts)])) == CommandResult {
     exit_code: 1,
@@ -306,7 +303,7 @@ test "mail that's marked as deleted is used" with scenarios {
 }
 
 test "a log that's outside its message's attachments isn't lost silently" with scenarios {
-  first = email("a", [attachment("a.slog", Recording { samples: [] }.encode())])
+  first = email("a", [Recording { samples: [] }.attached("a.slog")])
   upload = Recording { samples: [(0, [1])] }.mailed("b")
   text = "Message-ID: <a@site>\n\nText"
   forwarded = "Message-ID: <a@site>\nContent-Type: message/rfc822\n\n{first}"
@@ -351,8 +348,7 @@ test "so is one with CR LF that's cut in a header's line" with scenarios {
 
 test "a mailbox that's cut anywhere but between messages is a failure" with scenarios {
   recording = Recording { samples: [(0, [1])] }
-  upload =
-    "Received: by site\n" + each(recording.mailed("a"), attachment("a.slog", recording.encode()))
+  upload = "Received: by site\n" + each(recording.mailed("a"), recording.attached("a.slog"))
   line_ending = each("\n", "\r\n")
   one = mailbox([upload]).replace("\n", line_ending)
   for size in 0..=one.size {
@@ -370,7 +366,7 @@ test "a whole message may have no body" with scenarios {
 
 test "a line that begins with From doesn't make a message malformed" with scenarios {
   messages = [
-    email("a", ["\nFrom pump 7\n", attachment("a.slog", Recording { samples: [] }.encode())]),
+    email("a", ["\nFrom pump 7\n", Recording { samples: [] }.attached("a.slog")]),
     "Content-Type: text/plain\n\nFrom pump 7\n",
   ]
 

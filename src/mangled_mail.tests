@@ -1,6 +1,8 @@
 // Damages the mail around logs, and checks that no log is lost without a word.
 import codec
-import ./monitor { Recording, attachment, email, mailbox, read_inbox, uuencoded_line }
+import ./monitor {
+  base64_part, email, forward, good_log, good_part, mailbox, read_inbox, uuencoded_line,
+}
 
 type Encoding = base64 | quoted_printable | uuencode | binary
 type Wrapper = multipart | forwarded
@@ -14,14 +16,12 @@ type Slip = drop_line | join_next_line | add_blank_line | add_prefix
 // Stands for the line that holds a log, which no slip touches.
 const placeholder = "LOG"
 
-fn log_bytes() -> List<u8> { Recording { samples: [(0, [7])] }.encode() }
-
 fn Encoding.line(self) -> List<u8> {
   match self {
-    :base64 => codec.base64(log_bytes()).bytes
-    :quoted_printable => concat(["SLOG", log_bytes()[4..].map(b => "={b.hex(2)}").join(""), "="])
-    :uuencode => uuencoded_line(log_bytes())
-    :binary => log_bytes()
+    :base64 => codec.base64(good_log()).bytes
+    :quoted_printable => concat(["SLOG", good_log()[4..].map(b => "={b.hex(2)}").join(""), "="])
+    :uuencode => uuencoded_line(good_log())
+    :binary => good_log()
   }
 }
 
@@ -38,7 +38,7 @@ fn Packing.message(self, id: Str) -> Text {
   for depth, wrapper in @wrappers {
     text = match wrapper {
       :multipart => email("{id}{depth}", [text])
-      :forwarded => "Content-Type: message/rfc822\n\n{text}"
+      :forwarded => forward(text)
     }
   }
 
@@ -90,7 +90,6 @@ test "after any slip in any line, each log is used or damage is reported" (a: Pa
 test "a log in encoded text is used or reported" (encoding: Encoding) {
   text = concat(["Here they are.\n", encoding.line(), "\n"])
   (charset, bytes) = each(("utf-8", text), ("utf-16le", text.flat_map(byte => concat([[byte, 0]]))))
-  part = "Content-Type: text/plain; charset={charset}\n"
-    + "Content-Transfer-Encoding: base64\n\n{codec.base64(bytes)}\n"
-  expect_used_or_reported(mailbox([email("a", [attachment("a.slog", log_bytes()), part])]), 2)
+  part = base64_part(bytes, "Content-Type: text/plain; charset={charset}\n")
+  expect_used_or_reported(mailbox([email("a", [good_part("a.slog"), part])]), 2)
 }

@@ -1,4 +1,5 @@
-// A fake monitor, which writes what the tests decode.
+// A fake monitor, which writes the logs and the mail that the tests read. command.tests has the
+// helpers that run main.
 import codec
 import crc
 import leb128
@@ -14,6 +15,18 @@ pub data Recording {
 
 pub const minute = 60_000
 pub const eight_o_clock = 1_799_308_800_000  // on 2027-01-07
+pub const temp_and_volts: List<Text> = ["temp", "volts"]
+
+// Returns a log whose samples are each its minutes past eight, and a reading for each channel.
+pub fn log_of(
+  device: Str,
+  samples: List<(Int, List<Int>)>,
+  channels: List<Text> = ["temp"],
+  interval: Int = minute,
+) -> Recording {
+  timed = samples.map(((m, values)) => (eight_o_clock + m * minute, values))
+  Recording { device, interval, channels, samples: timed }
+}
 
 // Returns a log with samples at these minutes past eight. Each reading is 20 more than its minute.
 pub fn log_at(
@@ -21,17 +34,12 @@ pub fn log_at(
   channels: List<Text> = ["temp"],
   interval: Int = minute,
 ) -> Recording {
-  Recording { ..log_with(channels, minutes.map(m => (m, channels.map(_ => 20 + m)))), interval }
+  log_of("pump-7", minutes.map(m => (m, channels.map(_ => 20 + m))), channels, interval)
 }
 
-// Returns a log whose samples are each its minutes past eight, and a reading for each channel.
-pub fn log_with(channels: List<Text>, samples: List<(Int, List<Int>)>) -> Recording {
-  Recording {
-    device: "pump-7",
-    interval: minute,
-    channels,
-    samples: samples.map(((m, values)) => (eight_o_clock + m * minute, values)),
-  }
+// Returns a log's bytes, for a test in which its readings don't matter.
+pub fn good_log(device: Str = "pump") -> List<u8> {
+  Recording { device, samples: [(0, [7])] }.encode()
 }
 
 pub fn Recording.encode(self) -> List<u8> {
@@ -58,11 +66,19 @@ fn put_name(edit out: List<u8>, name: Str) {
   out.extend(name)
 }
 
+// Returns a MIME part that has no file name, and no content type unless `headers` has one.
+pub fn base64_part(bytes: [u8], headers: Str = "") -> Text {
+  "{headers}Content-Transfer-Encoding: base64\n\n{codec.base64(bytes)}\n"
+}
+
 // Returns a MIME part that holds a file.
 pub fn attachment(name: Str, bytes: [u8]) -> Text {
-  "Content-Type: application/octet-stream; name=\"{name}\"\n"
-    + "Content-Transfer-Encoding: base64\n\n{codec.base64(bytes)}\n"
+  base64_part(bytes, "Content-Type: application/octet-stream; name=\"{name}\"\n")
 }
+
+pub fn Recording.attached(self, name: Str) -> Text { attachment(name, @encode()) }
+
+pub fn good_part(name: Str) -> Text { attachment(name, good_log()) }
 
 pub fn uuencoded_line(bytes: [u8]) -> List<u8> {
   digits = "ABCDEFGHIJKLMNOPQRSTUVWXYZabcdefghijklmnopqrstuvwxyz0123456789+/"
@@ -77,19 +93,28 @@ pub fn uuencoded(name: Str, bytes: [u8]) -> Text {
   "begin 644 {name}\n{uuencoded_line(bytes).utf8_lossy().replace(" ", "`")}\n`\nend\n"
 }
 
-// Returns a message with the Message-ID `<id@site>`, a line of text and these parts.
-pub fn email(id: Str, parts: [Text]) -> Text {
-  var text = "Message-ID: <{id}@site>\nContent-Type: multipart/mixed; boundary=\"={id}=\"\n\n"
-  text.add("--={id}=\n\nHere are my readings.\n")
-  for part in parts { text.add("--={id}=\n{part}") }
-  text + "--={id}=--\n"
+// Returns a message with the Message-ID `<id@site>`, a line of text and these parts. Its boundary
+// is made from `id` too, unless one is given.
+pub fn email(id: Str, parts: [Text], boundary: Str? = none) -> Text {
+  mark = "={boundary else id}="
+  var text = "Message-ID: <{id}@site>\nContent-Type: multipart/mixed; boundary=\"{mark}\"\n\n"
+  text.add("--{mark}\n\nHere are my readings.\n")
+  for part in parts { text.add("--{mark}\n{part}") }
+  text + "--{mark}--\n"
 }
+
+// Returns an email without its closing boundary.
+pub fn unclosed(message: Str) -> Text { message.trim_end().cut_last('\n').0 + "\n" }
 
 // Returns a MIME part that holds another message.
 pub fn forward(message: Str) -> Text { "Content-Type: message/rfc822\n\n{message}" }
 
+pub fn base64_forward(message: Str) -> Text {
+  base64_part(message, "Content-Type: message/rfc822\n")
+}
+
 // Returns a message whose one attachment is `id.slog`.
-pub fn Recording.mailed(self, id: Str) -> Text { email(id, [attachment("{id}.slog", @encode())]) }
+pub fn Recording.mailed(self, id: Str) -> Text { email(id, [@attached("{id}.slog")]) }
 
 // Returns an mbox file of these messages.
 pub fn mailbox(messages: [Text]) -> Text {
@@ -105,3 +130,9 @@ pub fn read_inbox(file: [u8]) -> Inbox {
   var unread: List<u8>? = copy file
   Inbox.read(() => unread.take())
 }
+
+pub fn inbox_of(messages: [Text]) -> Inbox { read_inbox(mailbox(messages)) }
+
+pub fn devices(inbox: Inbox) -> List<Text> { inbox.uploads.map(upload => upload.log.device) }
+
+pub fn sources(inbox: Inbox) -> List<Text> { inbox.uploads.map(upload => upload.source) }

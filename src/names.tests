@@ -1,7 +1,6 @@
 // Checks the names of attachments in generated mail, which nests forwards and repeats file names.
-import codec
 import ./inbox { Inbox }
-import ./monitor { Recording, attachment, email, forward, read_inbox }
+import ./monitor { Recording, attachment, base64_forward, email, forward, inbox_of, sources }
 
 type FileName = a | b
 type Title = id | subject | id_and_subject | untitled
@@ -34,8 +33,7 @@ fn Part.write(self, path: Str) -> Text {
       attachment(name?.name else "", if is_damaged { bytes[..8] } else { bytes })
     }
     :forwarded(mail, false) => forward(mail.write(path))
-    :forwarded(mail, true) =>
-      "Content-Transfer-Encoding: base64\n" + forward("{codec.base64(mail.write(path))}\n")
+    :forwarded(mail, true) => base64_forward(mail.write(path))
   }
 }
 
@@ -72,19 +70,17 @@ fn Mail.names(self, path: Str, place: Str, outside: Str) -> List<Named> {
   names
 }
 
-fn inbox_of(mailbox: Mailbox) -> Inbox {
-  read_inbox(monitor.mailbox(List.filled_by(mailbox.size, i => mailbox[i].write("{i}"))))
-}
+fn written(mails: Mailbox) -> List<Text> { List.filled_by(mails.size, i => mails[i].write("{i}")) }
 
 fn undecodable(inbox: Inbox) -> List<Text> {
   inbox.skipped.filter_map(one => if one is :undecodable(source, _) { copy source } else { none })
 }
 
-test "each attachment's name leads to the message that it came in" (mailbox: Mailbox) {
+test "each attachment's name leads to the message that it came in" (mails: Mailbox) {
   var names = List<Named>()
-  for i, mail in mailbox { names.append(mail.names("{i}", "message {i + 1}", "")) }
+  for i, mail in mails { names.append(mail.names("{i}", "message {i + 1}", "")) }
 
-  inbox = inbox_of(mailbox)
+  inbox = inbox_of(written(mails))
   used = inbox.uploads.map(one => {
     Named { device: one.log.device, source: one.source, is_damaged: false }
   })
@@ -93,8 +89,8 @@ test "each attachment's name leads to the message that it came in" (mailbox: Mai
   expect undecodable(inbox) == names.filter(one => one.is_damaged).map(one => one.source)
 }
 
-test "no two attachments look alike" (mailbox: Mailbox) {
-  inbox = inbox_of(mailbox)
-  sources = inbox.uploads.map(one => one.source) + undecodable(inbox)
-  expect Set.of(sources).size == sources.size
+test "no two attachments look alike" (mails: Mailbox) {
+  inbox = inbox_of(written(mails))
+  all = sources(inbox) + undecodable(inbox)
+  expect Set.of(all).size == all.size
 }

@@ -1,13 +1,12 @@
 // Runs the real main on logs that have silences inside them.
 import server/scenarios
 import ./command { expect_listed, run_on }
-import ./monitor { Recording, eight_o_clock, log_at, mailbox, minute }
+import ./monitor { Recording, eight_o_clock, log_at, mailbox, minute, temp_and_volts }
 
 test "a power cut is listed when old readings are resent with new ones" with scenarios {
-  both: List<Text> = ["temp", "volts"]
   expect_listed(
     :gap,
-    [log_at([0, 1, 2], both), log_at([0, 1, 2, 30, 31], both)],
+    [log_at([0, 1, 2], temp_and_volts), log_at([0, 1, 2, 30, 31], temp_and_volts)],
     [
       "gap: pump-7 [temp, volts] from 2027-01-07T08:02:00.000Z to 2027-01-07T08:30:00.000Z (28m0s), "
         + "inside b.slog in message 2 <b@site>",

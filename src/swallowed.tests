@@ -1,20 +1,21 @@
 // Checks that no log is named with another message, and that whole mail is left alone.
-import ./inbox { Inbox }
-import ./monitor { Recording, attachment, email, forward, mailbox, read_inbox, uuencoded }
+import ./monitor {
+  attachment, devices, email, forward, good_log, inbox_of, mailbox, read_inbox, uuencoded,
+}
 
 type Packing = plain_text | whole_body | multipart | uuencoded_part | forwarded
 type Messages = List<Packing> where 1 <= it.size <= 3
 
 // Returns an upload whose Message-ID and device are both called `id`. `text` goes before the log.
 fn Packing.upload(self, id: Str, text: Str = "") -> Text {
-  log = Recording { device: id, samples: [(0, [7])] }.encode()
-  header = "Received: from pump\n by site\nMessage-ID: <{id}@site>\n"
+  log = good_log(id)
+  headers = "Received: from pump\n by site\nMessage-ID: <{id}@site>\n"
   match self {
-    :plain_text => "{header}\n{text}{uuencoded("log", log)}"
-    :whole_body => header + attachment("log", log)
+    :plain_text => "{headers}\n{text}{uuencoded("log", log)}"
+    :whole_body => headers + attachment("log", log)
     :multipart => email(id, ["\n{text}\n", attachment("log", log)])
     :uuencoded_part => email(id, ["\n{text}{uuencoded("log", log)}"])
-    :forwarded => header + forward("Subject: log\n\n{text}{uuencoded("log", log)}")
+    :forwarded => headers + forward("Subject: log\n\n{text}{uuencoded("log", log)}")
   }
 }
 
@@ -26,8 +27,6 @@ fn with_length(message: Str, extra: Int = 0) -> Text {
   (_, some(body)) = message.cut_text("\n\n") else panic("it has a body")
   "Content-Length: {body.size + extra}\n{message}"
 }
-
-fn Inbox.devices(self) -> List<Text> { @uploads.map(upload => upload.log.device) }
 
 test "a message that swallows others is malformed, and just its own log is used" (
   first: Packing,
@@ -41,7 +40,7 @@ test "a message that swallows others is malformed, and just its own log is used"
   )
 
   inbox = read_inbox(start + mailbox([first.upload("last")]))
-  expect inbox.devices() == ["own", "last"]
+  expect devices(inbox) == ["own", "last"]
   expect inbox.uploads.all(one => one.source.ends_with("<{one.log.device}@site>"))
   expect inbox.skipped.size > 0
   expect inbox.skipped.all(one => one is :malformed("message 1 <own@site>", _))
@@ -52,7 +51,7 @@ test "so is one that's cut after any line, if the next one's From line is odd" (
   for size in 0..whole.size {
     if size > 0 and whole[size - 1] != '\n' { continue }
     swallowing = "{whole[..size]}From root\n{next.upload("cut").replace("<cut@", "<next@")}"
-    inbox = read_inbox(mailbox([swallowing]))
+    inbox = inbox_of([swallowing])
     expect inbox.skipped.any(one => one is :malformed(_, _))
     expect inbox.uploads.size == if whole[..size].contains("U0xP") { 1 } else { 0 }
   }
@@ -76,7 +75,7 @@ test "whole mail is never taken to have swallowed a message" (
 ) {
   message = packing.upload("own", lines.map(line => line.text).join(""))
   inbox = read_inbox(mailbox([message, message]).replace("\n", each("\n", "\r\n")))
-  expect inbox.skipped == [] and inbox.devices() == ["own", "own"]
+  expect inbox.skipped == [] and devices(inbox) == ["own", "own"]
 }
 
 test "nor is mail whose right Content-Length keeps a From line in one of its parts" {
@@ -86,6 +85,6 @@ test "nor is mail whose right Content-Length keeps a From line in one of its par
     email("a", [forward(mailbox([Packing.multipart.upload("own")]))]),
   )
 
-  inbox = read_inbox(mailbox([with_length(message)]))
-  expect inbox.skipped == [] and inbox.devices() == ["own"]
+  inbox = inbox_of([with_length(message)])
+  expect inbox.skipped == [] and devices(inbox) == ["own"]
 }

@@ -2,7 +2,7 @@
 import server/scenarios { CommandResult }
 import ./arguments { Time }
 import ./command { header, lines, run_on }
-import ./monitor { Recording, eight_o_clock, mailbox_of, minute }
+import ./monitor { Recording, eight_o_clock, log_of, mailbox_of, minute, temp_and_volts }
 
 const hour = 60 * minute
 
@@ -16,22 +16,12 @@ fn fan_at_midnight() -> Recording {
   fan(eight_o_clock + 16 * hour - 10_000, 5000, [900, 905, 910, 915])
 }
 
-// Each sample is its minutes past eight, and its two readings.
-fn pump(samples: [(Int, Int, Int)]) -> Recording {
-  Recording {
-    device: "pump-7",
-    interval: minute,
-    channels: ["temp", "volts"],
-    samples: samples.map(((at, temp, volts)) => (eight_o_clock + at * minute, [temp, volts])),
-  }
-}
-
 // These have an overlap, a conflict and a gap.
 fn pump_logs() -> List<Recording> {
   [
-    pump([(0, 21, 120), (1, 22, 120), (2, 22, 119)]),
-    pump([(2, 25, 119), (3, 23, 121)]),
-    pump([(30, -4, 120), (31, -3, 120)]),
+    log_of("pump-7", [(0, [21, 120]), (1, [22, 120]), (2, [22, 119])], temp_and_volts),
+    log_of("pump-7", [(2, [25, 119]), (3, [23, 121])], temp_and_volts),
+    log_of("pump-7", [(30, [-4, 120]), (31, [-3, 120])], temp_and_volts),
   ]
 }
 
