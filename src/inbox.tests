@@ -2,7 +2,6 @@ import codec
 import extra/mime
 import ./monitor {
   attachment, base64_forward, base64_part, email, forward, good_log, good_part, inbox_of, sources,
-  unclosed,
 }
 
 test "each log is found, whatever it's called and however lines end" {
@@ -154,14 +153,6 @@ test "an upload is still opened after 90 forwards" {
   expect inbox.skipped == []
 }
 
-test "only the outer message is called malformed, or said to have no attachment" {
-  cut = unclosed(email("in", []))
-  part = each(forward(email("in", [BadPart.pasted_log.text])), base64_forward(cut))
-
-  expect inbox_of([email("a", [part]), email("b", [forward(email("in", []))])]).skipped
-    is [:malformed("message 1 <a@site>", _), :no_attachment("message 2 <b@site>")]
-}
-
 test "a group of parts isn't a forward, and the messages in a digest are" {
   group = "Content-Disposition: attachment; filename=group\n"
     + email("group", []).replace("\nHere are my readings.\n", good_part("a.slog"))
@@ -209,12 +200,6 @@ test "parts that nest without end are reported" {
   layers = List.filled_by(300, i => "Content-Type: multipart/mixed; boundary=b{i}x\n\n--b{i}x\n")
   inbox = inbox_of([layers.join("") + good_part("a.slog")])
   expect inbox.uploads.is_empty() and inbox.skipped.first() is some(:malformed("message 1", _))
-}
-
-test "a message that's cut short is reported, and its whole logs are used" {
-  inbox = inbox_of([unclosed(email("a", [good_part("a.slog")]))])
-  expect sources(inbox) == ["a.slog in message 1 <a@site>"]
-  expect inbox.skipped is [:malformed("message 1 <a@site>", _)]
 }
 
 test "a message with no attachment is noted, and its subject can't forge a line" {

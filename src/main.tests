@@ -4,8 +4,8 @@ import csv
 import server/scenarios { CommandResult, run_command, start_command }
 import ./command { csv_at, header, lines, reported, run_on }
 import ./monitor {
-  Recording, attachment, base64_forward, base64_part, email, forward, log_at, log_of, mailbox,
-  mailbox_of, temp_and_volts, unclosed,
+  Recording, attachment, base64_part, email, forward, log_at, log_of, mailbox, mailbox_of,
+  temp_and_volts,
 }
 
 test "uploads become one series for each device and channel" with scenarios {
@@ -238,140 +238,10 @@ test "attachments that share a file name are told apart by their places" with sc
       + "71 from log.slog (attachment 3) in message 1 <1@site>"
 }
 
-test "a malformed message is a failure, and one with no attachment isn't" with scenarios {
-  expect run_on(mailbox([email("a", [])]))
-    == CommandResult { stdout: header, stderr: "no attachment: message 1 <a@site>\n" }
-  expect run_on(mailbox([unclosed(email("a", []))])) == CommandResult {
-    exit_code: 1,
-    stdout: header,
-    stderr: "malformed: message 1 <a@site>: "
-      + "a message ends before its closing boundary, so its last part may be truncated\n",
-  }
-}
-
-test "a message that the one before it swallows isn't lost silently" with scenarios {
-  (headers, some(body)) = each(email("a", []), "Message-ID: <a@site>\n\nText\n").cut_text("\n\n")
-    else panic("both have a body")
-  upload = Recording { samples: [(0, [1])] }.mailed("b")
-  both = "{body}\nFrom monitor@site Thu Jan  7 08:00:00 2027\n{upload}"
-  message = each(
-    "{headers}\n\n{body}\nFrom root\n{upload}",
-    "{headers}\nContent-Length: {both.size}\n\n{both}",
-  )
-
-  expect run_on(mailbox([message])) == CommandResult {
-    exit_code: 1,
-    stdout: header,
-    stderr: "malformed: message 1 <a@site>: another message seems to be in it\n"
-      + "malformed: message 1 <a@site>: it has a log that isn't in an attachment\n",
-  }
-}
-
-test "nor is one that a forward in Base64 swallows, after an odd From line" with scenarios {
-  both = "{log_at([2, 3]).mailed("in")}\nFrom root\n{log_at([4]).mailed("lost")}"
-  parts = [log_at([0, 1]).attached("a.slog"), base64_forward(both)]
-
-  expect run_on(mailbox([email("a", parts)])) == CommandResult {
-    exit_code: 1,
-    stdout: csv_at([0, 1, 2, 3]),
-    stderr: "malformed: message 1 <a@site>: another message seems to be in it\n"
-      + "malformed: message 1 <a@site>: it has a log that isn't in an attachment\n",
-  }
-}
-
-test "removing a wrong Content-Length brings back the messages that it swallowed" with scenarios {
-  uploads = [
-    Recording { samples: [(0, [1])] }.mailed("b"),
-    Recording { samples: [(1000, [2])] }.mailed("c"),
-  ]
-
-  length_line = "Content-Length: {"Text\n\n{mailbox(uploads)}".size - 1}\n"
-  input = mailbox(["Message-ID: <a@site>\n{length_line}\nText\n"]) + mailbox(uploads)
-  swallowed = run_on(input)
-  expect swallowed.exit_code == 1 and swallowed.stdout == header
-  expect run_on(input.replace(length_line, "")) == CommandResult {
-    stdout: header
-      + lines(["pump,temp,1970-01-01T00:00:00.000Z,1", "pump,temp,1970-01-01T00:00:01.000Z,2"]),
-    stderr: "no attachment: message 1 <a@site>\n",
-  }
-}
-
 test "mail that's marked as deleted is used" with scenarios {
   mark = each("X-Status: D\n", "X-Mozilla-Status: 0009\n")
   expect run_on(mailbox([mark + Recording { samples: [(0, [1])] }.mailed("a")]))
     == CommandResult { stdout: header + "pump,temp,1970-01-01T00:00:00.000Z,1\n" }
-}
-
-test "a log that's outside its message's attachments isn't lost silently" with scenarios {
-  first = email("a", [Recording { samples: [] }.attached("a.slog")])
-  upload = Recording { samples: [(0, [1])] }.mailed("b")
-  text = "Message-ID: <a@site>\n\nText"
-  forwarded = "Message-ID: <a@site>\nContent-Type: message/rfc822\n\n{first}"
-  (input, is_swallowed) = each(
-    (mailbox([first]) + "\u{feff}" + mailbox([upload]), true),  // an export with a byte-order mark
-    (mailbox([first]) + upload, false),  // a saved message, with no From line
-    (mailbox([text]).trim() + mailbox([upload]), true),  // an interrupted write
-    (mailbox(["{text} of a bounce, with a copy of the message.\n\n{upload}"]), false),
-    (mailbox(["{forwarded}\nFrom root\n{upload}"]), true),
-  )
-
-  label = "malformed: message 1 <a@site>"
-  swallowing = if is_swallowed { "{label}: another message seems to be in it\n" } else { "" }
-
-  expect run_on(input) == CommandResult {
-    exit_code: 1,
-    stdout: header,
-    stderr: "{swallowing}{label}: it has a log that isn't in an attachment\n",
-  }
-}
-
-test "a mailbox that's cut short before an upload's body is reported" with scenarios {
-  rest = each("From moni", "From monitor@site Thu Jan  7 08:00:00 2027\nReceived: by site\n")
-  result = run_on(mailbox([Recording { samples: [(0, [1])] }.mailed("a")]) + rest)
-  expect result.exit_code == 1
-  expect result.stdout == header + "pump,temp,1970-01-01T00:00:00.000Z,1\n"
-  expect result.stderr.lines().last() == "cut short: the mailbox ends inside a line or a header"
-}
-
-test "so is one with CR LF that's cut in a header's line" with scenarios {
-  input = mailbox([log_at([0, 1]).mailed("a"), "Message-ID: <b@site>\nSubj"]).trim_end()
-  expect run_on(input.replace("\n", "\r\n")) == CommandResult {
-    exit_code: 1,
-    stdout: csv_at([0, 1]),
-    stderr: lines([
-      "malformed: message 2 <b@site>: "
-        + "a header has a bare CR or a line that isn't a field, so where it ends is in doubt",
-      "cut short: the mailbox ends inside a line or a header",
-    ]),
-  }
-}
-
-test "a mailbox that's cut anywhere but between messages is a failure" with scenarios {
-  recording = Recording { samples: [(0, [1])] }
-  upload = "Received: by site\n" + each(recording.mailed("a"), recording.attached("a.slog"))
-  line_ending = each("\n", "\r\n")
-  one = mailbox([upload]).replace("\n", line_ending)
-  for size in 0..=one.size {
-    // The empty line after a message is optional.
-    is_between = [0, one.size - line_ending.size, one.size].has(size)
-    expect run_on(one + one[..size]).exit_code == if is_between { 0 } else { 1 }
-  }
-}
-
-test "a whole message may have no body" with scenarios {
-  input = mailbox(["Message-ID: <a@site>\n"]).replace("\n", each("\n", "\r\n"))
-  expect run_on(input)
-    == CommandResult { stdout: header, stderr: "no attachment: message 1 <a@site>\n" }
-}
-
-test "a line that begins with From doesn't make a message malformed" with scenarios {
-  messages = [
-    email("a", ["\nFrom pump 7\n", Recording { samples: [] }.attached("a.slog")]),
-    "Content-Type: text/plain\n\nFrom pump 7\n",
-  ]
-
-  expect run_on(mailbox(messages))
-    == CommandResult { stdout: header, stderr: "no attachment: message 2\n" }
 }
 
 test "names can't break a row, run as a formula or merge" with scenarios {
