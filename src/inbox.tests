@@ -1,7 +1,11 @@
+// Checks which parts of whole mail are taken for logs, and what's said of those that aren't logs.
 import codec
 import extra/mime
+import server/scenarios { CommandResult }
+import ./command { csv_at, header, run_on }
 import ./monitor {
-  attachment, base64_forward, base64_part, email, forward, good_log, good_part, inbox_of, sources,
+  Recording, attachment, base64_forward, base64_part, email, forward, good_log, good_part, inbox_of,
+  log_at, mailbox, sources,
 }
 
 test "each log is found, whatever it's called and however lines end" {
@@ -163,24 +167,6 @@ test "a group of parts isn't a forward, and the messages in a digest are" {
     == ["a.slog in message 1 <a@site>", "a.slog in attachment 2 <in@site> in message 1 <a@site>"]
 }
 
-test "a forward that can't be opened is named as any attachment is" {
-  headers = "Content-Disposition: attachment; filename=fw.eml\n"
-  whole = base64_forward(email("in", [good_part("a.slog")]))
-  damaged = base64_forward("abc").replace("YWJj", "YW*j")
-  inbox = inbox_of([email("a", [headers + whole, headers + damaged])])
-  expect sources(inbox) == ["a.slog in attachment 1 <in@site> in message 1 <a@site>"]
-  expect inbox.skipped is [:undecodable("fw.eml (attachment 2) in message 1 <a@site>", _)]
-}
-
-test "a forward's subject can't forge a line, and names that print alike get their places" {
-  inner = email("in", [good_part("a\u{202d}"), good_part("a\u{202e}")])
-    .replace("Message-ID: <in@site>", "Subject: =?utf-8?Q?hi=0Agap?=")
-  expect sources(inbox_of([email("a", [forward(inner)])])) == [
-    "a\u{fffd} (attachment 1) in attachment 1 \"hi\u{fffd}gap\" in message 1 <a@site>",
-    "a\u{fffd} (attachment 2) in attachment 1 \"hi\u{fffd}gap\" in message 1 <a@site>",
-  ]
-}
-
 test "messages that nest without end are reported" {
   encoding = each("7bit", "quoted-printable")
   layer = "Content-Type: message/rfc822\nContent-Transfer-Encoding: {encoding}\n\n"
@@ -207,10 +193,10 @@ test "a message with no attachment is noted, and its subject can't forge a line"
     == [:no_attachment("message 1 \"hi\u{fffd}gap\u{fffd}\"")]
 }
 
-test "a message is named even if its header is too long for the parser" {
-  padding = "X-Padding: {"x".repeat(mime.Limits {}.max_header_bytes)}\n"
-  expect inbox_of([padding + email("a", [])]).skipped.first()
-    is some(:malformed("message 1 <a@site>", _))
+test "mail that's marked as deleted is used" with scenarios {
+  mark = each("X-Status: D\n", "X-Mozilla-Status: 0009\n")
+  expect run_on(mailbox([mark + Recording { samples: [(0, [1])] }.mailed("a")]))
+    == CommandResult { stdout: header + "pump,temp,1970-01-01T00:00:00.000Z,1\n" }
 }
 
 const folder_headers = "Subject: DON'T DELETE THIS MESSAGE -- FOLDER INTERNAL DATA\nX-IMAP: 1 2\n"
@@ -236,4 +222,18 @@ test "so is a first one that has an attachment" {
   inbox = inbox_of([folder_headers + email("a", [good_part("a.slog")]), email("b", [])])
   expect sources(inbox) == ["a.slog in message 1 <a@site>"]
   expect inbox.skipped == [:no_attachment("message 2 <b@site>")]
+}
+
+test "a gap names a log that's labeled as text, after a mail server's own message" with scenarios {
+  messages = [
+    folder_headers + "\nText\n",
+    email("a", [base64_part(log_at([0, 1]).encode(), "Content-Type: text/plain\n")]),
+    log_at([9]).mailed("b"),
+  ]
+
+  expect run_on(mailbox(messages)) == CommandResult {
+    stdout: csv_at([0, 1, 9]),
+    stderr: "gap: pump-7 [temp] from 2027-01-07T08:01:00.000Z to 2027-01-07T08:09:00.000Z (8m0s), "
+      + "between attachment 1 in message 1 <a@site> and b.slog in message 2 <b@site>\n",
+  }
 }

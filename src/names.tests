@@ -1,6 +1,84 @@
-// Checks the names of attachments in generated mail, which nests forwards and repeats file names.
+// Checks the names that the report gives messages and attachments.
+import extra/mime
+import server/scenarios { CommandResult }
+import ./command { header, run_on }
 import ./inbox { Inbox }
-import ./monitor { Recording, attachment, base64_forward, email, forward, inbox_of, sources }
+import ./monitor {
+  Recording, attachment, base64_forward, email, forward, good_part, inbox_of, mailbox, sources,
+}
+
+// Returns an attachment called log.slog, with one sample.
+fn same_name_part(time: Int, value: Int) -> Text {
+  Recording { samples: [(time, [value])] }.attached("log.slog")
+}
+
+test "an attachment in a forward is named with the message that it came in" with scenarios {
+  cut = Recording { samples: [(0, [1]), (1000, [2])] }.encode()[..24]
+  forwards = [
+    forward(email("1", [same_name_part(0, 1)])),
+    forward(email("2", [attachment("log.slog", cut)])),
+  ]
+
+  expect run_on(mailbox([email("fw", forwards)])) == CommandResult {
+    exit_code: 1,
+    stdout: header + "pump,temp,1970-01-01T00:00:00.000Z,1\n",
+    stderr: "undecodable: log.slog in attachment 2 <2@site> in message 1 <fw@site>: "
+      + "it's truncated (at byte 24)\n",
+  }
+}
+
+test "forwards are named from the innermost out" with scenarios {
+  middle = email("mid", [forward(email("in", [same_name_part(9000, 2)]))])
+  result = run_on(mailbox([email("out", [same_name_part(0, 1), forward(middle)])]))
+  expect result.exit_code == 0
+  expect result.stderr
+    == "gap: pump [temp] from 1970-01-01T00:00:00.000Z to 1970-01-01T00:00:09.000Z (9s), "
+      + "between log.slog in message 1 <out@site> and "
+      + "log.slog in attachment 1 <in@site> in attachment 2 <mid@site> in message 1 <out@site>\n"
+}
+
+test "attachments that share a file name are told apart by their places" with scenarios {
+  other = Recording { samples: [(1000, [22])] }.attached("other.slog")
+  result = run_on(mailbox([email("1", [same_name_part(0, 21), other, same_name_part(0, 71)])]))
+  expect result.exit_code == 1
+  expect result.stderr.lines().last()
+    == "conflict: pump [temp] at 1970-01-01T00:00:00.000Z: "
+      + "21 from log.slog (attachment 1) in message 1 <1@site>; "
+      + "71 from log.slog (attachment 3) in message 1 <1@site>"
+}
+
+test "a file's name or a message's ID can't act on the terminal" with scenarios {
+  message = "Message-ID: <a\u{1b}[2J@site>\n" + attachment("b\u{202e}.png", "PNG")
+  expect run_on(mailbox([message])).stderr
+    == "undecodable: b\u{fffd}.png in message 1 <a\u{fffd}[2J@site>: "
+      + "it isn't a sensor log (at byte 0)\n"
+}
+
+test "a forward that can't be opened is named as any attachment is" {
+  headers = "Content-Disposition: attachment; filename=fw.eml\n"
+  whole = base64_forward(email("in", [good_part("a.slog")]))
+  damaged = base64_forward("abc").replace("YWJj", "YW*j")
+  inbox = inbox_of([email("a", [headers + whole, headers + damaged])])
+  expect sources(inbox) == ["a.slog in attachment 1 <in@site> in message 1 <a@site>"]
+  expect inbox.skipped is [:undecodable("fw.eml (attachment 2) in message 1 <a@site>", _)]
+}
+
+test "a forward's subject can't forge a line, and names that print alike get their places" {
+  inner = email("in", [good_part("a\u{202d}"), good_part("a\u{202e}")])
+    .replace("Message-ID: <in@site>", "Subject: =?utf-8?Q?hi=0Agap?=")
+  expect sources(inbox_of([email("a", [forward(inner)])])) == [
+    "a\u{fffd} (attachment 1) in attachment 1 \"hi\u{fffd}gap\" in message 1 <a@site>",
+    "a\u{fffd} (attachment 2) in attachment 1 \"hi\u{fffd}gap\" in message 1 <a@site>",
+  ]
+}
+
+test "a message is named even if its header is too long for the parser" {
+  padding = "X-Padding: {"x".repeat(mime.Limits {}.max_header_bytes)}\n"
+  expect inbox_of([padding + email("a", [])]).skipped.first()
+    is some(:malformed("message 1 <a@site>", _))
+}
+
+// The rest checks generated mail, which nests forwards and repeats file names.
 
 type FileName = a | b
 type Title = id | subject | id_and_subject | untitled

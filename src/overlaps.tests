@@ -1,7 +1,7 @@
 // Runs the real main on logs that overlap, and have silences inside them.
-import server/scenarios
-import ./command { expect_listed }
-import ./monitor { Recording, eight_o_clock, log_at, minute }
+import server/scenarios { CommandResult }
+import ./command { csv_at, expect_listed, lines, run_on }
+import ./monitor { Recording, eight_o_clock, log_at, mailbox_of, minute }
 
 const a_and_b = "between a.slog in message 1 <a@site> and b.slog in message 2 <b@site>"
 
@@ -38,4 +38,18 @@ test "a stretch ends after one and a half of its own log's intervals" with scena
       "overlap: pump-7 [temp] from 2027-01-07T08:02:00.000Z to 2027-01-07T08:02:00.000Z (0s), {a_and_b}",
     ],
   )
+}
+
+test "an outage in a log that's sent twice is listed once, between its overlaps" with scenarios {
+  expect run_on(mailbox_of([log_at([0, 1, 30]), log_at([0, 1, 30])])) == CommandResult {
+    stdout: csv_at([0, 1, 30]),
+    stderr: lines([
+      "overlap: pump-7 [temp] from 2027-01-07T08:00:00.000Z to 2027-01-07T08:01:00.000Z (1m0s), "
+        + a_and_b,
+      "gap: pump-7 [temp] from 2027-01-07T08:01:00.000Z to 2027-01-07T08:30:00.000Z (29m0s), "
+        + "inside a.slog in message 1 <a@site>",
+      "overlap: pump-7 [temp] from 2027-01-07T08:30:00.000Z to 2027-01-07T08:30:00.000Z (0s), "
+        + a_and_b,
+    ]),
+  }
 }
