@@ -35,7 +35,7 @@ fn flaws_of(series: Series, uploads: [Upload]) -> List<Window> {
   conflicts + gaps.map(gap => window.of_seam(gap, uploads))
 }
 
-// Sorts the windows, and stretches any that ends before an earlier one does.
+// Sorts the windows, and lengthens any that ends before an earlier one does.
 fn searchable(take windows: List<Window>) -> List<Window> {
   proved require every one in windows { one.start < one.end }
 

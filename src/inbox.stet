@@ -9,15 +9,16 @@ import ./sensor_log { SensorLog }
 // A decoded log. `source` names its attachment, and each message around it.
 pub data Upload { source: Text, log: SensorLog }
 
-// Something that gave no readings. All of its text is safe to print.
-pub type Skipped =
+// Something that the report has to say about the mail. A malformed message may still have given
+// readings. All of its text is safe to print.
+pub type Notice =
   | undecodable(source: Text, reason: Text)
   | malformed(message: Text, reason: Text)
   | no_attachment(message: Text)
   | cut_short
 
 // Whether readings may have been lost, as opposed to there being none.
-pub fn Skipped.is_damage(self) -> Bool {
+pub fn Notice.is_damage(self) -> Bool {
   match self {
     :undecodable(_, _) | :malformed(_, _) | :cut_short => true
     :no_attachment(_) => false
@@ -25,7 +26,7 @@ pub fn Skipped.is_damage(self) -> Bool {
 }
 
 // What some mail holds. Both lists are in the mailbox's order.
-pub type Inbox { pub readonly uploads: List<Upload> = [], pub readonly skipped: List<Skipped> = [] }
+pub type Inbox { pub readonly uploads: List<Upload> = [], pub readonly notices: List<Notice> = [] }
 
 const max_forwards = 100  // This is the MIME parser's limit too.
 
@@ -36,16 +37,16 @@ pub fn Inbox.read<E>(source: fn() -> List<u8>? fails E) -> Inbox {
     malformed.open(:stored(entry), message => {
       contents = Inbox.of_message(message, position)
 
-      // A real upload can have the header that marks a server's own message, so it's only
-      // taken for one if it holds nothing.
+      // A real upload can have the header that marks a server's own message, so it's only taken
+      // for one if it holds nothing.
       is_servers_own =
-        position == 1 and contents.skipped is [:no_attachment(_)] and entry.message.is_folder_data()
+        position == 1 and contents.notices is [:no_attachment(_)] and entry.message.is_folder_data()
       if not is_servers_own {
         inbox.append(contents)
         position += 1
       }
 
-      if message.is_mailbox_cut { inbox.skipped.push(:cut_short) }
+      if message.is_mailbox_cut { inbox.notices.push(:cut_short) }
     })
   })
 
@@ -57,8 +58,8 @@ fn Inbox.of_message(message: Message, position: Int) -> Inbox {
   origin = Origin.new(position, message.headers)
   var contents = Inbox {}
   contents.add_message(message, origin)
-  if contents.uploads.is_empty() and contents.skipped.is_empty() {
-    contents.skipped.push(:no_attachment(origin.outer))
+  if contents.uploads.is_empty() and contents.notices.is_empty() {
+    contents.notices.push(:no_attachment(origin.outer))
   }
 
   contents
@@ -66,23 +67,23 @@ fn Inbox.of_message(message: Message, position: Int) -> Inbox {
 
 fn Inbox.append(edit self, take later: Inbox) {
   @uploads.append(take later.uploads)
-  @skipped.append(take later.skipped)
+  @notices.append(take later.notices)
 }
 
 fn Inbox.add_message(edit self, message: Message, origin: Origin) {
-  for fault in message.faults { @skipped.push(:malformed(origin.outer, fault)) }
+  for fault in message.faults { @notices.push(:malformed(origin.outer, fault)) }
   @add_attachments(message.root, origin)
 }
 
 fn Inbox.add_attachments(edit self, message: mime.Part, origin: Origin) {
   if origin.depth >= max_forwards {
-    @skipped.push(:malformed(origin.outer, "attached messages nest too deeply"))
+    @notices.push(:malformed(origin.outer, "attached messages nest too deeply"))
     return
   }
 
   found = attachments.find(message)
   if attachments.has_stray_log(message, found) {
-    @skipped.push(:malformed(origin.outer, malformed.stray_log))
+    @notices.push(:malformed(origin.outer, malformed.stray_log))
   }
 
   labels = names.of_attachments(found)
@@ -94,7 +95,7 @@ fn Inbox.add_attachments(edit self, message: mime.Part, origin: Origin) {
 
     source = "{labels[index]} in {origin.label}"
     bytes = part.decoded_body_strict() catch error {
-      @skipped.push(:undecodable(source, error.message))
+      @notices.push(:undecodable(source, error.message))
       continue
     }
 
@@ -111,7 +112,7 @@ fn Inbox.add_attachments(edit self, message: mime.Part, origin: Origin) {
 
 fn Inbox.add_log(edit self, bytes: [u8], source: Str) {
   log = sensor_log.decode(bytes) catch error {
-    @skipped.push(:undecodable(source, "{error.damage.message} (at byte {error.offset})"))
+    @notices.push(:undecodable(source, "{error.damage.message} (at byte {error.offset})"))
     return
   }
 

@@ -13,14 +13,14 @@ test "each log is found, whatever it's called and however lines end" {
   inbox = inbox_of([text])
   expect sources(inbox) == ["one.slog in message 1 <a@site>", "two.txt in message 1 <a@site>"]
   expect inbox.uploads[0].log.channels[0].values == [7]
-  expect inbox.skipped == []
+  expect inbox.notices == []
 }
 
 test "a message can have more parts than the parser keeps by default" {
   count = mime.Limits {}.max_parts + 1
   inbox = inbox_of([email("a", List.filled(count, "\nText\n") + [good_part("last.slog")])])
   expect sources(inbox) == ["last.slog in message 1 <a@site>"]
-  expect inbox.skipped == []
+  expect inbox.notices == []
 }
 
 test "a log can be the whole message, with no name" {
@@ -54,7 +54,7 @@ test "a log that's labeled as text is found, in its place" {
     "attachment 1 in message 2",
   ]
 
-  expect inbox.skipped == []
+  expect inbox.notices == []
 }
 
 test "so is one that's the whole of a forward" {
@@ -66,7 +66,7 @@ test "so is one that's the whole of a forward" {
     "attachment 1 in attachment 1 in message 2",
   ]
 
-  expect inbox.skipped == []
+  expect inbox.notices == []
 }
 
 test "a damaged log that's labeled as text is named" {
@@ -79,7 +79,7 @@ test "a damaged log that's labeled as text is named" {
 
   inbox = inbox_of([email("a", [good_part("a.slog"), part])])
   expect sources(inbox) == ["a.slog in message 1 <a@site>"]
-  expect inbox.skipped is [:undecodable("attachment 2 in message 1 <a@site>", _)]
+  expect inbox.notices is [:undecodable("attachment 2 in message 1 <a@site>", _)]
 }
 
 test "text isn't taken for a damaged log" {
@@ -93,7 +93,7 @@ test "text isn't taken for a damaged log" {
 
   inbox = inbox_of([email("a", [part, good_part("a.slog")])])
   expect sources(inbox) == ["a.slog in message 1 <a@site>"]
-  expect inbox.skipped == []
+  expect inbox.notices == []
 }
 
 test "a log that's both text and an attachment is used once" {
@@ -109,7 +109,7 @@ test "a bad attachment is named with its message, and the others are still decod
   ])
 
   expect sources(inbox) == ["a.slog in message 1 <a@site>"]
-  expect inbox.skipped == [
+  expect inbox.notices == [
     :undecodable("logo.png in message 1 <a@site>", "it isn't a sensor log (at byte 0)"),
     :undecodable("b.slog in message 2 <b@site>", "it's truncated (at byte 12)"),
     :undecodable(
@@ -139,7 +139,7 @@ test "no bad part keeps a good log beside it from being used" {
 
   inbox = inbox_of([message])
   expect sources(inbox) == ["a.slog in {label}", "b.slog in {label}"]
-  expect inbox.skipped.any(one => one.is_damage())
+  expect inbox.notices.any(one => one.is_damage())
 }
 
 test "a forwarded upload is opened" {
@@ -147,14 +147,14 @@ test "a forwarded upload is opened" {
   part = each(forward(inner), base64_forward(inner))
   inbox = inbox_of([email("outer", [part])])
   expect sources(inbox) == ["a.slog in attachment 1 <inner@site> in message 1 <outer@site>"]
-  expect inbox.skipped == []
+  expect inbox.notices == []
 }
 
 test "an upload is still opened after 90 forwards" {
   layers = "Content-Type: message/rfc822\n\n".repeat(90)
   inbox = inbox_of([layers + good_part("a.slog")])
   expect sources(inbox) == ["a.slog{" in attachment 1".repeat(90)} in message 1"]
-  expect inbox.skipped == []
+  expect inbox.notices == []
 }
 
 test "a group of parts isn't a forward, and the messages in a digest are" {
@@ -170,7 +170,7 @@ test "a group of parts isn't a forward, and the messages in a digest are" {
 test "messages that nest without end are reported" {
   encoding = each("7bit", "quoted-printable")
   layer = "Content-Type: message/rfc822\nContent-Transfer-Encoding: {encoding}\n\n"
-  expect inbox_of([layer.repeat(300)]).skipped.last()
+  expect inbox_of([layer.repeat(300)]).notices.last()
     == :malformed("message 1", "attached messages nest too deeply")
 }
 
@@ -178,18 +178,18 @@ test "a log after messages that nest without end is still used" {
   deep = "Content-Type: message/rfc822\n\n".repeat(300)
   inbox = inbox_of([email("a", [deep, good_part("a.slog")])])
   expect sources(inbox) == ["a.slog in message 1 <a@site>"]
-  expect inbox.skipped.last()
+  expect inbox.notices.last()
     == :malformed("message 1 <a@site>", "attached messages nest too deeply")
 }
 
 test "parts that nest without end are reported" {
   layers = List.filled_by(300, i => "Content-Type: multipart/mixed; boundary=b{i}x\n\n--b{i}x\n")
   inbox = inbox_of([layers.join("") + good_part("a.slog")])
-  expect inbox.uploads.is_empty() and inbox.skipped.first() is some(:malformed("message 1", _))
+  expect inbox.uploads.is_empty() and inbox.notices.first() is some(:malformed("message 1", _))
 }
 
 test "a message with no attachment is noted, and its subject can't forge a line" {
-  expect inbox_of(["Subject: =?utf-8?Q?hi=0Agap=1B?=\n\nHello\n"]).skipped
+  expect inbox_of(["Subject: =?utf-8?Q?hi=0Agap=1B?=\n\nHello\n"]).notices
     == [:no_attachment("message 1 \"hi\u{fffd}gap\u{fffd}\"")]
 }
 
@@ -202,7 +202,7 @@ test "mail that's marked as deleted is used" with scenarios {
 const folder_headers = "Subject: DON'T DELETE THIS MESSAGE -- FOLDER INTERNAL DATA\nX-IMAP: 1 2\n"
 
 test "a mail server's own first message isn't counted" {
-  expect inbox_of([folder_headers + "\nText\n", email("a", [])]).skipped
+  expect inbox_of([folder_headers + "\nText\n", email("a", [])]).notices
     == [:no_attachment("message 1 <a@site>")]
 }
 
@@ -214,14 +214,14 @@ test "a later message with the same headers is ordinary mail" {
   ])
 
   expect sources(inbox) == ["b.slog in message 2 <b@site>"]
-  expect inbox.skipped
+  expect inbox.notices
     == [:no_attachment("message 1 <a@site>"), :no_attachment("message 3 <c@site>")]
 }
 
 test "so is a first one that has an attachment" {
   inbox = inbox_of([folder_headers + email("a", [good_part("a.slog")]), email("b", [])])
   expect sources(inbox) == ["a.slog in message 1 <a@site>"]
-  expect inbox.skipped == [:no_attachment("message 2 <b@site>")]
+  expect inbox.notices == [:no_attachment("message 2 <b@site>")]
 }
 
 test "a gap names a log that's labeled as text, after a mail server's own message" with scenarios {

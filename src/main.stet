@@ -56,7 +56,7 @@ fn Options.choice(self) -> Choice {
   }
 }
 
-const exit_readings_left_out: u8 = 1
+const exit_problem_reported: u8 = 1  // a conflict, damaged mail or a name that isn't found
 const exit_unreadable: u8 = 2
 const exit_output_lost: u8 = 3
 
@@ -70,7 +70,7 @@ fn print_report(inbox: Inbox, chosen: [Series], not_found: [NotFound]) -> Bool {
   claim result == every Stderr.write(_) returned outcome { outcome is :done }
 
   var is_whole = true
-  output.write_report(inbox.skipped, inbox.uploads, chosen, not_found, line => {
+  output.write_report(inbox.notices, inbox.uploads, chosen, not_found, line => {
     if Stderr.write("{line}\n") is not :done { is_whole = false }
   })
 
@@ -94,12 +94,13 @@ fn main() -> u8 {
 
   // The report comes first, so that it isn't lost if the CSV's reader stops early.
   is_report_whole = print_report(inbox, chosen, not_found)
-  times: TimeForm = if options.plain_times { :plain } else { :rfc3339 }
+  time_form: TimeForm = if options.plain_times { :plain } else { :rfc3339 }
   io.with_stdout(add => {
     if options.every is some(period) {
-      output.write_table(chosen, inbox.uploads, period.length, options.stat else :mean, times, add)
+      stat = options.stat else :mean
+      output.write_table(chosen, inbox.uploads, period.length, stat, time_form, add)
     } else {
-      output.write_csv(chosen, times, add)
+      output.write_csv(chosen, time_form, add)
     }
   }) catch e {
     return io.report(exit_output_lost, "sensorlog: the output is incomplete: {e}")
@@ -110,6 +111,6 @@ fn main() -> u8 {
   }
 
   has_conflict = chosen.any(one => not one.conflicts.is_empty())
-  has_damage = inbox.skipped.any(one => one.is_damage())
-  if has_conflict or has_damage or not not_found.is_empty() { exit_readings_left_out } else { 0 }
+  has_damage = inbox.notices.any(one => one.is_damage())
+  if has_conflict or has_damage or not not_found.is_empty() { exit_problem_reported } else { 0 }
 }

@@ -32,7 +32,7 @@ fn whole_logs(piece: Str) -> List<Text> {
 
 // The messages that are called malformed, once each.
 fn Inbox.malformed(self) -> List<Text> {
-  Set.of(@skipped.filter_map(one => if one is :malformed(label, _) { copy label } else { none }))
+  Set.of(@notices.filter_map(one => if one is :malformed(label, _) { copy label } else { none }))
     .keys()
 }
 
@@ -73,7 +73,7 @@ fn Packing.upload(self, id: Str, text: Str = "") -> Text {
 test "a message that's cut short is reported, and its whole logs are used" {
   inbox = inbox_of([unclosed(email("a", [good_part("a.slog")]))])
   expect sources(inbox) == ["a.slog in message 1 <a@site>"]
-  expect inbox.skipped is [:malformed("message 1 <a@site>", _)]
+  expect inbox.notices is [:malformed("message 1 <a@site>", _)]
 }
 
 test "a malformed message is a failure, and one with no attachment isn't" with scenarios {
@@ -165,7 +165,7 @@ test "only the outer message is called malformed, or said to have no attachment"
   cut = unclosed(email("in", []))
   part = each(forward(email("in", ["\n{codec.base64(good_log())}\n"])), base64_forward(cut))
 
-  expect inbox_of([email("a", [part]), email("b", [forward(email("in", []))])]).skipped
+  expect inbox_of([email("a", [part]), email("b", [forward(email("in", []))])]).notices
     is [:malformed("message 1 <a@site>", _), :no_attachment("message 2 <b@site>")]
 }
 
@@ -265,7 +265,7 @@ test "an upload that's cut anywhere, with mail after it, is malformed and names 
     }
 
     expect sources(inbox) == expected
-    expect not inbox.skipped.any(one => one is :no_attachment(_) or "{one}".contains("next"))
+    expect not inbox.notices.any(one => one is :no_attachment(_) or "{one}".contains("next"))
   }
 }
 
@@ -285,7 +285,7 @@ test "a message that's cut after any line is malformed, if the next From line is
     if size > 0 and whole[size - 1] != '\n' { continue }
     swallowing = "{whole[..size]}From root\n{next.upload("cut").replace("<cut@", "<next@")}"
     inbox = inbox_of([swallowing])
-    expect inbox.skipped.any(one => one is :malformed(_, _))
+    expect inbox.notices.any(one => one is :malformed(_, _))
     expect inbox.uploads.size == if whole[..size].contains("U0xP") { 1 } else { 0 }
   }
 }
@@ -404,8 +404,8 @@ test "a message that swallows others is malformed, and just its own log is used"
   inbox = read_inbox(start + mailbox([first.upload("last")]))
   expect devices(inbox) == ["own", "last"]
   expect inbox.uploads.all(one => one.source.ends_with("<{one.log.device}@site>"))
-  expect inbox.skipped.size > 0
-  expect inbox.skipped.all(one => one is :malformed("message 1 <own@site>", _))
+  expect inbox.notices.size > 0
+  expect inbox.notices.all(one => one is :malformed("message 1 <own@site>", _))
 }
 
 // ---- Whole mail that only seems to swallow ----
@@ -424,14 +424,14 @@ test "a whole forward may begin with its own From line" {
   way = each(Forward.all)
   part = way.part(FromLine.usual.upload("first", "in"), "outer").replace("\nFrom ", "\n>From ")
   inbox = inbox_of([email("outer", [part])])
-  expect inbox.skipped == [] and devices(inbox) == ["first"]
+  expect inbox.notices == [] and devices(inbox) == ["first"]
 }
 
 test "a header that only mentions a From line isn't a cut" {
   subject =
     each("From pump-7", "From m@site", "From Thu Jan  7 08:00:00 2027", "From us Mon to Fri")
   inbox = inbox_of(["Subject: Logs {subject}\n{email("a", [part_from("first")])}"])
-  expect inbox.skipped == [] and devices(inbox) == ["first"]
+  expect inbox.notices == [] and devices(inbox) == ["first"]
 }
 
 test "whole mail may have no attachment, begin a line with From, or quote one" with scenarios {
@@ -469,7 +469,7 @@ test "whole mail is never taken to have swallowed a message" (
 ) {
   message = packing.upload("own", lines.map(line => line.text).join(""))
   inbox = read_inbox(mailbox([message, message]).replace("\n", each("\n", "\r\n")))
-  expect inbox.skipped == [] and devices(inbox) == ["own", "own"]
+  expect inbox.notices == [] and devices(inbox) == ["own", "own"]
 }
 
 test "nor is mail whose right Content-Length keeps a From line in one of its parts" {
@@ -480,5 +480,5 @@ test "nor is mail whose right Content-Length keeps a From line in one of its par
   )
 
   inbox = inbox_of([with_length(message)])
-  expect inbox.skipped == [] and devices(inbox) == ["own"]
+  expect inbox.notices == [] and devices(inbox) == ["own"]
 }

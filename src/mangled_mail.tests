@@ -61,7 +61,7 @@ fn with_logs(text: Str, a: Encoding, b: Encoding) -> List<u8> {
 
 fn expect_used_or_reported(file: [u8], log_count: Int) {
   inbox = read_inbox(file)
-  expect inbox.uploads.size == log_count or inbox.skipped.any(one => one.is_damage())
+  expect inbox.uploads.size == log_count or inbox.notices.any(one => one.is_damage())
 }
 
 test "with no slip, an attached log is used" (encoding: Encoding, outer: Wrapper) {
@@ -69,7 +69,7 @@ test "with no slip, an attached log is used" (encoding: Encoding, outer: Wrapper
   pasted = Packing { encoding: :uuencode, is_pasted: true, wrappers: [outer] }
   text = mailbox([attached.message("a"), pasted.message("b")])
   inbox = read_inbox(with_logs(text, encoding, :uuencode))
-  expect inbox.uploads.size == 2 and inbox.skipped == []
+  expect inbox.uploads.size == 2 and inbox.notices == []
 }
 
 test "after any slip in any line, each log is used or damage is reported" (a: Packing, b: Packing) {

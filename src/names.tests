@@ -60,7 +60,7 @@ test "a forward that can't be opened is named as any attachment is" {
   damaged = base64_forward("abc").replace("YWJj", "YW*j")
   inbox = inbox_of([email("a", [headers + whole, headers + damaged])])
   expect sources(inbox) == ["a.slog in attachment 1 <in@site> in message 1 <a@site>"]
-  expect inbox.skipped is [:undecodable("fw.eml (attachment 2) in message 1 <a@site>", _)]
+  expect inbox.notices is [:undecodable("fw.eml (attachment 2) in message 1 <a@site>", _)]
 }
 
 test "a forward's subject can't forge a line, and names that print alike get their places" {
@@ -74,7 +74,7 @@ test "a forward's subject can't forge a line, and names that print alike get the
 
 test "a message is named even if its header is too long for the parser" {
   padding = "X-Padding: {"x".repeat(mime.Limits {}.max_header_bytes)}\n"
-  expect inbox_of([padding + email("a", [])]).skipped.first()
+  expect inbox_of([padding + email("a", [])]).notices.first()
     is some(:malformed("message 1 <a@site>", _))
 }
 
@@ -151,7 +151,7 @@ fn Mail.names(self, path: Str, place: Str, outside: Str) -> List<Named> {
 fn written(mails: Mailbox) -> List<Text> { List.filled_by(mails.size, i => mails[i].write("{i}")) }
 
 fn undecodable(inbox: Inbox) -> List<Text> {
-  inbox.skipped.filter_map(one => if one is :undecodable(source, _) { copy source } else { none })
+  inbox.notices.filter_map(one => if one is :undecodable(source, _) { copy source } else { none })
 }
 
 test "each attachment's name leads to the message that it came in" (mails: Mailbox) {

@@ -5,7 +5,7 @@ import time
 import ./choice { NotFound }
 import ./column { Column, Stat }
 import ./coverage { Seam }
-import ./inbox { Skipped, Upload }
+import ./inbox { Notice, Upload }
 import ./periods { Length }
 import ./sensor_log { Millis }
 import ./series { Series }
@@ -14,11 +14,13 @@ import ./time_form { TimeForm }
 import ./window { Window }
 
 // Passes the CSV to `add`, a row at a time.
-pub fn write_csv<E>(all_series: [Series], times: TimeForm, add: fn([u8]) fails E) {
+pub fn write_csv<E>(all_series: [Series], time_form: TimeForm, add: fn([u8]) fails E) {
   add("device,channel,time,value\n")
   for series in all_series {
     names = name_cells([series.device, series.channel])
-    for reading in series.readings { add("{names},{times.write(reading.time)},{reading.value}\n") }
+    for reading in series.readings {
+      add("{names},{time_form.write(reading.time)},{reading.value}\n")
+    }
   }
 }
 
@@ -28,7 +30,7 @@ pub fn write_table<E>(
   uploads: [Upload],
   length: Length,
   stat: Stat,
-  times: TimeForm,
+  time_form: TimeForm,
   add: fn([u8]) fails E,
 ) {
   proved require every series in all_series { series.is_well_formed(uploads) }
@@ -40,7 +42,7 @@ pub fn write_table<E>(
   edges = periods.row_edges(all_series, length)
   for next in 1..edges.size {
     period = Window { start: edges[next - 1], end: edges[next] }
-    var row = times.write(period.start) + ",", incomplete = List<Text>()
+    var row = time_form.write(period.start) + ",", incomplete = List<Text>()
     for i, one in columns {
       if one.cell(period, stat) is some(thousandths) { row.add(decimal(thousandths)) }
       row.add(",")
@@ -72,13 +74,13 @@ fn name_cells(names: [Text]) -> Text {
 
 // Passes the report to `add`, a line at a time.
 pub fn write_report(
-  skipped: [Skipped],
+  notices: [Notice],
   uploads: [Upload],
   all_series: [Series],
   not_found: [NotFound],
   add: fn(Str),
 ) {
-  for entry in skipped { add(skipped_line(entry)) }
+  for notice in notices { add(notice_line(notice)) }
   for of_device in all_series.chunks_by(series => series.device) {
     for (seam, channels) in shared_seams(of_device) {
       add(seam_line(of_device[0].device, channels, seam, uploads))
@@ -105,8 +107,8 @@ fn shared_seams(of_device: [Series]) -> List<(Seam, List<Text>)> {
   shared.sorted_by(((seam, _)) => (seam.start, seam.place is :inside(_)))
 }
 
-fn skipped_line(skipped: Skipped) -> Text {
-  match skipped {
+fn notice_line(notice: Notice) -> Text {
+  match notice {
     :undecodable(source, reason) => "undecodable: {source}: {reason}"
     :malformed(message, reason) => "malformed: {message}: {reason}"
     :no_attachment(message) => "no attachment: {message}"

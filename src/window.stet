@@ -1,4 +1,4 @@
-// Stretches of time, and the ones that gaps and overlaps take up.
+// Windows of time, such as those that gaps and overlaps take up.
 import ./coverage { Seam }
 import ./inbox { Upload }
 
