@@ -9,10 +9,10 @@ The rules on readings, gaps and overlaps hold for whatever is chosen.
 1. A varint decodes to a value and a size of at most ten bytes, or is reported as truncated or
    non-minimal. Encoding that value gives back the same bytes.
 2. Time never runs backward within one attachment.
-3. A reading that's kept in a series is there once, and matches every copy of it. If copies disagree,
-   I'm told, and none of them is picked for me.
-4. No reading is lost or made up. Each decoded one is in a reported conflict, or else it's in the CSV
-   or counts in exactly one cell of the table. Nothing else counts in any cell.
+3. A reading that's kept in a series is there once, and matches every copy of it. If copies
+   disagree, I'm told, and none of them is picked for me.
+4. No reading is lost or made up. Each decoded one is in a reported conflict, or else it's in the
+   CSV or counts in exactly one cell of the table. Nothing else counts in any cell.
 5. Every gap and overlap is listed with its span. Each gap is listed once, whether it's between
    uploads or inside one, and no upload of its series has a sample inside it. Each overlap is time
    that both its logs cover with a stretch, and all such time is inside an overlap.
@@ -21,8 +21,8 @@ The rules on readings, gaps and overlaps hold for whatever is chosen.
    in it.
 8. An attachment that can't be decoded is named with its message, and none of it gets into a series.
 9. A line that names an attachment leads me to the message that it came in, and no log is lost
-   silently because the mail around it is damaged. So within README.md's limits, an upload that's cut
-   short is never lost with exit code 0, and its Message-ID is never given to another's log.
+   silently because the mail around it is damaged. So within README.md's limits, an upload that's
+   cut short is never lost with exit code 0, and its Message-ID is never given to another's log.
 10. No option makes up or changes a reading, a gap, an overlap or a conflict. Choosing only leaves
     things out, and `--plain-times` only changes how the `time` column writes each moment.
 11. If the CSV or the report is cut short, the exit code says so.
@@ -69,9 +69,9 @@ The rules on readings, gaps and overlaps hold for whatever is chosen.
   the word `From` counts as more of the one before it, so that one is called malformed.
 
 ### Options and output
-- Names are compared exactly, and looked for among all the mailbox's series, whatever else is chosen.
-  So a device and a channel that both exist, but not together, choose nothing and aren't `not found`.
-  A name that's only in logs with no samples, or in damaged ones, is `not found`.
+- Names are compared exactly, and looked for among all the mailbox's series, whatever else is
+  chosen. So a device and a channel that both exist, but not together, choose nothing and aren't
+  `not found`. A name that's only in logs with no samples, or in damaged ones, is `not found`.
 - A line that channels share lists just the chosen ones, and is put in order by those.
 - A TIME has to be in one of its forms exactly, so an offset, a small `z` or a leap second is
   refused. So is a `T` with no `Z`, or a space with one. It may be before 1970, and one with a space
@@ -80,4 +80,3 @@ The rules on readings, gaps and overlaps hold for whatever is chosen.
 - A table's first row can begin before the window does, since periods are counted from 1970.
 - In the CSV, a name that a spreadsheet could run as a formula, such as `=A1` or `+5V`, gets a `'`
   before it. In a table, that goes for each heading and each `incomplete` cell as a whole.
-- A device is known by the name in its log, and not by who sent the mail.

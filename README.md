@@ -1,10 +1,14 @@
 # sensorlog
 
-Decodes the binary logs that hardware monitors send by email, and stitches them into one series for
-each device and channel. It prints the series as CSV. On standard error, it lists gaps, overlaps,
-conflicting readings and attachments that it couldn't decode.
+Field technicians deploy hardware monitors, which mail their readings home as small binary logs.
+sensorlog is for the engineer who has to plot those readings. It reads an exported mailbox, decodes
+the logs, and prints one series for each device and channel as CSV. It also reports where readings
+are missing, were sent twice or disagree, and any mail that it couldn't use.
 
-Build it with `stet release -o out/sensorlog`. Then give it an mbox file, or `-` for standard input:
+## Running it
+
+Build it with `stet release -o out/sensorlog`. Then give it an mbox file, or `-` for standard input.
+The CSV goes to standard output, and the report to standard error:
 
     $ out/sensorlog examples/site.mbox > readings.csv
     undecodable: d.slog in message 4 <4@example.com>: it's truncated (at byte 40)
@@ -17,7 +21,41 @@ Build it with `stet release -o out/sensorlog`. Then give it an mbox file, or `-`
     pump-7,temp,2027-01-07T08:01:00.000Z,22
     pump-7,temp,2027-01-07T08:03:00.000Z,23
 
-Rows are sorted by device, channel and time. A reading whose copies disagree is left out.
+Rows are sorted by device, channel and time. This example exits with 1, because one log is damaged
+and one reading's copies disagree. Both are left out of the CSV.
+
+| Exit code | Meaning |
+|-|-|
+| 0 | No damage was found, and every chosen reading is in the CSV. There may be gaps and overlaps. |
+| 1 | The CSV was written, but there was a conflict, an undecodable attachment or a malformed message, the mailbox was cut short, or a chosen name wasn't found. |
+| 2 | The command line is wrong, or the mailbox can't be read. |
+| 3 | The CSV or the report couldn't be written in full. |
+| 141 | The CSV's reader stopped early, as `head` does. |
+
+| Option | What it does |
+|-|-|
+| `--device NAME`, `--channel NAME` | Keeps only the series with these names. |
+| `--from TIME`, `--to TIME` | Keeps only a window of time, as in `--from 2027-01-07`. |
+| `--every LENGTH` | Prints a table to plot instead, with a row for each period, as in `--every 15m`. |
+| `--stat NAME` | Chooses whether the table gives the `mean`, the `min` or the `max`. |
+| `--plain-times` | Writes times in a form that a spreadsheet can read. |
+
+It's [proved](#whats-proved) that stitching the decoded logs never loses a reading, makes one up or
+repeats one. Finding the logs in the mail, reading the options and printing the results are
+[only tested](#whats-only-tested). Read the [limits](#limits) before you rely on an empty report.
+
+## Reading the report
+
+| A line that begins | Says that |
+|-|-|
+| `gap:` | A series has no samples for a while, as when its monitor lost power. |
+| `overlap:` | Two logs cover the same time, as when a monitor resent. Each reading is kept once. |
+| `conflict:` | The copies of a reading disagree, so it's left out. |
+| `undecodable:` | An attachment isn't a whole log, so none of it is used. |
+| `malformed:` | A message is damaged, so a log may have been lost. |
+| `cut short:` | The mailbox itself stops partway through a message. |
+| `no attachment:` | A message has nothing that could be a log. |
+| `not found:` | No series has a name that was chosen. |
 
 A gap is a silence of over one and a half sampling intervals. It can also be inside a log, as when a
 monitor loses power and then resends its old readings along with new ones:
@@ -36,17 +74,6 @@ An attachment is named with each forward that it's in, innermost first, as in
 `log.slog in attachment 2 <2@s> in message 1 <fw@s>`. A forward has its place among the attachments
 of the message that holds it, and its Message-ID or else its subject. Attachments of one message that
 share a file name get their places too, as in `log.slog (attachment 3) in message 1 <1@s>`.
-
-| Exit code | Meaning |
-|-|-|
-| 0 | No damage was found, and every chosen reading is in the CSV. There may be gaps and overlaps. |
-| 1 | The CSV was written, but there was a conflict, an undecodable attachment or a malformed message, the mailbox was cut short, or a chosen name wasn't found. |
-| 2 | The command line is wrong, or the mailbox can't be read. |
-| 3 | The CSV or the report couldn't be written in full. |
-| 141 | The CSV's reader stopped early, as `head` does. |
-
-Readings are held in memory. 40 million of them, in a 220 MB mailbox, took 8 seconds and 1.6 GB.
-A table of them with a row for every sample takes two or three times as long, and 2.3 GB.
 
 ## Choosing readings
 
@@ -129,19 +156,21 @@ inside one of the message's parts.
 
 **To get a swallowed upload back,** find its From line inside the message that's reported. Put that
 on a line of its own, in the dated form above, and remove any Content-Length line from the reported
-message. If whole mail was mistaken for two messages, as when its subject ends in a dated From line,
-change that `From` to `from`.
-
-**The limit.** These can't be seen, and may give exit code 0:
-
-- A cut between two messages, or at the end of a header line if an empty line comes next. That looks
-  like a whole message with no body.
-- A cut in the body of a plain text message, if it's at the end of a line, or the message is a
-  forward. A uuencoded log is still reported once its first five bytes are there.
-- A swallowed message that the rule above misses, as when `From root` follows a cut in mid-line, or
-  the line so far is just `>`. Its logs may then be named with the message before it.
+message.
 
 ## Limits
+
+**The readings**
+
+- The sender isn't checked. A device is known only by the name in its log, so anyone who can send
+  mail to the mailbox can add readings to its series.
+- A monitor that stops for good has no gap, since a gap needs a sample on each side of it.
+- Readings from several restarts at 1970 are stitched together, as if they were from the same time.
+- A spreadsheet may change a name such as `007`, which it takes for a number.
+- Readings are held in memory. 40 million of them, in a 220 MB mailbox, took 8 seconds and 1.6 GB.
+  A table of them with a row for every sample takes two or three times as long, and 2.3 GB.
+
+**Finding the logs**
 
 - A log that's outside every attachment, as when it's pasted into text, quoted in a bounce or behind
   a damaged boundary, isn't used. The message that holds it is reported as malformed.
@@ -150,6 +179,19 @@ change that `From` to `from`.
 - A log needs a transfer encoding, such as Base64, to be sure of arriving whole. Without one, it may
   be named as undecodable, for instance if it ends in a CR byte.
 - Mail that's marked as deleted, but is still in the file, is used.
+- Whole mail is mistaken for two messages if its subject ends in a dated From line, and another line
+  of its header follows. The same goes for any header line, such as
+  `X-Mailbox-Line: From m@site Thu Jan  7 08:00:00 2027`. The message is reported as malformed, and
+  its logs aren't used. To mend it, change that `From` to `from`.
+
+**Damage that can't be seen,** and may give exit code 0
+
+- A cut between two messages, or at the end of a header line if an empty line comes next. That looks
+  like a whole message with no body.
+- A cut in the body of a plain text message, if it's at the end of a line, or the message is a
+  forward. A uuencoded log is still reported once its first five bytes are there.
+- A swallowed message that the last section's guess misses, as when `From root` follows a cut in
+  mid-line, or the line so far is just `>`. Its logs may then be named with the message before it.
 
 ## The log format
 
@@ -176,7 +218,7 @@ written as 0, 1, 2 and 3.
 
 The proofs cover decoding a log, and the work on the logs that were decoded. Finding those logs in
 the mail, reading the options and printing the results are only tested. So it isn't proved that a
-lost upload is reported, and the limit above has cases where one isn't.
+lost upload is reported, and the limits above have cases where one isn't.
 
 Decoding:
 

@@ -1,6 +1,6 @@
 // Guesses where a message has run into the next one, which the mailbox's reader then takes for more
 // of it. That happens if it's cut in mid-line, if the next From line has an unknown form, or if a
-// wrong Content-Length covers that line. README.md gives the rule and its limits.
+// wrong Content-Length covers that line. malformed.stet acts on the guess.
 import extra/mbox
 import extra/mime
 import ./cuts
