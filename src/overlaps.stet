@@ -16,6 +16,8 @@ pub fn find(uploads: [Upload], id: SeriesId, feeds: [Feed]) -> List<Seam> {
 
   all_stretches = stretches_of(uploads, feeds)
   found = coverage.find_overlaps(all_stretches)
+
+  // These are the two halves of the rule.
   proof overlaps_are_real(found, all_stretches, id, uploads)
   proof no_overlap_is_missed(found, all_stretches, id, uploads)
   found

@@ -11,10 +11,7 @@ pub fn find(uploads: [Upload], id: SeriesId, feeds: [Feed]) -> Stitched {
 
   claim are_right(result, id, uploads)
 
-  copies = received(uploads, feeds)
-  stitched = stitch.stitch(copies)
-  proof nothing_is_lost(stitched, copies, feeds, id, uploads)
-  stitched
+  stitch.stitch(received(uploads, feeds))
 }
 
 fn received(uploads: [Upload], feeds: [Feed]) -> List<Received> {

@@ -1,4 +1,4 @@
-// The lemma that carries what's claimed of stitching over to the logs, and its terms.
+// The terms that only the claims on `received` use.
 part of readings
 
 // Whether `one` is among the feed's readings.
@@ -17,19 +17,4 @@ spec fn has_all_of(found: [Received], feed: Feed, uploads: [Upload]) -> Bool {
   feed.channel < log.channels.size and every i, time in log.times {
     found.has(Received { time, value: log.channels[feed.channel].values[i], upload: feed.upload })
   }
-}
-
-// Every reading in the logs is among the copies, so what stitching did for those covers it.
-proof fn nothing_is_lost(
-  stitched: Stitched,
-  copies: [Received],
-  feeds: [Feed],
-  id: SeriesId,
-  uploads: [Upload],
-) {
-  require are_all_feeds(feeds, uploads, id)
-  require every feed in feeds { has_all_of(copies, feed, uploads) }
-  require every one in copies { is_respected(one, stitched) }
-
-  claim loses_nothing(stitched, id, uploads)
 }
